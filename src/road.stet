@@ -1,0 +1,126 @@
+// The road's center line, and how a latitude and longitude become a place on the road.
+import csv
+import vectors { Vec2, vec2 }
+
+pub type Latitude = F64 where -90.0 <= it <= 90.0, "must be -90 to 90"
+pub type Longitude = F64 where -180.0 <= it <= 180.0, "must be -180 to 180"
+pub data Position { latitude: Latitude, longitude: Longitude }
+Position is csv.Csv
+
+// The range has room for any distance on Earth.
+pub type Millimeters = Int where -100_000_000_000 <= it <= 100_000_000_000
+
+// `station` is the distance along the road. `offset` is the distance to the right of its center,
+// facing away from the start, and is negative on the left.
+pub data Place { station: Millimeters, offset: Millimeters }
+
+// Meters east and north of the start of the road.
+pub type Point = Vec2<F64>
+
+// The ground is treated as flat, which at this distance is out by about 1% in middle latitudes.
+// The limit also catches a mistyped point.
+const max_kilometers = 50
+
+// The WGS 84 ellipsoid.
+const equator_radius = 6_378_137.0
+const eccentricity_squared = 0.00669437999014
+
+data Projection { origin: Position, meters_per_degree: Vec2<F64> }
+
+fn Projection.new(origin: Position) -> Projection {
+  latitude = origin.latitude.to_radians()
+  squash = 1.0 - eccentricity_squared * latitude.sin().powi(2)
+  east_radius = equator_radius * latitude.cos() / squash.sqrt()
+  north_radius = equator_radius * (1.0 - eccentricity_squared) / squash.pow(1.5)
+  Projection { origin, meters_per_degree: vec2(east_radius, north_radius) * 1.0.to_radians() }
+}
+
+fn Projection.point(self, position: Position) -> Point {
+  // This goes the short way round, for a road that crosses the 180th meridian.
+  degrees_east = (position.longitude - @origin.longitude + 540.0) % 360.0 - 180.0
+  vec2(degrees_east, position.latitude - @origin.latitude).times(@meters_per_degree)
+}
+
+// A straight piece of the center line, in meters. `direction` has a length of 1.
+data Segment { start: Point, direction: Vec2<F64>, station: F64, length: F64 }
+
+fn Segment.distance_squared(self, point: Point) -> F64 {
+  relative = point - @start
+  (relative - @direction * relative.dot(@direction).clamp(0.0, @length)).length_squared()
+}
+
+pub type Road { projection: Projection, segments: List<Segment>, pub readonly length: Millimeters }
+  where length >= 1000
+
+pub type BadRoad = too_short | too_long
+
+pub BadRoad is Shown {
+  fn text(self) -> LogLine {
+    match self {
+      :too_short => "the road needs two or more points, and a length of at least 1 m"
+      :too_long => "the road is over {max_kilometers} km long, so check its points or split the job"
+    }
+  }
+}
+
+pub fn Road.new(center_line: [Position]) -> Road {
+  projection = Projection.new(center_line.first() else fail BadRoad.too_short)
+  var segments = List<Segment>(), start = vec2(0.0, 0.0), station = 0.0
+  for position in center_line {
+    end = projection.point(position)
+    direction = (end - start).normalize() else continue  // The point repeats the one before it.
+    length = (end - start).length()
+    segments.push(Segment { start, direction, station, length })
+    (start, station) = (end, station + length)
+  }
+
+  if station > F64(max_kilometers * 1000) { fail BadRoad.too_long }
+  length = to_millimeters(station)
+  if length < 1000 { fail BadRoad.too_short }
+  Road { projection, segments, length }
+}
+
+// Reads CSV with the columns latitude and longitude.
+pub fn Road.parse(text: Str) -> Road {
+  Road.new(csv.decode<Position>(text, ',', csv.RecordOptions { trim_cells: true }))
+}
+
+pub fn Road.point(self, position: Position) -> Point { @projection.point(position) }
+
+// Measures from the nearest part of the center line. The line carries straight on past both ends,
+// so that a machine can run off the end to turn.
+pub fn Road.place(self, point: Point) -> Place {
+  index = @segments.find_min_by(segment => segment.distance_squared(point))
+    else panic("a road has a segment")
+  nearest = @segments[index]
+  relative = point - nearest.start
+  along = relative.dot(nearest.direction)
+  if along < 0.0 and index > 0 {
+    return place_outside_bend(@segments[index - 1], nearest, point)
+  }
+
+  if along > nearest.length and index + 1 < @segments.size {
+    return place_outside_bend(nearest, @segments[index + 1], point)
+  }
+
+  Place {
+    station: to_millimeters(nearest.station + along),
+    offset: to_millimeters(relative.cross(nearest.direction)),
+  }
+}
+
+// The point is nearest to the corner itself. At a sharp one, it takes both segments to tell which
+// side it's on.
+fn place_outside_bend(before: Segment, after: Segment, point: Point) -> Place {
+  relative = point - after.start
+  is_right = relative.cross(before.direction + after.direction) >= 0.0
+  distance = to_millimeters(relative.length())
+  Place {
+    station: to_millimeters(after.station),
+    offset: if is_right { distance } else { -distance },
+  }
+}
+
+pub fn to_millimeters(meters: F64) -> Millimeters {
+  (meters * 1000.0).round().to_int() else panic("a distance on Earth is finite")
+}

@@ -1,0 +1,54 @@
+// On the equator, a degree is 111,319.49 m of longitude or 110,574.28 m of latitude.
+fn at(east: F64, north: F64) -> Position {
+  Position { latitude: north / 110_574.28, longitude: east / 111_319.49 }
+}
+
+fn place_on(road: Road, position: Position) -> (Int, Int) {
+  place = road.place(road.point(position))
+  (place.station, place.offset)
+}
+
+test "right of the center is positive, and the line carries on past both ends" {
+  road = Road.new([at(0.0, 0.0), at(0.0, 100.0)])
+  expect road.length == 100_000
+  expect place_on(road, at(2.0, 30.0)) == (30_000, 2000)
+  expect place_on(road, at(-1.5, -4.0)) == (-4000, -1500)
+  expect place_on(road, at(0.0, 107.0)) == (107_000, 0)
+}
+
+test "the station follows a bend" {
+  road = Road.new([at(0.0, 0.0), at(0.0, 100.0), at(0.0, 100.0), at(50.0, 100.0)])
+  expect road.length == 150_000
+  expect place_on(road, at(20.0, 98.0)) == (120_000, 2000)
+  expect place_on(road, at(-3.0, 104.0)) == (100_000, -5000)
+}
+
+test "all of the outside of a sharp right turn is on the left" {
+  road = Road.new([at(0.0, 0.0), at(0.0, 100.0), at(10.0, 0.0)])
+  expect place_on(road, at(each(-3.0, 3.0), 104.0)) == (100_000, -5000)
+}
+
+test "lengths match the published size of a degree at 45 north" {
+  start = Position { latitude: 45.0, longitude: 7.0 }
+  expect Road.new([start, Position { ..start, latitude: 45.001 }]).length == 111_132
+  expect Road.new([start, Position { ..start, longitude: 7.001 }]).length == 78_847
+}
+
+test "a road can cross the 180th meridian" {
+  expect Road.parse("latitude,longitude\n0,179.9995\n0,-179.9995\n").length == 111_319
+}
+
+test "a road that can't be mapped is refused" {
+  expect Road.parse("latitude,longitude\n") fails BadRoad.too_short
+  expect Road.parse("latitude,longitude\n45,7\n45,7\n") fails BadRoad.too_short
+  expect Road.parse("latitude,longitude\n45,7\n0,0\n") fails BadRoad.too_long
+  expect Road.parse("latitude,longitude\n45,7\n91,7\n") fails csv.RecordError { line: 3, .. }
+}
+
+test "any position on Earth has a place, no further off than it is from the start" (
+  position: Position,
+) {
+  road = Road.new([at(0.0, 0.0), at(0.0, 100.0), at(50.0, 100.0)])
+  point = road.point(position)
+  expect road.place(point).offset.abs() <= to_millimeters(point.length())
+}
