@@ -1,0 +1,160 @@
+// Turns a machine's position reports into crossings.
+//
+// The drum or spray bar is taken as a bar across the road. It has crossed a row of patches once it
+// has gone in at one edge and come out at the other. So the reports in between don't matter, and
+// nor does the wander of a parked machine's position. Row n lies between the edges n and n + 1.
+import ./job { Job, patch_length }
+import ./road { Place, Point }
+
+// One position report. A truck is working while its spray is on, and a roller always is.
+pub data Fix { time: Moment, point: Point, place: Place, is_working: Bool }
+
+// `time` is when the bar came out of the row.
+pub data Crossing { row: Int, time: Moment, entry_offset: Int, exit_offset: Int, is_too_fast: Bool }
+
+// Where the bar last touched an edge, and whether it has gone too fast since.
+data Entry { edge: Int, offset: Int, is_too_fast: Bool }
+
+pub type Sweep { last: Fix? = none, entry: Entry? = none }
+  // The bar is in one of the two rows beside the edge that it last touched.
+  claim if @entry is some(entry) {
+    @last is some(last)
+      and (entry.edge - 1) * patch_length < last.place.station < (entry.edge + 1) * patch_length
+  }
+
+pub fn Sweep.new() -> Sweep { Sweep {} }
+
+// Whether two reports are too far apart to say where the machine went between them. The distance is
+// measured on the map, since where a road loops back, a short step can be a long jump there.
+pub fn is_gap(from: Fix, to: Fix, job: Job) -> Bool {
+  claim result or (to.time - from.time).micros() <= job.max_gap_seconds.units * 1000
+  claim result
+    or -job.max_gap_m.units <= to.place.station - from.place.station <= job.max_gap_m.units
+
+  to.time - from.time > job.max_gap_time()
+    or (to.place.station - from.place.station).abs() > job.max_gap_m.units
+    or (to.place.offset - from.place.offset).abs() > job.max_gap_m.units
+}
+
+spec fn is_painted(from: Fix, to: Fix, job: Job) -> Bool {
+  from.is_working and to.is_working and not is_gap(from, to, job)
+}
+
+spec fn times_crossed(crossings: [Crossing], row: Int) -> Int {
+  crossings.count(crossing => crossing.row == row)
+}
+
+spec fn touches(from: Fix, to: Fix, edge: Int) -> Bool {
+  from.place.station <= edge * patch_length <= to.place.station
+    or to.place.station <= edge * patch_length <= from.place.station
+}
+
+spec fn is_at(entry: Entry?, edge: Int) -> Bool { entry is some(touched) and touched.edge == edge }
+
+// Whether this step reaches one edge of a row, having come from the other.
+spec fn completes(entry: Entry?, from: Fix, to: Fix, row: Int) -> Bool {
+  (touches(from, to, row) or is_at(entry, row))
+    and (touches(from, to, row + 1) or is_at(entry, row + 1))
+}
+
+// Moves the bar in a straight line to the next report, and returns the crossings that it completes.
+pub fn Sweep.advance(edit self, to: Fix, is_too_fast: Bool, job: Job) -> List<Crossing> {
+  claim identical(@last, some(to))
+
+  // Each row that's completed is crossed once, and no other is crossed at all.
+  claim if old @last is some(start) and is_painted(start, to, job) {
+    every row: Int {
+      times_crossed(result, row) == Int(completes(old @entry, start, to, row))
+    }
+  } else {
+    // A gap crosses nothing, and a row that was entered before it can't be completed after it.
+    result.is_empty() and @entry is none
+  }
+
+  // The entry is an edge that was really touched, and it's only forgotten at a gap.
+  claim if old @last is some(start) and is_painted(start, to, job) {
+    match @entry {
+      some(entry) => touches(start, to, entry.edge) or is_at(old @entry, entry.edge)
+      none => old @entry is none and every edge: Int { not touches(start, to, edge) }
+    }
+  }
+
+  // Speeding spoils the rows that are completed, and the one that's under way.
+  claim if is_too_fast {
+    result.all(crossing => crossing.is_too_fast) and if @entry is some(entry) { entry.is_too_fast }
+  }
+
+  previous = replace(edit @last, to)
+  from = previous else return []
+  if is_gap(from, to, job) or not from.is_working or not to.is_working {
+    @entry = none
+    return []
+  }
+
+  if edit @entry is some(entry) and is_too_fast { entry.is_too_fast = true }
+
+  var crossings = List<Crossing>()
+  spec before = @entry
+  edges = Edges.between(from.place.station, to.place.station)
+  for index in 0..edges.count {
+    invariant @last is some(last) and last.place == to.place
+    invariant if index == 0 {
+      @entry == before
+    } else {
+      @entry is some(entry)
+        and entry.edge == edges.nth(index - 1)
+        and entry.is_too_fast == is_too_fast
+    }
+
+    invariant every row: Int {
+      times_crossed(crossings, row) == Int(
+        (edges.is_met(row, index) or is_at(before, row))
+          and (edges.is_met(row + 1, index) or is_at(before, row + 1))
+      )
+    }
+
+    edge = edges.nth(index)
+    (time, offset) = arrival(from, to, edge)
+    if @entry is some(entry) and entry.edge != edge {
+      crossings.push(Crossing {
+        row: min(entry.edge, edge),
+        time,
+        entry_offset: entry.offset,
+        exit_offset: offset,
+        is_too_fast: entry.is_too_fast,
+      })
+    }
+
+    @entry = Entry { edge, offset, is_too_fast }
+  }
+
+  crossings
+}
+
+// The edges that a step meets, in order, including any that's right at either end.
+data Edges { first: Int, count: Int, is_forward: Bool }
+
+fn Edges.between(from: road.Millimeters, to: road.Millimeters) -> Edges {
+  low = min(from, to).ceil_div(patch_length)
+  high = max(from, to).floor_div(patch_length)
+  is_forward = from <= to
+  Edges { first: if is_forward { low } else { high }, count: high - low + 1, is_forward }
+}
+
+fn Edges.nth(self, index: Int) -> Int {
+  if @is_forward { @first + index } else { @first - index }
+}
+
+// Whether the edge is one of the first `count`.
+spec fn Edges.is_met(self, edge: Int, count: Int) -> Bool {
+  if @is_forward { @first <= edge < @first + count } else { @first - count < edge <= @first }
+}
+
+// Returns the time and the offset at which a step meets an edge.
+fn arrival(from: Fix, to: Fix, edge: Int) -> (Moment, Int) {
+  whole = (to.place.station - from.place.station).abs()
+  if whole == 0 { return (to.time, to.place.offset) }
+  done = (edge * patch_length - from.place.station).abs()
+  time = from.time + (to.time - from.time) * done / whole
+  (time, from.place.offset + (to.place.offset - from.place.offset) * done / whole)
+}
