@@ -1,24 +1,13 @@
-import vectors { vec2 }
-
-const settings = Job { road_width_m: 6, drum_width_m: 2, spray_width_m: 3 }
-
-fn fix(elapsed: Duration, station: Int, offset: Int = 0) -> Fix {
-  Fix {
-    time: Moment.epoch() + elapsed,
-    point: vec2(0.0, 0.0),
-    place: Place { station, offset },
-    is_working: true,
-  }
-}
+import ./helpers { at, fix_at, small_job }
 
 fn rows_crossed(fixes: [Fix]) -> List<Int> {
   var sweep = Sweep.new()
-  fixes.flat_map(next => sweep.advance(next, false, settings)).map(crossing => crossing.row)
+  fixes.flat_map(next => sweep.advance(next, false, small_job)).map(crossing => crossing.row)
 }
 
 // The stations are reported a second apart.
 fn rows_along(stations: [Int]) -> List<Int> {
-  rows_crossed(List.filled_by(stations.size, i => fix(1s * i, stations[i])))
+  rows_crossed(List.filled_by(stations.size, i => fix_at(1s * i, stations[i])))
 }
 
 test "a row is crossed once, with many reports on it or none" {
@@ -52,30 +41,33 @@ test "reporting more often changes nothing" (start: Station, turns: List<(Statio
 }
 
 test "a gap leaves out every row that it reaches into" {
-  expect rows_crossed([fix(0s, 0), fix(1s, 1500), fix(4s, 3500), fix(5s, 5000)]) == [0, 1, 2, 3, 4]
-  expect rows_crossed([fix(0s, 0), fix(1s, 1500), fix(4001ms, 3500), fix(5s, 5000)]) == [0, 4]
+  expect rows_crossed([fix_at(0s, 0), fix_at(1s, 1500), fix_at(4s, 3500), fix_at(5s, 5000)])
+    == [0, 1, 2, 3, 4]
+  expect rows_crossed([fix_at(0s, 0), fix_at(1s, 1500), fix_at(4001ms, 3500), fix_at(5s, 5000)])
+    == [0, 4]
   expect rows_along([0, 15_000]).size == 15
   expect rows_along([0, 15_001]).is_empty()
-  expect rows_crossed([fix(0s, 0), fix(1s, 2000, offset: 15_001)]).is_empty()
+  expect rows_crossed([fix_at(0s, 0), fix_at(1s, 2000, offset: 15_001)]).is_empty()
 }
 
 test "the spray has to be on at both ends of a step" {
-  dry = Fix { ..fix(2s, 2000), is_working: false }
-  expect rows_crossed([fix(0s, 0), fix(1s, 1000), dry, fix(3s, 3000), fix(4s, 4000)]) == [0, 3]
+  dry = Fix { ..fix_at(2s, 2000), is_working: false }
+  expect rows_crossed([fix_at(0s, 0), fix_at(1s, 1000), dry, fix_at(3s, 3000), fix_at(4s, 4000)])
+    == [0, 3]
 }
 
 test "a crossing's time and offsets are interpolated" {
   var sweep = Sweep.new()
-  _ = sweep.advance(fix(0s, 1500), false, settings)
-  time = Moment.epoch() + 1500ms
-  expect sweep.advance(fix(2s, -500, offset: 400), false, settings)
+  _ = sweep.advance(fix_at(0s, 1500), false, small_job)
+  time = at(1500ms)
+  expect sweep.advance(fix_at(2s, -500, offset: 400), false, small_job)
     == [Crossing { row: 0, time, entry_offset: 100, exit_offset: 300, is_too_fast: false }]
 }
 
 test "speeding over any part of a row spoils that crossing" {
   var sweep = Sweep.new(), crossings = List<Crossing>()
   for second, station in [0, 1900, 2100, 4000] {
-    crossings.extend(sweep.advance(fix(1s * second, station), station == 2100, settings))
+    crossings.extend(sweep.advance(fix_at(1s * second, station), station == 2100, small_job))
   }
 
   expect crossings.map(crossing => crossing.is_too_fast) == [false, true, true, false]

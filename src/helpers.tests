@@ -1,0 +1,19 @@
+// Machines on a straight road, for tests. Distances are in millimeters.
+import vectors { vec2 }
+import ./job { Job }
+import ./road { Place }
+import ./sweep { Fix }
+
+// The drum covers half of the road's 16 lanes, and the spray covers them all.
+pub const small_job = Job { road_width_m: 4, drum_width_m: 2, spray_width_m: 4, target_passes: 2 }
+
+pub fn at(elapsed: Duration) -> Moment { Moment.epoch() + elapsed }
+
+pub fn fix_at(elapsed: Duration, station: Int, offset: Int = 0) -> Fix {
+  Fix {
+    time: at(elapsed),
+    point: vec2(F64(offset), F64(station)) * 0.001,
+    place: Place { station, offset },
+    is_working: true,
+  }
+}
