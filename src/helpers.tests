@@ -17,3 +17,11 @@ pub fn fix_at(elapsed: Duration, station: Int, offset: Int = 0) -> Fix {
     is_working: true,
   }
 }
+
+// Drives from one meter mark to another at 3.6 km/h, with a report each second.
+pub fn drive(start: Duration, from_meter: Int, to_meter: Int, offset: Int = 0) -> List<Fix> {
+  direction = (to_meter - from_meter).sign()
+  List.filled_by((to_meter - from_meter).abs() + 1, second => {
+    fix_at(start + 1s * second, (from_meter + direction * second) * 1000, offset)
+  })
+}

@@ -1,0 +1,140 @@
+import random
+import ./helpers { at, drive, fix_at, small_job }
+
+// Returns a line for each row, with a digit for each patch.
+fn counts(layer: Layer) -> List<Text> {
+  layer.rows.map(row => row.map(patch => "{patch.counted}").join(""))
+}
+
+fn counts_after(truck: [Fix], roller: [Fix]) -> List<Text> {
+  var layer = Layer.new(small_job, 3000)
+  layer.update(truck, roller, at(1000h))
+  counts(layer)
+}
+
+const bare = "0000000000000000"
+const middle = "0000111111110000"
+
+test "the drum paints its own width, and overlapping runs add up" {
+  expect counts_after(drive(0s, 0, 3), drive(1m, 0, 3, offset: -1000) + drive(2m, 2, 0))
+    == ["1111222211110000", "1111222211110000", "1111111100000000"]
+}
+
+test "only what was sprayed is damp, and driving off the road paints nothing more" {
+  expect counts_after(drive(0s, -5, 2, offset: 2500), drive(1m, 9, -9))
+    == ["0000000000110000", "0000000000110000", bare]
+}
+
+test "a swerve paints only what the drum covered from edge to edge" {
+  expect counts_after(drive(0s, 0, 3), [fix_at(60s, 0), fix_at(62s, 1000, offset: 1000)])
+    == ["0000000011110000", bare, bare]
+}
+
+test "a gap in the truck's log leaves the gravel dry" {
+  expect counts_after(drive(0s, 0, 1) + drive(10s, 2, 3), drive(1m, 0, 3)) == [middle, bare, middle]
+}
+
+test "the map follows the clock, even backward" {
+  var layer = Layer.new(small_job, 3999)
+  layer.update(drive(0s, 0, 3), drive(60s, 0, 3), at(62s))
+  expect counts(layer) == [middle, middle, bare]
+  layer.update([], [], at(61s))
+  expect counts(layer) == [middle, bare, bare]
+}
+
+// A generated log. Its stations are in half meters, so that the model can walk it in such steps.
+type HalfMeters = Int where -1 <= it <= 7
+
+table Pause | time: Duration {
+  one       | 1s
+  two       | 2s
+  three     | 3s
+  dropout   | 4s
+  rest      | 15m
+}
+
+table Side | offset: Int {
+  center   | 0
+  left     | -700
+  right    | 1300
+}
+
+data Move { to: HalfMeters, after: Pause, side: Side }
+
+fn log_of(start: Duration, moves: [Move]) -> List<Fix> {
+  var elapsed = start
+  moves.map(move => {
+    elapsed += move.after.time
+    fix_at(elapsed, move.to * 500, move.side.offset)
+  })
+}
+
+// Follows one machine past one patch, and returns when it crossed it without passing `top_speed`,
+// which is in millimeters a second.
+fn model_crossings(log: [Fix], row: Int, lane: Int, reach: Int, top_speed: F64) -> List<Moment> {
+  var times = List<Moment>(), came_from: Int? = none, is_good = false
+  for index in 1..log.size {
+    (from, to) = (log[index - 1], log[index])
+    (along, across) = (to.place.station - from.place.station, to.place.offset - from.place.offset)
+    elapsed = to.time - from.time
+    if elapsed > 3s {
+      came_from = none
+      continue
+    }
+
+    is_slow = F64(along * along + across * across).sqrt() <= top_speed * elapsed.float_seconds()
+    is_good = is_good and is_slow
+    steps = max(along.abs() / 500, 1)
+    for step in 0..=steps {
+      station = from.place.station + along * step / steps
+      if station != row * 1000 and station != row * 1000 + 1000 { continue }
+      offset = from.place.offset + across * step / steps
+      is_under = offset - reach <= lane * 250 - 1875 < offset + reach
+      if came_from is some(other) and other != station and is_good and is_under {
+        times.push(from.time + elapsed * step / steps)
+      }
+
+      (came_from, is_good) = (station, is_under and is_slow)
+    }
+  }
+
+  times
+}
+
+fn model_counts(truck: [Fix], roller: [Fix]) -> List<Text> {
+  List.filled_by(3, row => {
+    digits = List.filled_by(16, lane => {
+      waterings = model_crossings(truck, row, lane, 2000, F64.infinity())
+      passes = model_crossings(roller, row, lane, 1000, 5000.0 / 3.6)
+      "{passes.count(pass => waterings.any(watered => 0s <= pass - watered <= 30m))}"
+    })
+
+    digits.join("")
+  })
+}
+
+test "the map matches a plain model, however the reports arrive" (
+  truck_moves: List<Move>,
+  roller_moves: List<Move>,
+  seed: u8,
+) {
+  // The truck begins with a full run, or few passes would be on damp gravel.
+  var truck = drive(0s, 0, 3) + log_of(20m, truck_moves), roller = log_of(0s, roller_moves)
+  expected = model_counts(truck, roller)
+  expect counts_after(truck, roller) == expected
+
+  // Now they arrive shuffled, a few at a time, and with repeats.
+  var rng = random.new(seed), layer = Layer.new(small_job, 3000)
+  rng.shuffle(edit truck)
+  rng.shuffle(edit roller)
+  for _ in 0..5 {
+    layer.update(
+      truck[..rng.below(truck.size + 1)],
+      roller[..rng.below(roller.size + 1)],
+      at(1000h),
+    )
+  }
+
+  layer.update(truck, roller, at(1000h))
+  expect counts(layer) == expected
+}
