@@ -1,5 +1,6 @@
 // A job that's open: its files, and the map that's been drawn from them.
 import io
+import ./camera { Camera }
 import ./job { Job }
 import ./layer { Layer }
 import ./position_log { PositionLog }
@@ -15,6 +16,7 @@ pub type App {
   pub readonly roller_log: PositionLog,
   pub readonly layer: Layer,
   pub readonly totals: Totals,
+  pub camera: Camera,
 }
 
 pub data CannotStart { message: LogLine }
@@ -36,6 +38,7 @@ pub fn App.open(take paths: Paths, now: Moment) -> App {
     roller_log: PositionLog.new(:roller),
     totals: Totals.new(layer),
     layer,
+    camera: Camera.new(),
   }
 
   app.refresh(now)

@@ -25,6 +25,7 @@ pub fn condition_of(patch: Patch, job: Job, now: Moment) -> Condition {
 // Rows or lanes, up to but not including `to`.
 pub data Span { from: Size, to: Size } where from < to
 
+pub fn Span.size(self) -> Size { @to - @from }
 pub fn Span.has(self, index: Int) -> Bool { @from <= index < @to }
 pub fn Span.overlaps(self, other: Span) -> Bool { @from < other.to and other.from < @to }
 

@@ -1,10 +1,12 @@
 // What the screen shows, and what each key does.
 import time
 import extra/term_ui as ui
-import extra/tui { Style }
+import extra/tui { Run, Style }
 import ./app { App }
+import ./job { patch_length }
 import ./layer { Layer }
 import ./position_log { PositionLog }
+import ./strip_map
 import ./track { Track }
 import ./wording
 
@@ -12,6 +14,8 @@ const refresh_interval = 500ms
 
 // A logger's clock may be this far ahead of the computer's without a warning.
 const clock_tolerance = 10s
+
+const keys: [(Str, Str)] = [("q", "quit"), ("←→", "scroll"), ("+-", "zoom"), ("f", "follow")]
 
 const warning = Style { color: :yellow, bold: true }
 
@@ -21,12 +25,14 @@ pub fn show(edit app: App, now: Moment) {
   if ui.every("refresh", refresh_interval) { app.refresh(now) }
 
   heading(app)
-  ui.spacer()
+  map(edit app)
+  ui.styled_text(strip_map.legend(), wraps: false)
+  ui.canvas(height: :fixed(1), (edit frame) => strip_map.draw_overview(edit frame, app.layer))
   machine_status("R Roller", app.roller_log, app.layer.roller, app.layer)
   machine_status("W Water ", app.truck_log, app.layer.truck, app.layer)
 
-  if ui.is_pressed(:char('q'), help: "quit") { ui.quit() }
-  ui.key_help()
+  if ui.is_pressed(:char('q')) { ui.quit() }
+  key_help()
 }
 
 fn heading(app: App) {
@@ -35,6 +41,31 @@ fn heading(app: App) {
     ui.label("{app.totals.percent_done()}% has {target}", style: Style { bold: true }, width: :fill)
     ui.label("{time.time_of_day(app.layer.now.round_down(1s))} UTC")
   })
+}
+
+fn map(edit app: App) {
+  ui.with_size((columns, _) => {
+    if columns <= strip_map.gutter { return }
+    row_count = app.layer.rows.size
+    roller_row = (app.layer.roller.latest()?.place.station else 0) / patch_length
+    window = app.camera.window(row_count, columns - strip_map.gutter, roller_row)
+    ui.canvas((edit frame) => strip_map.draw(edit frame, app.layer, window))
+
+    if ui.is_pressed(:left) { app.camera.scroll(window, -1) }
+    if ui.is_pressed(:right) { app.camera.scroll(window, 1) }
+    if ui.is_pressed(:char('+')) or ui.is_pressed(:char('=')) { app.camera.zoom_in() }
+    if ui.is_pressed(:char('-')) { app.camera.zoom_out(window, row_count) }
+    if ui.is_pressed(:char('f')) { app.camera.center = none }
+  })
+}
+
+// The library's line of help lists each key by itself, which wouldn't fit in 80 columns.
+fn key_help() {
+  runs = keys.flat_map(((key, action)) => [
+    Run { text: key, style: Style { bold: true } },
+    Run { text: " {action}  ", style: Style { dim: true } },
+  ])
+  ui.styled_text(runs, wraps: false)
 }
 
 // Says where a machine is, and whatever is wrong with its log.

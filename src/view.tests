@@ -55,3 +55,58 @@ test "a log that's missing or ahead of the clock is pointed out, and the map is 
   expect text.contains("can't read roller: no such file") and text.contains("4% has")
   expect text.contains("log is 60 min ahead of this clock")
 }
+
+const left_arrow = "\x1b[D"
+const right_arrow = "\x1b[C"
+
+test "the map shows passes, the gap, the fast run and the roller" {
+  var screen = Screen.new()
+  expect screen.press("").contains("      ╷0 m      ╷10 m     ╷20 m     ╷30 m")
+  expect screen.press("").contains(" 0.1L ##########11~~~~~111~~~~~~~~~~·····")
+  expect screen.press("").contains(" 0.1R xxxxxxxxR~~~~~~~~~~~~~~~~~~~~~·····")
+  expect screen.press("").contains(" Road ~~~~~~~~~~~~~~~~~~~·····")
+}
+
+test "the gravel dries on the screen while the logs are silent" {
+  var screen = Screen.new()
+  expect screen.wait(21m + 25500ms).contains(" 0.1L ##########11!!!!!111!!!!!~~~~~·····")
+  expect screen.wait(5m).contains(" 0.1L ##########11-----111-----!!!!!·····")
+  expect screen.press("").contains(" 0.1R xxxxxxxx-----------------!!!!!·····")
+}
+
+test "the map follows the roller, unless it has been scrolled" {
+  var screen = Screen.new()
+  expect not screen.press(right_arrow).contains("╷0 m")
+  expect screen.press(left_arrow).contains("╷0 m")
+  io.append_lines("roller", roller_text([fix_at(241s, 100_000)]))
+  expect not screen.wait(1s).contains("╷100 m")
+  expect screen.press("f").contains("╷100 m")
+}
+
+test "zooming out stops at the whole road, and doesn't paint over the gap" {
+  var screen = Screen.new()
+  expect screen.press("-----").contains(" 0.1L #####1~~~1~~~~~·····")
+  expect screen.press("+").contains(" 0.1L ##########11~")
+}
+
+table Keystroke | text: Str {
+  left          | left_arrow
+  right         | right_arrow
+  zoom_in       | "+"
+  zoom_out      | "-"
+  follow        | "f"
+}
+
+type Columns = Int where 0 <= it <= 130
+type Lines = Int where 0 <= it <= 30
+
+test "any keys work on a screen of any size" (
+  columns: Columns,
+  lines: Lines,
+  strokes: [Keystroke; 6],
+) {
+  run_as_written()
+  var screen = Screen.new()
+  screen.session.resize((columns, lines))
+  for stroke in strokes { _ = screen.press(stroke.text) }
+}

@@ -1,0 +1,124 @@
+// Draws the road as a strip. Its start is on the left, and its left edge is at the top.
+import extra/tui { Frame, Run, Style }
+import ./camera { Window }
+import ./job { Width, patch_length }
+import ./layer { Layer }
+import ./survey { Area, Condition, Reading, Span, worst_in }
+import ./track { Track }
+import ./wording
+
+// The columns that the offsets take, to the left of the map.
+pub const gutter = 6
+
+const columns_per_tick = 10
+
+// What needs attention is also reversed or underlined, for a screen with no color.
+table style_of(condition: Condition) -> Style {
+  :done      => Style { color: :black, background: :green }
+  :unwatered => Style { dim: true }
+  :damp      => Style { color: :white, background: :blue }
+  :dried     => Style { color: :white, background: :red, underline: true }
+  :drying    => Style { color: :yellow, background: :black, reverse: true }
+}
+
+table symbol_of(condition: Condition) -> Str {
+  :done      => "#"
+  :unwatered => "·"
+  :damp      => "~"
+  :dried     => "-"
+  :drying    => "!"
+}
+
+fn glyph(reading: Reading) -> Text {
+  if reading.condition is :done or not reading.is_swept { return symbol_of(reading.condition) }
+  match reading.passes {
+    0 => "x"
+    1..=9 => "{reading.passes}"
+    else => "+"
+  }
+}
+
+pub fn legend() -> List<Run> {
+  runs = [Condition.unwatered, :damp, :drying, :dried, :done].flat_map(condition => [
+    Run { text: symbol_of(condition), style: style_of(condition) },
+    Run { text: " {condition.label} " },
+  ])
+  runs + [Run { text: " 1-9 passes  x not counted" }]
+}
+
+// Splits a span into pieces of this size. The last may be shorter.
+fn pieces(whole: Span, size: Size) -> List<Span> {
+  List.filled_by(whole.size().ceil_div(size), index => {
+    Span { from: whole.from + index * size, to: min(whole.from + (index + 1) * size, whole.to) }
+  })
+}
+
+pub fn draw(edit frame: Frame, layer: Layer, window: Window) {
+  if frame.rows < 2 { return }
+  lane_count = layer.job.lane_count()
+  lines = pieces(Span { from: 0, to: lane_count }, lane_count.ceil_div(frame.rows - 1))
+  columns = pieces(window.rows, window.scale)
+
+  for x, rows in columns {
+    tick = "╷{rows.from} m"
+    if rows.from % (columns_per_tick * window.scale) == 0
+        and gutter + x + tick.char_count() <= frame.columns {
+      frame.put(gutter + x, 0, tick, Style {})
+    }
+  }
+
+  for y, lanes in lines {
+    frame.put(0, 1 + y, offset_label(middle_offset(layer, lanes)), Style { dim: true })
+    for x, rows in columns {
+      run = cell(layer, Area { rows, lanes })
+      frame.put(gutter + x, 1 + y, run.text, run.style)
+    }
+  }
+}
+
+fn middle_offset(layer: Layer, lanes: Span) -> Int {
+  (layer.job.lane_offset(lanes.from) + layer.job.lane_offset(lanes.to - 1)) / 2
+}
+
+fn offset_label(offset: Int) -> Text {
+  side = if offset < 0 { "L" } else if offset > 0 { "R" } else { " " }
+  "{wording.meters(offset.abs())}{side}".pad_start(gutter - 1)
+}
+
+fn cell(layer: Layer, area: Area) -> Run {
+  marker = Style { bold: true, reverse: true }
+  if is_over(layer.roller, layer.job.drum_width_m, layer, area) {
+    return Run { text: "R", style: marker }
+  }
+
+  if is_over(layer.truck, layer.job.spray_width_m, layer, area) {
+    return Run { text: "W", style: Style { ..marker, color: :cyan } }
+  }
+
+  reading = worst_in(layer, area)
+  Run { text: glyph(reading), style: style_of(reading.condition) }
+}
+
+// A machine whose log has gone silent isn't drawn, since it could be anywhere.
+fn is_over(track: Track, bar_width: Width, layer: Layer, area: Area) -> Bool {
+  track.latest() is some(fix)
+    and layer.now - fix.time <= layer.job.max_gap_time()
+    and area.rows.has(fix.place.station.floor_div(patch_length))
+    and (middle_offset(layer, area.lanes) - fix.place.offset).abs() <= bar_width.units / 2
+}
+
+// Draws the whole road on one line, so that trouble outside the window still shows.
+pub fn draw_overview(edit frame: Frame, layer: Layer) {
+  length = " {layer.rows.size} m"
+  width = frame.columns - gutter - length.size
+  frame.put(0, 0, " Road", Style { dim: true })
+  for x in 0..width {
+    from = x * layer.rows.size / width
+    rows = Span { from, to: max((x + 1) * layer.rows.size / width, from + 1) }
+    lanes = Span { from: 0, to: layer.job.lane_count() }
+    condition = worst_in(layer, Area { rows, lanes }).condition
+    frame.put(gutter + x, 0, symbol_of(condition), style_of(condition))
+  }
+
+  frame.put(gutter + width, 0, length, Style { dim: true })
+}
