@@ -1,13 +1,18 @@
 // A job that's open: its files, and the map that's been drawn from them.
 import io
+import ./advice { Strip }
 import ./camera { Camera }
 import ./job { Job }
 import ./layer { Layer }
 import ./position_log { PositionLog }
+import ./records
+import ./report
 import ./road { Road }
 import ./survey { Totals }
 
 pub data Paths { job: Path, truck_log: Path, roller_log: Path }
+
+pub type Notice = success(Text) | failure(Text)
 
 pub type App {
   paths: Paths,
@@ -16,7 +21,10 @@ pub type App {
   pub readonly roller_log: PositionLog,
   pub readonly layer: Layer,
   pub readonly totals: Totals,
+  pub readonly next_strip: Strip? = none,
   pub camera: Camera,
+  // What came of the last thing that the user asked for.
+  pub notice: Notice? = none,
 }
 
 pub data CannotStart { message: LogLine }
@@ -51,4 +59,11 @@ pub fn App.refresh(edit self, now: Moment) {
   roller_fixes = @roller_log.poll(@paths.roller_log, @road)
   @layer.update(truck_fixes, roller_fixes, now)
   @totals = Totals.new(@layer)
+  @next_strip = advice.next_strip(@layer)
+}
+
+// Saves a report of the logs as they are now, and returns its file's name.
+pub fn App.save_report(edit self, now: Moment) -> Text {
+  @refresh(now)
+  records.save_report(@paths.job, report.compose(@layer, @truck_log, @roller_log))
 }

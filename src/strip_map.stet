@@ -3,7 +3,7 @@ import extra/tui { Frame, Run, Style }
 import ./camera { Window }
 import ./job { Width, patch_length }
 import ./layer { Layer }
-import ./survey { Area, Condition, Reading, Span, worst_in }
+import ./survey { Area, Condition, Reading, Span, middle_offset, worst_in }
 import ./track { Track }
 import ./wording
 
@@ -11,6 +11,8 @@ import ./wording
 pub const gutter = 6
 
 const columns_per_tick = 10
+
+pub const suggestion_style = Style { color: :magenta, bold: true }
 
 // What needs attention is also reversed or underlined, for a screen with no color.
 table style_of(condition: Condition) -> Style {
@@ -31,11 +33,7 @@ table symbol_of(condition: Condition) -> Str {
 
 fn glyph(reading: Reading) -> Text {
   if reading.condition is :done or not reading.is_swept { return symbol_of(reading.condition) }
-  match reading.passes {
-    0 => "x"
-    1..=9 => "{reading.passes}"
-    else => "+"
-  }
+  wording.pass_symbol(reading.passes)
 }
 
 pub fn legend() -> List<Run> {
@@ -53,10 +51,12 @@ fn pieces(whole: Span, size: Size) -> List<Span> {
   })
 }
 
-pub fn draw(edit frame: Frame, layer: Layer, window: Window) {
-  if frame.rows < 2 { return }
+// Draws a ruler and the map. The suggested strip is marked to the left of it and below it.
+pub fn draw(edit frame: Frame, layer: Layer, window: Window, suggested: Area?) {
+  height = frame.rows - 2
+  if height < 1 { return }
   lane_count = layer.job.lane_count()
-  lines = pieces(Span { from: 0, to: lane_count }, lane_count.ceil_div(frame.rows - 1))
+  lines = pieces(Span { from: 0, to: lane_count }, lane_count.ceil_div(height))
   columns = pieces(window.rows, window.scale)
 
   for x, rows in columns {
@@ -68,16 +68,21 @@ pub fn draw(edit frame: Frame, layer: Layer, window: Window) {
   }
 
   for y, lanes in lines {
-    frame.put(0, 1 + y, offset_label(middle_offset(layer, lanes)), Style { dim: true })
+    frame.put(0, 1 + y, offset_label(middle_offset(layer.job, lanes)), Style { dim: true })
     for x, rows in columns {
       run = cell(layer, Area { rows, lanes })
       frame.put(gutter + x, 1 + y, run.text, run.style)
     }
   }
-}
 
-fn middle_offset(layer: Layer, lanes: Span) -> Int {
-  (layer.job.lane_offset(lanes.from) + layer.job.lane_offset(lanes.to - 1)) / 2
+  strip = suggested else return
+  for y, lanes in lines {
+    if lanes.overlaps(strip.lanes) { frame.put(gutter - 1, 1 + y, ">", suggestion_style) }
+  }
+
+  for x, rows in columns {
+    if rows.overlaps(strip.rows) { frame.put(gutter + x, 1 + lines.size, "^", suggestion_style) }
+  }
 }
 
 fn offset_label(offset: Int) -> Text {
@@ -104,7 +109,7 @@ fn is_over(track: Track, bar_width: Width, layer: Layer, area: Area) -> Bool {
   track.latest() is some(fix)
     and layer.now - fix.time <= layer.job.max_gap_time()
     and area.rows.has(fix.place.station.floor_div(patch_length))
-    and (middle_offset(layer, area.lanes) - fix.place.offset).abs() <= bar_width.units / 2
+    and (middle_offset(layer.job, area.lanes) - fix.place.offset).abs() <= bar_width.units / 2
 }
 
 // Draws the whole road on one line, so that trouble outside the window still shows.

@@ -29,6 +29,10 @@ pub fn Span.size(self) -> Size { @to - @from }
 pub fn Span.has(self, index: Int) -> Bool { @from <= index < @to }
 pub fn Span.overlaps(self, other: Span) -> Bool { @from < other.to and other.from < @to }
 
+pub fn middle_offset(job: Job, lanes: Span) -> Int {
+  (job.lane_offset(lanes.from) + job.lane_offset(lanes.to - 1)) / 2
+}
+
 pub data Area { rows: Span, lanes: Span }
 
 // `is_swept` says that the drum has been over it, whether or not that counted.

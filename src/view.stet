@@ -2,20 +2,29 @@
 import time
 import extra/term_ui as ui
 import extra/tui { Run, Style }
-import ./app { App }
+import ./app { App, Notice }
 import ./job { patch_length }
 import ./layer { Layer }
 import ./position_log { PositionLog }
 import ./strip_map
+import ./survey
 import ./track { Track }
 import ./wording
 
 const refresh_interval = 500ms
+const notice_time = 5s
 
 // A logger's clock may be this far ahead of the computer's without a warning.
 const clock_tolerance = 10s
 
-const keys: [(Str, Str)] = [("q", "quit"), ("←→", "scroll"), ("+-", "zoom"), ("f", "follow")]
+const keys: [(Str, Str)] = [
+  ("q", "quit"),
+  ("s", "save report"),
+  ("←→", "scroll"),
+  ("+-", "zoom"),
+  ("f", "follow"),
+  ("g", "strip"),
+]
 
 const warning = Style { color: :yellow, bold: true }
 
@@ -25,6 +34,8 @@ pub fn show(edit app: App, now: Moment) {
   if ui.every("refresh", refresh_interval) { app.refresh(now) }
 
   heading(app)
+  suggestion(app)
+  attention(app.totals)
   map(edit app)
   ui.styled_text(strip_map.legend(), wraps: false)
   ui.canvas(height: :fixed(1), (edit frame) => strip_map.draw_overview(edit frame, app.layer))
@@ -32,7 +43,28 @@ pub fn show(edit app: App, now: Moment) {
   machine_status("W Water ", app.truck_log, app.layer.truck, app.layer)
 
   if ui.is_pressed(:char('q')) { ui.quit() }
-  key_help()
+  if ui.is_pressed(:char('s')) { app.notice = save_report(edit app, now) }
+  bottom_line(edit app)
+}
+
+fn save_report(edit app: App, now: Moment) -> Notice {
+  name = app.save_report(now) catch e { return :failure("Not saved: {e}") }
+  :success("Saved records/{name}")
+}
+
+// A failure stays until it's dismissed, since the user may have looked away.
+fn bottom_line(edit app: App) {
+  match app.notice {
+    none => key_help()
+    some(:success(text)) => {
+      ui.label(text, style: Style { color: :green, bold: true })
+      if ui.after(text, notice_time) { app.notice = none }
+    }
+    some(:failure(text)) => {
+      ui.text("{text} (Esc to dismiss)", style: Style { color: :red, bold: true })
+      if ui.is_pressed(:escape) { app.notice = none }
+    }
+  }
 }
 
 fn heading(app: App) {
@@ -43,19 +75,47 @@ fn heading(app: App) {
   })
 }
 
+fn suggestion(app: App) {
+  text: Text = if app.next_strip is some(strip) {
+    side = wording.side(survey.middle_offset(app.layer.job, strip.area.lanes))
+    time_left = wording.period(strip.dries_at - app.layer.now)
+    "Roll next: {wording.stretch(strip.area.rows)}, {side}. It starts to dry out in {time_left}."
+  } else if app.totals.percent_done() == 100 {
+    "This layer is done."
+  } else {
+    "Nothing to roll until the truck has watered."
+  }
+
+  ui.label(text, style: strip_map.suggestion_style)
+}
+
+fn attention(totals: survey.Totals) {
+  var parts = List<Text>()
+  drying = totals.square_meters(:drying)
+  if drying > 0.0 { parts.push("Drying soon: {drying} m².") }
+  if totals.dried_rows is some(rows) {
+    parts.push("Water again: {totals.square_meters(:dried)} m² within {wording.stretch(rows)}.")
+  }
+
+  ui.label(parts.join(" "), style: warning)
+}
+
 fn map(edit app: App) {
   ui.with_size((columns, _) => {
     if columns <= strip_map.gutter { return }
     row_count = app.layer.rows.size
     roller_row = (app.layer.roller.latest()?.place.station else 0) / patch_length
     window = app.camera.window(row_count, columns - strip_map.gutter, roller_row)
-    ui.canvas((edit frame) => strip_map.draw(edit frame, app.layer, window))
+    ui.canvas((edit frame) => strip_map.draw(edit frame, app.layer, window, app.next_strip?.area))
 
     if ui.is_pressed(:left) { app.camera.scroll(window, -1) }
     if ui.is_pressed(:right) { app.camera.scroll(window, 1) }
     if ui.is_pressed(:char('+')) or ui.is_pressed(:char('=')) { app.camera.zoom_in() }
     if ui.is_pressed(:char('-')) { app.camera.zoom_out(window, row_count) }
     if ui.is_pressed(:char('f')) { app.camera.center = none }
+    if ui.is_pressed(:char('g')) and app.next_strip?.area.rows is some(rows) {
+      app.camera.center = rows.from + min(rows.size(), window.rows.size()) / 2
+    }
   })
 }
 

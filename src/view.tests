@@ -19,7 +19,7 @@ fn Screen.new(elapsed: Duration = 4m) -> Screen {
   left = drive(60s, 0, 12, -1000) + drive(77s, 17, 20, -1000) + drive(2m, 10, 0, -1000)
   io.save("roller", roller_text(left + [fix_at(238s, 0, 1000), fix_at(240s, 8000, 1000)]))
   paths = Paths { job: "job", truck_log: "truck", roller_log: "roller" }
-  Screen { app: App.open(paths, at(elapsed)), session: ui.Session.new((80, 24)), now: at(elapsed) }
+  Screen { app: App.open(paths, at(elapsed)), session: ui.Session.new((80, 26)), now: at(elapsed) }
 }
 
 fn Screen.frame(edit self) -> Frame {
@@ -56,6 +56,7 @@ test "a log that's missing or ahead of the clock is pointed out, and the map is 
   expect text.contains("log is 60 min ahead of this clock")
 }
 
+const escape = "\x1b"
 const left_arrow = "\x1b[D"
 const right_arrow = "\x1b[C"
 
@@ -63,14 +64,20 @@ test "the map shows passes, the gap, the fast run and the roller" {
   var screen = Screen.new()
   expect screen.press("").contains("      ╷0 m      ╷10 m     ╷20 m     ╷30 m")
   expect screen.press("").contains(" 0.1L ##########11~~~~~111~~~~~~~~~~·····")
-  expect screen.press("").contains(" 0.1R xxxxxxxxR~~~~~~~~~~~~~~~~~~~~~·····")
+  expect screen.press("").contains(" 0.1R>xxxxxxxxR~~~~~~~~~~~~~~~~~~~~~·····")
   expect screen.press("").contains(" Road ~~~~~~~~~~~~~~~~~~~·····")
+}
+
+test "on a shorter screen, lanes share a line" {
+  var screen = Screen.new()
+  screen.session.resize((80, 11))
+  expect screen.press("").contains(" 0.0 >xxxxxxxxR~~~~~~~~~~~~~~~~~~~~~·····")
 }
 
 test "the gravel dries on the screen while the logs are silent" {
   var screen = Screen.new()
   expect screen.wait(21m + 25500ms).contains(" 0.1L ##########11!!!!!111!!!!!~~~~~·····")
-  expect screen.wait(5m).contains(" 0.1L ##########11-----111-----!!!!!·····")
+  expect screen.wait(5m).contains(" 0.1L>##########11-----111-----!!!!!·····")
   expect screen.press("").contains(" 0.1R xxxxxxxx-----------------!!!!!·····")
 }
 
@@ -89,12 +96,47 @@ test "zooming out stops at the whole road, and doesn't paint over the gap" {
   expect screen.press("+").contains(" 0.1L ##########11~")
 }
 
+test "the next strip is named and marked, until there's nothing damp to roll" {
+  var screen = Screen.new()
+  text = screen.press("")
+  expect text.contains("Roll next: 0-30 m, 1.0 m right. It starts to dry out in 26 min.")
+  expect text.contains("0.1L #") and text.contains("0.1R>x") and text.count("^") == 30
+  expect screen.wait(26m + 10500ms)
+    .contains("Drying soon: 80 m². Water again: 20 m² within 0-10 m.")
+  expect screen.wait(1m).contains("Nothing to roll until the truck has watered.")
+}
+
+test "g goes to the next strip" {
+  var screen = Screen.new()
+  expect not screen.press(right_arrow.repeat(3)).contains("^")
+  expect screen.press("g").count("^") == 30
+}
+
+test "s saves a report of the latest logs, and keeps the earlier ones" {
+  var screen = Screen.new()
+  expect screen.press("s").contains("Saved records/report-1.txt")
+  io.append_lines("roller", roller_text(drive(3m, 10, 30, -1000)))
+  expect screen.press("s").contains("Saved records/report-2.txt")
+  expect io.read_text("job/records/report-1.txt").contains("done: 20 m²")
+  expect io.read_text("job/records/report-2.txt").contains("done: 30 m²")
+  expect screen.wait(notice_time).contains("q quit")
+}
+
+test "a report that can't be saved says so until it's dismissed" {
+  var screen = Screen.new()
+  Fs.free_bytes = 0
+  expect screen.press("s").contains("Not saved")
+  expect screen.wait(1m).contains("Not saved")
+  expect screen.press(escape).contains("q quit")
+}
+
 table Keystroke | text: Str {
   left          | left_arrow
   right         | right_arrow
   zoom_in       | "+"
   zoom_out      | "-"
   follow        | "f"
+  strip         | "g"
 }
 
 type Columns = Int where 0 <= it <= 130

@@ -1,4 +1,4 @@
-// How distances and times are written for the crew.
+// How distances, times and counts are written for the crew.
 import ./survey { Span }
 
 pub fn meters(millimeters: Int) -> Text { (F64(millimeters) / 1000.0).to_fixed(1) }
@@ -22,5 +22,15 @@ pub fn period(time: Duration) -> Text {
   }
 }
 
+// One character for the counted passes of ground that has been rolled.
+pub fn pass_symbol(counted: Size) -> Text {
+  match counted {
+    0 => "x"
+    1..=9 => "{counted}"
+    else => "+"
+  }
+}
+
+expect [0, 9, 10].map(count => pass_symbol(count)) == ["x", "9", "+"]
 expect side(-1260) == "1.3 m left" and side(2000) == "2.0 m right" and side(-40) == "on center"
 expect period(119s) == "119 s" and period(179s) == "2 min" and period(26h) == "26 h"

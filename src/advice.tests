@@ -1,0 +1,45 @@
+import ./helpers { at, drive, small_job }
+import ./job { Job, Measure }
+import ./survey { Totals, middle_offset }
+
+fn area(rows: (Size, Size), lanes: (Size, Size)) -> Area {
+  Area { rows: Span { from: rows.0, to: rows.1 }, lanes: Span { from: lanes.0, to: lanes.1 } }
+}
+
+test "the strip that dries first comes before a larger one, until it has dried" {
+  var layer = Layer.new(small_job, 40_000)
+  expect next_strip(layer) is none
+  layer.update(drive(0s, 35, 30, offset: 2000) + drive(10m, 0, 20), [], at(11m))
+  expect next_strip(layer) == Strip { area: area((30, 35), (8, 16)), dries_at: at(30m + 1s) }
+  layer.update([], [], at(31m))
+  expect next_strip(layer) == Strip { area: area((0, 20), (0, 8)), dries_at: at(40m + 1s) }
+  layer.update([], [], at(41m))
+  expect next_strip(layer) is none
+}
+
+test "the strip keeps off what's done" {
+  var layer = Layer.new(small_job, 10_000)
+  layer.update(drive(0s, 0, 10), drive(1m, 0, 10, -2000) + drive(2m, 10, 0, -2000), at(3m))
+  expect next_strip(layer)?.area == area((0, 10), (4, 12))
+}
+
+type Centimeters = Int where 50 <= it <= 800
+
+test "a roller that does as it's told finishes the layer" (road: Centimeters, drum: Centimeters) {
+  settings = Job {
+    ..small_job,
+    road_width_m: Measure.units(road * 10),
+    drum_width_m: Measure.units(drum * 10),
+    spray_width_m: 9,
+  }
+
+  var layer = Layer.new(settings, 5000), elapsed = 10s
+  layer.update(drive(0s, 0, 5), [], at(elapsed))
+  while next_strip(layer)?.area is some(strip) {
+    run = drive(elapsed, strip.rows.from, strip.rows.to, middle_offset(settings, strip.lanes))
+    elapsed += 10s
+    layer.update([], run, at(elapsed))
+  }
+
+  expect Totals.new(layer).percent_done() == 100
+}
