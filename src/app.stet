@@ -16,7 +16,9 @@ pub type Notice = success(Text) | failure(Text)
 
 pub type App {
   paths: Paths,
+  lock: io.Lock,
   road: Road,
+  layer_starts: List<Moment>,
   pub readonly truck_log: PositionLog,
   pub readonly roller_log: PositionLog,
   pub readonly layer: Layer,
@@ -25,6 +27,7 @@ pub type App {
   pub camera: Camera,
   // What came of the last thing that the user asked for.
   pub notice: Notice? = none,
+  pub is_confirming_layer: Bool = false,
 }
 
 pub data CannotStart { message: LogLine }
@@ -38,10 +41,24 @@ pub fn App.open(take paths: Paths, now: Moment) -> App {
     fail CannotStart { message: "can't use road.csv: {e}" }
   }
 
-  layer = Layer.new(settings, center_line.length)
+  lock = records.lock(paths.job) catch e {
+    if e.reason is :busy {
+      fail CannotStart { message: "this job is open on another screen" }
+    }
+
+    fail CannotStart { message: "can't keep records: {e}" }
+  }
+
+  layer_starts = records.load_layer_starts(paths.job) catch e {
+    fail CannotStart { message: "can't use records/layers.json: {e}" }
+  }
+
+  layer = Layer.new(settings, center_line.length, layer_starts)
   var app = App {
     paths,
+    lock,
     road: center_line,
+    layer_starts,
     truck_log: PositionLog.new(:truck),
     roller_log: PositionLog.new(:roller),
     totals: Totals.new(layer),
@@ -65,5 +82,29 @@ pub fn App.refresh(edit self, now: Moment) {
 // Saves a report of the logs as they are now, and returns its file's name.
 pub fn App.save_report(edit self, now: Moment) -> Text {
   @refresh(now)
-  records.save_report(@paths.job, report.compose(@layer, @truck_log, @roller_log))
+  records.save_report(@paths.job, @layer.number, report.compose(@layer, @truck_log, @roller_log))
+}
+
+pub data ClockIsBehind {}
+
+pub ClockIsBehind is Shown {
+  fn text(self) -> LogLine { "this computer's clock is behind the start of the layer" }
+}
+
+// Saves this layer's report and begins the next. Returns the name of the report's file.
+pub fn App.begin_layer(edit self, now: Moment) -> Text {
+  // A layer is never left behind, on the disk or on the screen, until its report is saved.
+  claim before records.save_layer_starts(_, _) { io.save_new returned _ }
+  claim before Layer.new(_, _, _) { records.save_layer_starts returned _ }
+
+  // An earlier start would hand this layer's passes to the next.
+  if not @layer.has_begun(now) { fail ClockIsBehind {} }
+
+  report_name = @save_report(now)
+  starts = @layer_starts + [now]
+  records.save_layer_starts(@paths.job, starts)
+  @layer = Layer.new(@layer.job, @road.length, starts)
+  @layer_starts = starts
+  @refresh(now)
+  report_name
 }

@@ -6,6 +6,9 @@ import ./track { Track }
 
 pub type Layer {
   pub readonly job: Job,
+  pub readonly number: Int,
+  // The first layer has no start, and takes the logs from their beginning.
+  pub readonly start: Moment?,
   pub readonly now: Moment = Moment.epoch(),
   pub readonly truck: Track,
   pub readonly roller: Track,
@@ -13,16 +16,32 @@ pub type Layer {
   pub readonly rows: List<List<Patch>>,
 }
 
-// `road_length` is in millimeters.
-pub fn Layer.new(job: Job, road_length: Size) -> Layer {
+// `road_length` is in millimeters. `starts` says when each layer after the first began, up to this
+// one.
+pub fn Layer.new(job: Job, road_length: Size, starts: [Moment] = []) -> Layer {
+  claim result.rows.all(
+    row => row.all(patch => patch.passes.is_empty() and patch.spells.is_empty())
+  )
+
   rows = List.filled(road_length / patch_length, List.filled(job.lane_count(), Patch.new()))
-  Layer { job, truck: Track.new(), roller: Track.new(), rows }
+  Layer {
+    job,
+    number: starts.size + 1,
+    start: starts.last(),
+    truck: Track.new(),
+    roller: Track.new(),
+    rows,
+  }
 }
 
-// Takes in new reports, and paints the map up to `now`.
+pub fn Layer.has_begun(self, time: Moment) -> Bool {
+  if @start is some(start) { start < time } else { true }
+}
+
+// Takes in new reports, apart from those of earlier layers, and paints the map up to `now`.
 pub fn Layer.update(edit self, truck_fixes: [Fix], roller_fixes: [Fix], now: Moment) {
-  is_truck_late = @truck.add(truck_fixes)
-  is_roller_late = @roller.add(roller_fixes)
+  is_truck_late = @truck.add(truck_fixes.filter(fix => @has_begun(fix.time)))
+  is_roller_late = @roller.add(roller_fixes.filter(fix => @has_begun(fix.time)))
 
   // A late report changes a path that's already painted, and so does a clock that was set back.
   if is_truck_late or is_roller_late or now < @now { @wipe() }

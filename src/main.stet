@@ -36,7 +36,7 @@ fn run_on_screen(edit app: App) -> ui.Ending {
   ending
 }
 
-fn main() -> u8 {
+pub fn main() -> u8 {
   options = cli.read<Options>("passmap") catch e { return cli.report(e) }
   folder = options.job.path()
   paths = Paths {

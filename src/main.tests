@@ -64,3 +64,9 @@ test "the logs can be outside the job's folder" {
   expect Stdout.out.contains("Water   can't read water.csv")
   expect Stdout.out.contains("Roller  can't read drum.csv")
 }
+
+test "a damaged list of layers isn't taken for layer 1" {
+  io.make_folders("job/records")
+  io.save("job/records/layers.json", "[")
+  expect main() == 1 and Log.lines.any(line => line.contains("can't use records/layers.json"))
+}

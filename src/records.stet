@@ -1,15 +1,38 @@
 // What the program saves, in the folder JOB/records.
 import io
+import json { Json }
+
+// Keeps a second screen off the job, since it wouldn't know when this one began a layer.
+pub fn lock(job_folder: Path) -> io.Lock {
+  io.make_folders("{job_folder}/records")
+  io.lock("{job_folder}/records/", 0s)
+}
+
+// When each layer after the first began. All else about a layer is worked out from the logs.
+data Layers { starts: List<Moment> }
+Layers is Json { is_saved = true }
+
+pub fn load_layer_starts(job_folder: Path) -> List<Moment> {
+  saved = io.read("{job_folder}/records/layers.json") catch io.Error { reason: :missing, .. } {
+    return []
+  }
+
+  json.decode_saved<Layers>(saved).starts
+}
+
+pub fn save_layer_starts(job_folder: Path, starts: [Moment]) {
+  io.save("{job_folder}/records/layers.json", json.encode(Layers { starts }))
+}
 
 // Saves a report under the first name that's free, and returns that name.
-pub fn save_report(job_folder: Path, text: Str) -> Text {
+pub fn save_report(job_folder: Path, layer_number: Int, text: Str) -> Text {
   claim if succeeds { io.save_new returned _ }
 
   io.make_folders("{job_folder}/records")
   var number = 0
   loop {
     number += 1
-    name = "report-{number}.txt"
+    name = "layer-{layer_number}-report-{number}.txt"
     io.save_new("{job_folder}/records/{name}", text) catch io.Error { reason: :exists, .. } {
       continue
     }

@@ -9,8 +9,9 @@ import ./track { Track }
 import ./wording
 
 pub fn compose(layer: Layer, truck_log: PositionLog, roller_log: PositionLog) -> Text {
+  start = layer.start.map(moment => timestamp(moment)) else "the start of the logs"
   sections: List<List<Text>> = [
-    ["Coverage report", "Made at {timestamp(layer.now)}"],
+    ["Coverage report for layer {layer.number}", "From {start} to {timestamp(layer.now)}"],
     settings(layer.job),
     coverage(layer),
     ["Logs", log_summary(roller_log, layer.roller), log_summary(truck_log, layer.truck)],

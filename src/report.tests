@@ -8,8 +8,8 @@ test "a report gives the settings, the totals and every patch" {
   layer.update(drive(0s, 0, 6), roller, at(12m))
 
   expect compose(layer, PositionLog.new(:truck), PositionLog.new(:roller)) == """
-    Coverage report
-      Made at 1970-01-01T00:12:00Z
+    Coverage report for layer 1
+      From the start of the logs to 1970-01-01T00:12:00Z
 
     Settings
       Road width: 4 m

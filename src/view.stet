@@ -19,6 +19,7 @@ const clock_tolerance = 10s
 
 const keys: [(Str, Str)] = [
   ("q", "quit"),
+  ("n", "new layer"),
   ("s", "save report"),
   ("←→", "scroll"),
   ("+-", "zoom"),
@@ -44,7 +45,33 @@ pub fn show(edit app: App, now: Moment) {
 
   if ui.is_pressed(:char('q')) { ui.quit() }
   if ui.is_pressed(:char('s')) { app.notice = save_report(edit app, now) }
+  if ui.is_pressed(:char('n')) { app.is_confirming_layer = true }
   bottom_line(edit app)
+  if app.is_confirming_layer { confirm_layer(edit app, now) }
+}
+
+fn confirm_layer(edit app: App, now: Moment) {
+  number = app.layer.number
+  ui.dialog("layer", "Begin layer {number + 1}?", gap: 1, () => {
+    ui.text(
+      "Layer {number} is {app.totals.percent_done()}% done. This saves its report and clears the map."
+    )
+    if ui.is_pressed(:char('y'), help: "begin") {
+      app.is_confirming_layer = false
+      app.notice = begin_layer(edit app, now)
+    }
+
+    if ui.is_pressed(:escape, help: "cancel") or ui.is_pressed(:char('n')) {
+      app.is_confirming_layer = false
+    }
+
+    ui.key_help()
+  })
+}
+
+fn begin_layer(edit app: App, now: Moment) -> Notice {
+  name = app.begin_layer(now) catch e { return :failure("No new layer: {e}") }
+  :success("Began layer {app.layer.number}, and saved records/{name}")
 }
 
 fn save_report(edit app: App, now: Moment) -> Notice {
@@ -70,7 +97,11 @@ fn bottom_line(edit app: App) {
 fn heading(app: App) {
   target = app.layer.job.target_passes.with_noun("pass", "passes")
   ui.row(gap: 1, () => {
-    ui.label("{app.totals.percent_done()}% has {target}", style: Style { bold: true }, width: :fill)
+    ui.label(
+      "Layer {app.layer.number} · {app.totals.percent_done()}% has {target}",
+      style: Style { bold: true },
+      width: :fill,
+    )
     ui.label("{time.time_of_day(app.layer.now.round_down(1s))} UTC")
   })
 }

@@ -114,11 +114,11 @@ test "g goes to the next strip" {
 
 test "s saves a report of the latest logs, and keeps the earlier ones" {
   var screen = Screen.new()
-  expect screen.press("s").contains("Saved records/report-1.txt")
+  expect screen.press("s").contains("Saved records/layer-1-report-1.txt")
   io.append_lines("roller", roller_text(drive(3m, 10, 30, -1000)))
-  expect screen.press("s").contains("Saved records/report-2.txt")
-  expect io.read_text("job/records/report-1.txt").contains("done: 20 m²")
-  expect io.read_text("job/records/report-2.txt").contains("done: 30 m²")
+  expect screen.press("s").contains("Saved records/layer-1-report-2.txt")
+  expect io.read_text("job/records/layer-1-report-1.txt").contains("done: 20 m²")
+  expect io.read_text("job/records/layer-1-report-2.txt").contains("done: 30 m²")
   expect screen.wait(notice_time).contains("q quit")
 }
 
@@ -128,6 +128,35 @@ test "a report that can't be saved says so until it's dismissed" {
   expect screen.press("s").contains("Not saved")
   expect screen.wait(1m).contains("Not saved")
   expect screen.press(escape).contains("q quit")
+}
+
+test "a new layer begins only after y, with no passes and no water" {
+  var screen = Screen.new()
+  expect screen.press("n").contains("Begin layer 2?")
+  expect not screen.press(each(escape, "n")).contains("Begin layer 2?")
+  expect screen.press("y").contains("Layer 1 · 4%")
+  expect screen.press("ny").contains("Layer 2 · 0%")
+  expect io.read_text("job/records/layer-1-report-1.txt").contains("done: 20 m²")
+
+  // The truck's run belongs to layer 1, and has only arrived late.
+  io.append_lines("truck", truck_text(drive(3m, 0, 30)))
+  io.append_lines("roller", roller_text(drive(5m, 0, 5)))
+  expect screen.wait(2m).contains(" 0.1L xxxxx·······")
+}
+
+test "the layer carries on if its report or the new start can't be saved" {
+  var screen = Screen.new()
+  if each(true, false) { Fs.free_bytes = 0 } else { io.make_folders("job/records/layers.json") }
+  text = screen.press("ny")
+  expect text.contains("No new layer") and text.contains("Layer 1 · 4%")
+}
+
+test "a layer can't begin before the one under it" {
+  var screen = Screen.new()
+  _ = screen.press("ny")
+  screen.now -= 3m
+  text = screen.press("ny")
+  expect text.contains("clock is behind") and text.contains("Layer 2")
 }
 
 table Keystroke | text: Str {

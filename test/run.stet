@@ -52,8 +52,10 @@ fn main() {
   wait_for(terminal, edit screen, "50% has 1 pass")
   terminal.add("s".bytes)
   wait_for(terminal, edit screen, "Saved")
-  report = io.read_text("job/records/report-1.txt")
+  report = io.read_text("job/records/layer-1-report-1.txt")
   if not report.contains("....11111111....  0-11 m") { panic("the report is wrong: {report}") }
+  terminal.add("ny".bytes)
+  wait_for(terminal, edit screen, "Layer 2 · 0%")
   terminal.add("q".bytes)
 
   // Read to the end, since it can't end while the terminal's buffer is full.
