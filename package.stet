@@ -5,3 +5,6 @@ limits src/main.stet
   may run nothing
   may read $1, $--truck, $--roller
   may edit $1/records
+
+limits src/demo/main.stet
+  may edit $1
