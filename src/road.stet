@@ -90,8 +90,7 @@ pub fn Road.point(self, position: Position) -> Point { @projection.point(positio
 // Measures from the nearest part of the center line. The line carries straight on past both ends,
 // so that a machine can run off the end to turn.
 pub fn Road.place(self, point: Point) -> Place {
-  index = @segments.find_min_by(segment => segment.distance_squared(point))
-    else panic("a road has a segment")
+  index = find_nearest(@segments, point)
   nearest = @segments[index]
   relative = point - nearest.start
   along = relative.dot(nearest.direction)
@@ -107,6 +106,31 @@ pub fn Road.place(self, point: Point) -> Place {
     station: to_millimeters(nearest.station + along),
     offset: to_millimeters(relative.cross(nearest.direction)),
   }
+}
+
+const group_size = 32
+
+// Returns the index of the nearest segment. No part of a group of segments is further from the
+// group's start than its length, so most groups can be passed over.
+fn find_nearest(segments: [Segment], point: Point) -> Size {
+  var best: Size = 0, best_squared = F64.infinity()
+  for first in 0..segments.size by group_size {
+    squared = (point - segments[first].start).length_squared()
+    if squared < best_squared { (best, best_squared) = (first, squared) }
+  }
+
+  distance_to_beat = best_squared.sqrt()
+  for first in 0..segments.size by group_size {
+    end = min(first + group_size, segments.size)
+    length = segments[end - 1].station + segments[end - 1].length - segments[first].station
+    if (point - segments[first].start).length() - length > distance_to_beat { continue }
+    for index in first..end {
+      squared = segments[index].distance_squared(point)
+      if squared < best_squared { (best, best_squared) = (index, squared) }
+    }
+  }
+
+  best
 }
 
 // The point is nearest to the corner itself. At a sharp one, it takes both segments to tell which

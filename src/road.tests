@@ -1,3 +1,5 @@
+import random
+
 // On the equator, a degree is 111,319.49 m of longitude or 110,574.28 m of latitude.
 fn at(east: F64, north: F64) -> Position {
   Position { latitude: north / 110_574.28, longitude: east / 111_319.49 }
@@ -51,4 +53,23 @@ test "any position on Earth has a place, no further off than it is from the star
   road = Road.new([at(0.0, 0.0), at(0.0, 100.0), at(50.0, 100.0)])
   point = road.point(position)
   expect road.place(point).offset.abs() <= to_millimeters(point.length())
+}
+
+test "the nearest segment of a winding road is as near as a plain search finds" (
+  seed: u8,
+  east: i8,
+  north: i8,
+) {
+  var rng = random.new(seed), corner = vec2(0.0, 0.0), heading = 0.0
+  road = Road.new(List.filled_by(200, _ => {
+    heading += rng.float() - 0.4
+    corner += vec2(heading.sin(), heading.cos()) * (4.0 * rng.float())
+    at(corner.x, corner.y)
+  }))
+
+  point = vec2(F64(east), F64(north))
+  found = road.segments[find_nearest(road.segments, point)].distance_squared(point)
+
+  // Two segments that share a corner may round the distance to it differently.
+  expect road.segments.all(segment => found <= segment.distance_squared(point) + 1e-6)
 }
