@@ -113,15 +113,14 @@ fn is_over(track: Track, bar_width: Width, layer: Layer, area: Area) -> Bool {
 }
 
 // Draws the whole road on one line, so that trouble outside the window still shows.
-pub fn draw_overview(edit frame: Frame, layer: Layer) {
-  length = " {layer.rows.size} m"
+pub fn draw_overview(edit frame: Frame, rows: [Condition]) {
+  length = " {rows.size} m"
   width = frame.columns - gutter - length.size
   frame.put(0, 0, " Road", Style { dim: true })
   for x in 0..width {
-    from = x * layer.rows.size / width
-    rows = Span { from, to: max((x + 1) * layer.rows.size / width, from + 1) }
-    lanes = Span { from: 0, to: layer.job.lane_count() }
-    condition = worst_in(layer, Area { rows, lanes }).condition
+    from = x * rows.size / width
+    to = max((x + 1) * rows.size / width, from + 1)
+    condition = rows[from..to].max_by(row => row.urgency) else panic("a column has a row")
     frame.put(gutter + x, 0, symbol_of(condition), style_of(condition))
   }
 

@@ -12,6 +12,10 @@ pub table Condition | urgency: Int | label: Str {
   drying            | 4            | "drying"
 }
 
+pub fn Condition.or_worse(self, other: Condition) -> Condition {
+  if other.urgency > @urgency { other } else { self }
+}
+
 pub fn condition_of(patch: Patch, job: Job, now: Moment) -> Condition {
   claim (result is :done) == (patch.counted >= job.target_passes)
   claim (result is :damp | :drying)
@@ -51,8 +55,7 @@ pub fn worst_in(layer: Layer, area: Area) -> Reading {
   var worst = Reading { condition: :done, passes: Size.largest(), is_swept: true }
   for row in layer.rows[area.rows.from..area.rows.to] {
     for patch in row[area.lanes.from..area.lanes.to] {
-      condition = condition_of(patch, layer.job, layer.now)
-      if condition.urgency > worst.condition.urgency { worst.condition = condition }
+      worst.condition = worst.condition.or_worse(condition_of(patch, layer.job, layer.now))
       worst.passes = min(worst.passes, patch.counted)
       if patch.passes.is_empty() { worst.is_swept = false }
     }
@@ -63,6 +66,7 @@ pub fn worst_in(layer: Layer, area: Area) -> Reading {
 
 pub type Totals {
   patches: [Int; 5] = [0; 5],
+  pub readonly worst_by_row: List<Condition> = [],
   // From the first row with a patch that has dried out to the last.
   pub readonly dried_rows: Span? = none,
 }
@@ -70,13 +74,17 @@ pub type Totals {
 pub fn Totals.new(layer: Layer) -> Totals {
   var totals = Totals {}
   for index, row in layer.rows {
+    var worst = Condition.done
     for patch in row {
       condition = condition_of(patch, layer.job, layer.now)
+      worst = worst.or_worse(condition)
       totals.patches[Int(condition)] += 1
       if condition is :dried {
         totals.dried_rows = Span { from: totals.dried_rows?.from else index, to: index + 1 }
       }
     }
+
+    totals.worst_by_row.push(worst)
   }
 
   totals

@@ -33,5 +33,6 @@ test "the totals cover the whole road, and what's done stays done when it dries"
   expect Condition.all.map(condition => totals.square_meters(condition))
     == [4.0, 4.0, 0.0, 8.0, 0.0]
   expect totals.percent_done() == 25 and totals.dried_rows == Span { from: 0, to: 3 }
+  expect totals.worst_by_row == [:dried, :dried, :dried, :unwatered]
   expect Totals.new(layer_at(3m)).dried_rows is none
 }

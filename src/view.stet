@@ -39,7 +39,10 @@ pub fn show(edit app: App, now: Moment) {
   attention(app.totals)
   map(edit app)
   ui.styled_text(strip_map.legend(), wraps: false)
-  ui.canvas(height: :fixed(1), (edit frame) => strip_map.draw_overview(edit frame, app.layer))
+  ui.canvas(
+    height: :fixed(1),
+    (edit frame) => strip_map.draw_overview(edit frame, app.totals.worst_by_row),
+  )
   machine_status("R Roller", app.roller_log, app.layer.roller, app.layer)
   machine_status("W Water ", app.truck_log, app.layer.truck, app.layer)
 
