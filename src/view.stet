@@ -114,6 +114,8 @@ fn suggestion(app: App) {
     side = wording.side(survey.middle_offset(app.layer.job, strip.area.lanes))
     time_left = wording.period(strip.dries_at - app.layer.now)
     "Roll next: {wording.stretch(strip.area.rows)}, {side}. It starts to dry out in {time_left}."
+  } else if app.layer.start is some(start) and start > app.layer.now {
+    "Check this computer's clock: the layer doesn't begin for {wording.period(start - app.layer.now)}."
   } else if app.totals.percent_done() == 100 {
     "This layer is done."
   } else {

@@ -157,6 +157,7 @@ test "a layer can't begin before the one under it" {
   screen.now -= 3m
   text = screen.press("ny")
   expect text.contains("clock is behind") and text.contains("Layer 2")
+  expect screen.wait(1m).contains("the layer doesn't begin for 2 min")
 }
 
 table Keystroke | text: Str {
