@@ -2,7 +2,7 @@
 
 ## Open questions
 - **What do the machines' loggers write?** The spec names no format. The program reads CSV with a time, a latitude and a longitude, and for the truck whether the spray is on.
-- **Where are the antennas?** A position is taken as the middle of the drum or of the spray bar. There's no correction for an antenna that's mounted elsewhere.
+- **Where are the antennas, and how good are they?** A position is taken as the middle of the drum or of the spray bar, with no correction for an antenna that's mounted elsewhere. It has to be good to about 10 cm. A parked roller whose position drifts by a meter or more would look as if it were rolling.
 - **What are the crew's limits?** The spec gives no numbers, so each job sets its own. The defaults (6 passes, 5 km/h, 30 minutes to dry, a gap at over 3 s or 15 m) are guesses for an engineer to confirm.
 - **Does gravel arrive damp?** It's taken as dry until the truck has watered it in this layer.
 
@@ -14,3 +14,20 @@
 5. Ground that's short of passes is never shown as done, however far the map is zoomed out.
 6. While any damp patch is short of passes, a strip is suggested, and it takes in the one that dries first.
 7. A new layer starts bare, and only once the old layer's report is saved. No report is ever overwritten.
+
+## Other rules
+- A patch is 1 m long and 0.25 m wide. A last piece of road that's under 1 m isn't mapped.
+- A road is at most 50 km long, since the ground is treated as flat. A width is 0.5 to 50 m.
+- The drum and the spray bar are taken as square to the road. One crosses a patch by going in at one end and out at the other, covering the patch's middle at both. So the meter in which a roller turns back gets no pass, and driving straight across the road paints nothing.
+- A pass or a watering is timed when the bar leaves the patch. Exactly at the speed limit, the drying limit or a gap's limit is allowed.
+- Speed is measured over the ground, across one report's step or as many as fit in a second. Speeding over any part of a patch spoils that pass.
+- The truck waters between two reports only if the spray is on in both. Watering again restarts the drying time, and keeps the passes that have counted.
+- A cell that stands for several patches shows their fewest passes, and their most urgent state: drying, dried out, damp, not watered, and then done.
+- A log's line is read once it ends in a newline. One that can't be read is skipped and counted, and the reports on either side are joined unless they make a gap.
+- Of two reports from one machine with the same time, the first to be read is kept. That's the one exception to rule 4.
+- Drying and new layers go by the computer's clock. A report that's dated ahead of it waits for its time, with a warning if that's over 10 s away.
+- A machine whose log has gone silent isn't drawn on the map.
+- A log that's replaced or cut short loses nothing from the screen, but a restart has only what the file holds.
+- Reports from before a layer began are ignored, even if they arrive late, and so they're missing from the old layer's report too. To reopen that layer, quit and remove the last time from JOB/records/layers.json.
+- The settings and the road are read at the start, and apply to the whole of the current layer.
+- Only one screen can have a job open at a time.
