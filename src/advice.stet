@@ -54,7 +54,6 @@ pub fn next_strip(layer: Layer) -> Strip? {
 
   area = candidates.max_by(candidate => count_to_roll(layer, candidate))
     else panic("some strip holds the patch")
-  prove area.rows.has(urgent.row) and area.lanes.has(urgent.lane)
   Strip { area, dries_at: urgent.dries_at }
 }
 

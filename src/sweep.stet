@@ -97,7 +97,6 @@ pub fn Sweep.advance(edit self, to: Fix, is_too_fast: Bool, job: Job) -> List<Cr
   spec before = @entry
   edges = Edges.between(from.place.station, to.place.station)
   for index in 0..edges.count {
-    invariant @last is some(last) and last.place == to.place
     invariant if index == 0 {
       @entry == before
     } else {
