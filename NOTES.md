@@ -1,10 +1,7 @@
 # Notes
 
 ## Open questions
-- **What do the machines' loggers write?** The spec names no format. The program reads CSV with a time, a latitude and a longitude, and for the truck whether the spray is on.
-- **Where are the antennas, and how good are they?** A position is taken as the middle of the drum or of the spray bar, with no correction for an antenna that's mounted elsewhere. It has to be good to about 10 cm. A parked roller whose position drifts by a meter or more would look as if it were rolling.
-- **What are the crew's limits?** The spec gives no numbers, so each job sets its own. The defaults (6 passes, 5 km/h, 30 minutes to dry, a gap at over 3 s or 15 m) are guesses for an engineer to confirm.
-- **Does gravel arrive damp?** It's taken as dry until the truck has watered it in this layer.
+None.
 
 ## Rules that must always hold
 1. A patch gains one pass each time the drum crosses it, however many reports fall on it. A parked roller gains nothing.
@@ -21,6 +18,7 @@
 - The drum and the spray bar are taken as square to the road. One crosses a patch by going in at one end and out at the other, covering the patch's middle at both. So the meter in which a roller turns back gets no pass, and driving straight across the road paints nothing.
 - A pass or a watering is timed when the bar leaves the patch. Exactly at the speed limit, the drying limit or a gap's limit is allowed.
 - Speed is measured over the ground, across one report's step or as many as fit in a second. Speeding over any part of a patch spoils that pass.
+- Gravel is dry until the truck has watered it in this layer.
 - The truck waters between two reports only if the spray is on in both. Watering again restarts the drying time, and keeps the passes that have counted.
 - A cell that stands for several patches shows their fewest passes, and their most urgent state: drying, dried out, damp, not watered, and then done.
 - A log's line is read once it ends in a newline. One that can't be read is skipped and counted, and the reports on either side are joined unless they make a gap.
