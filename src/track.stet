@@ -1,11 +1,7 @@
 // One machine's reports in order of time, and how far through them the map has got.
 import ./job { Job }
-import ./road
+import ./speed
 import ./sweep { Crossing, Fix, Sweep, is_gap }
-
-// Speed is averaged over the reports of the last second, since with many reports a second, each
-// step is too short to measure.
-const speed_window = 1s
 
 pub type Track { fixes: List<Fix> = [], swept: Size = 0, sweep: Sweep, pub readonly gaps: Size = 0 }
   where swept <= fixes.size
@@ -47,24 +43,8 @@ pub fn Track.sweep_until(edit self, now: Moment, job: Job) -> List<Crossing> {
   while @fixes.get(@swept) is some(fix) and fix.time <= now {
     if @latest() is some(latest) and is_gap(latest, fix, job) { @gaps += 1 }
     @swept += 1
-    crossings.append(@sweep.advance(fix, ends_too_fast(@fixes[..@swept], job), job))
+    crossings.append(@sweep.advance(fix, speed.ends_too_fast(@fixes[..@swept], job), job))
   }
 
   crossings
-}
-
-// Whether the last step was over the speed limit. It's measured over the ground, since on a bend
-// the station runs faster or slower than the machine does.
-fn ends_too_fast(fixes: [Fix], job: Job) -> Bool {
-  var meters = 0.0, elapsed = 0s
-  for index in reverse 1..fixes.size {
-    (from, to) = (fixes[index - 1], fixes[index])
-    total = elapsed + (to.time - from.time)
-    if is_gap(from, to, job) or (elapsed > 0s and total > speed_window) { break }
-    meters += (to.point - from.point).length()
-    elapsed = total
-  }
-
-  // A meter an hour is a millimeter in 3,600 ms.
-  road.to_millimeters(meters) * 3600 > job.max_speed_kmh.units * elapsed.ms()
 }
