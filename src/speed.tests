@@ -60,3 +60,26 @@ test "a stray position that only just spans a row earns no pass" {
   parked = log_of(9950, [Leg { speed: 0, time: 10s }], 100ms)
   expect rows_of(with_stray(parked, 1100)) == Rows { too_fast: [10, 10] }
 }
+
+// The rates, above one report a second, for which README.md gives a margin.
+const short_intervals = [500ms, 200ms, 100ms, 50ms]
+
+type Station = Int where 20_000 <= it < 21_000
+type WellOver = Int where 6000 <= it <= 20_000
+type WellUnder = Int where 0 <= it <= 4000
+type WaitMs = Int where 1000 <= it <= 3000
+type StraySize = Int where 1000 <= it <= 10_000
+
+test "no wait excuses a dash" (station: Station, wait_ms: WaitMs, speed: WellOver) {
+  legs = [Leg { speed: 0, time: 1ms * wait_ms }, Leg { speed: speed * each(1, -1), time: 2s }]
+  rows = rows_of(log_of(station, legs, each(short_intervals)))
+  expect rows.slow.is_empty() and not rows.too_fast.is_empty()
+}
+
+test "no stray position earns a pass" (station: Station, speed: WellUnder, size: StraySize) {
+  // With fewer reports than these, a meter's stray can't be told from speeding up.
+  log = log_of(station, [Leg { speed, time: 4s }], each(200ms, 100ms, 50ms))
+  earned = rows_of(log).slow
+  counted = rows_of(with_stray(log, size * each(1, -1))).slow
+  expect counted == earned.filter(row => counted.has(row))
+}
