@@ -18,6 +18,8 @@ None.
 - The drum and the spray bar are taken as square to the road. One crosses a patch by going in at one end and out at the other, covering the patch's middle at both. So the meter in which a roller turns back gets no pass, and driving straight across the road paints nothing.
 - A pass or a watering is timed when the bar leaves the patch. Exactly at the speed limit, the drying limit or a gap's limit is allowed.
 - Speed is measured over the ground, across one report's step or as many as fit in a second. Speeding over any part of a patch spoils that pass.
+- Within a second of a wait or of turning back, each shorter stretch up to the latest report is judged too. It's too fast if it's over the limit, and more than 20 cm beyond what 1 km/h under the limit would cover. A wait is a second in which the roller gains 20 cm or less.
+- A single step of a meter or more, at over twice the limit, is too fast whatever the second's average.
 - Gravel is dry until the truck has watered it in this layer.
 - The truck waters between two reports only if the spray is on in both. Watering again restarts the drying time, and keeps the passes that have counted.
 - A cell that stands for several patches shows their fewest passes, and their most urgent state: drying, dried out, damp, not watered, and then done.

@@ -1,24 +1,97 @@
-// Judges a machine's speed from its position reports.
-import ./job { Job }
-import ./road
+// Judges a machine's speed from position reports that may each be 10 cm out.
+import ./job { Job, Limit, patch_length }
+import ./road { Millimeters }
 import ./sweep { Fix, is_gap }
 
 // Speed is averaged over the reports of the last second, since with many reports a second, each
 // step is too short to measure.
 const speed_window = 1s
 
-// Whether the last step was over the speed limit. It's measured over the ground, since on a bend
-// the station runs faster or slower than the machine does.
+// How far out a distance can be, in millimeters: 100 at each end, and 1 for rounding.
+const scatter = 201
+
+// Scatter mustn't cost a pass to a roller that's this far under the limit, in meters an hour.
+const margin = 1000
+
+// Whether the last step was over the speed limit.
 pub fn ends_too_fast(fixes: [Fix], job: Job) -> Bool {
-  var meters = 0.0, elapsed = 0s
-  for index in reverse 1..fixes.size {
-    (from, to) = (fixes[index - 1], fixes[index])
-    total = elapsed + (to.time - from.time)
-    if is_gap(from, to, job) or (elapsed > 0s and total > speed_window) { break }
-    meters += (to.point - from.point).length()
-    elapsed = total
+  end = fixes.size - 1
+  if begins_run(fixes, end, job) { return false }
+
+  start = window_start(fixes, end, job)
+  is_fast_on_average(fixes, start, job)
+    or is_jump(Stretch(fixes[end - 1], fixes[end]), job.max_speed_kmh)
+    or dashes_from_halt(fixes, start, job)
+}
+
+// Whether a report is the first, or the first after a gap.
+fn begins_run(fixes: [Fix], index: Size, job: Job) -> Bool {
+  index == 0 or is_gap(fixes[index - 1], fixes[index], job)
+}
+
+// Goes back from `end` by one step, or as many as fit in the window, but never across a gap.
+fn window_start(fixes: [Fix], end: Size, job: Job) -> Size {
+  var start = end
+  while not begins_run(fixes, start, job) {
+    if start < end and fixes[end].time - fixes[start - 1].time > speed_window { break }
+    start -= 1
   }
 
-  // A meter an hour is a millimeter in 3,600 ms.
+  start
+}
+
+fn is_fast_on_average(fixes: [Fix], start: Size, job: Job) -> Bool {
+  var meters = 0.0
+  for index in start + 1..fixes.size {
+    meters += (fixes[index].point - fixes[index - 1].point).length()
+  }
+
+  elapsed = fixes[fixes.size - 1].time - fixes[start].time
   road.to_millimeters(meters) * 3600 > job.max_speed_kmh.units * elapsed.ms()
+}
+
+// A stray position can span a whole row in one step, and still leave the average under the limit.
+fn is_jump(step: Stretch, limit: Limit) -> Bool {
+  step.length >= patch_length and step.is_over(2 * limit.units)
+}
+
+// Whether the window ends in a dash that came after a wait or a turn, which lowers the average.
+fn dashes_from_halt(fixes: [Fix], start: Size, job: Job) -> Bool {
+  last = fixes[fixes.size - 1]
+  var has_dashed = false
+  for index in reverse start..fixes.size - 1 {
+    has_dashed = has_dashed or Stretch(fixes[index], last).is_dash(job.max_speed_kmh)
+    if has_dashed and is_halt(fixes[window_start(fixes, index, job)], fixes[index], last) {
+      return true
+    }
+  }
+
+  false
+}
+
+// Whether the machine came no nearer to `goal` than scatter in each second would explain.
+fn is_halt(from: Fix, to: Fix, goal: Fix) -> Bool {
+  headway = distance(from, goal) - distance(to, goal)
+  speed_window * headway < (to.time - from.time) * scatter
+}
+
+// This is measured over the ground, since on a bend the station runs faster or slower than the
+// machine does.
+fn distance(from: Fix, to: Fix) -> Millimeters {
+  road.to_millimeters((to.point - from.point).length())
+}
+
+// The straight line between two reports.
+data Stretch { length: Millimeters, ms: Size }
+
+fn Stretch.new(from: Fix, to: Fix) -> Stretch {
+  Stretch { length: distance(from, to), ms: (to.time - from.time).ms() }
+}
+
+// A meter an hour is a millimeter in 3,600 ms.
+fn Stretch.is_over(self, meters_an_hour: Int) -> Bool { @length * 3600 > meters_an_hour * @ms }
+
+// Whether it's over the limit, and too long to be scatter on a roller that's well under it.
+fn Stretch.is_dash(self, limit: Limit) -> Bool {
+  @is_over(limit.units) and (@length - scatter) * 3600 > (limit.units - margin) * @ms
 }
