@@ -1,6 +1,11 @@
 // Speeds are in meters an hour, and stations in millimeters.
+import math { tau }
+import random
 import vectors { vec2 }
-import ./helpers { at, small_job }
+import ./helpers { at, drive, small_job }
+import ./layer { Layer }
+import ./position_log { PositionLog }
+import ./report
 import ./road { Place, Point }
 import ./track { Track }
 
@@ -31,6 +36,28 @@ fn with_stray(take log: List<Fix>, millimeters: Int) -> List<Fix> {
   edit stray = log[log.size / 2]
   stray = fix_of(stray.time, stray.point + vec2(0.0, F64(millimeters) / 1000.0))
   log
+}
+
+// The last three always put a position the full 10 cm out.
+type Scatter = exact | zigzag | anywhere | furthest | left_or_right | ahead_or_behind
+
+fn scattered(log: [Fix], kind: Scatter, seed: u16 = 0) -> List<Fix> {
+  var rng = random.new(seed)
+  List.filled_by(log.size, index => {
+    angle = rng.float() * tau
+    direction = vec2(angle.cos(), angle.sin())
+    either_way = if angle < tau / 2.0 { 0.1 } else { -0.1 }
+    error = match kind {
+      :exact => vec2(0.0, 0.0)
+      :zigzag => vec2(if index % 2 == 0 { -0.05 } else { 0.05 }, 0.0)
+      :anywhere => direction * (0.1 * rng.float().sqrt())
+      :furthest => direction * 0.1
+      :left_or_right => vec2(either_way, 0.0)
+      :ahead_or_behind => vec2(0.0, either_way)
+    }
+
+    fix_of(log[index].time, log[index].point + error)
+  })
 }
 
 // The rows that were crossed, in order.
@@ -82,4 +109,48 @@ test "no stray position earns a pass" (station: Station, speed: WellUnder, size:
   earned = rows_of(log).slow
   counted = rows_of(with_stray(log, size * each(1, -1))).slow
   expect counted == earned.filter(row => counted.has(row))
+}
+
+// Returns the report's count of patch crossings, on a road of 20.2 m that's all damp.
+fn reported(log: [Fix]) -> Text {
+  var layer = Layer.new(Job { ..small_job, target_passes: 1 }, 20_200)
+  layer.update(drive(0s, 0, 21), log, at(5m))
+  text = report.compose(layer, PositionLog.new(:truck), PositionLog.new(:roller))
+  counts = text.cut_text("Patch crossings: ").1 else panic("the report counts the crossings")
+  counts.cut_text(", 0 on dry gravel").0
+}
+
+// Drives from -3 m to 23 m.
+fn whole_run(speed: Int, interval: Duration = 100ms) -> List<Fix> {
+  log_of(-3000, [Leg { speed, time: 26h / speed }], interval)
+}
+
+const all_counted = "160 counted, 0 too fast"
+const all_too_fast = "0 counted, 160 too fast"
+
+test "a zigzag in a slow roller's log costs no pass" {
+  log = scattered(whole_run(4000), :zigzag)
+  expect reported(log) == all_counted
+  expect reported(log.chunks(10).map(ten => ten[0])) == all_counted
+}
+
+test "with random scatter, 4 km/h counts and 6 km/h doesn't" {
+  (interval, seed) = (each(1s, 500ms, 200ms, 100ms, 50ms), u16(each(0..5)))
+  expect reported(scattered(whole_run(4000, interval), :anywhere, seed)) == all_counted
+  expect reported(scattered(whole_run(6000, interval), :anywhere, seed)) == all_too_fast
+}
+
+test "with no scatter, the limit is sharp" {
+  expect reported(whole_run(4900)) == all_counted
+  expect reported(whole_run(5100)) == all_too_fast
+}
+
+test "turning back doesn't excuse a dash" {
+  out = Leg { speed: 8000, time: 6030ms }  // This ends at 10.4 m.
+  expect reported(log_of(-3000, [out, Leg { ..out, speed: -8000 }], 100ms)) == all_too_fast
+}
+
+test "a parked roller's stray position counts for nothing" {
+  parked = log_of(10_500, [Leg { speed: 0, time: 10s }], 100ms)
+  expect reported(with_stray(parked, 2000)) == "0 counted, 16 too fast"
 }
