@@ -154,3 +154,80 @@ test "a parked roller's stray position counts for nothing" {
   parked = log_of(10_500, [Leg { speed: 0, time: 10s }], 100ms)
   expect reported(with_stray(parked, 2000)) == "0 counted, 16 too fast"
 }
+
+type SpeedLimit = Limit where 2 <= it <= 12
+type Excess = Int where 1000 <= it <= 10_000
+type IntervalMs = Int where 10 <= it <= 1500
+type Percent = Int where -100 <= it <= 100
+type LegMs = Int where 100 <= it <= 3000
+type Route = List<(Percent, LegMs)> where it.size <= 8
+
+// Logs a run whose first second is before the start of the road.
+fn log_with_run_up(legs: [Leg], interval: Duration) -> List<Fix> {
+  run_up = Leg { speed: legs[0].speed, time: 1s }
+  log_of(-run_up.speed * 1000 / 3600 - 200, [run_up] + legs, interval)
+}
+
+test "a roller that's well under the limit loses no pass" (
+  limit: SpeedLimit,
+  route: Route,
+  interval_ms: IntervalMs,
+  kind: Scatter,
+  seed: u16,
+) {
+  top_speed = limit.units - 1000
+  legs = [Leg { speed: top_speed, time: 8s }]
+    + route.map(((percent, ms)) => Leg { speed: top_speed * percent / 100, time: 1ms * ms })
+  interval = each(1s, 500ms, 200ms, 100ms, 50ms, 1ms * interval_ms)
+  log = scattered(log_with_run_up(legs, interval), kind, seed)
+  settings = Job { ..small_job, max_speed_kmh: limit, max_gap_seconds: 1000, max_gap_m: 1000 }
+  rows = rows_of(log, settings)
+  expect rows.too_fast.is_empty() and rows.slow.has(0)
+
+  // Nor does it if the logger drops half of its reports.
+  var rng = random.new(seed)
+  patchy = log.filter(fix => fix == log[0] or rng.below(2) == 0)
+  expect rows_of(patchy, settings).too_fast.is_empty()
+}
+
+test "a roller that's well over the limit gains no pass" (
+  limit: SpeedLimit,
+  excess: Excess,
+  kind: Scatter,
+  seed: u16,
+) {
+  legs = [Leg { speed: limit.units + excess, time: 10s }]
+  log = scattered(log_with_run_up(legs, each(1s, 500ms, 200ms, 100ms, 50ms)), kind, seed)
+  rows = rows_of(log, Job { ..small_job, max_speed_kmh: limit })
+  expect rows.slow.is_empty() and rows.too_fast.has(0)
+}
+
+test "no turn excuses a dash" (
+  any_limit: SpeedLimit,
+  excess: Excess,
+  ms: LegMs,
+  kind: Scatter,
+  seed: u16,
+) {
+  // Above the default limit, a turn between reports half a second apart can hide a whole row.
+  interval = each(short_intervals)
+  limit: Limit = if interval == 500ms { min(any_limit, 5) } else { any_limit }
+  out = Leg { speed: limit.units + excess, time: 2s + 1ms * ms }
+  log = scattered(log_with_run_up([out, Leg { ..out, speed: -out.speed }], interval), kind, seed)
+  rows = rows_of(log, Job { ..small_job, max_speed_kmh: limit })
+  expect rows.slow.is_empty() and rows.too_fast.has(0)
+}
+
+type Rolling = Int where 1000 <= it < 10_000
+type StraightRun = List<(Rolling, LegMs)> where it.size <= 8
+
+test "a straight run with no scatter goes by its last second's average" (run: StraightRun) {
+  per_second = each(1, 2, 5, 10, 20)
+  log = log_of(0, run.map(((speed, ms)) => Leg { speed, time: 1ms * ms }), 1s / per_second)
+  for end in 1..log.size {
+    (from, to) = (log[max(end - per_second, 0)], log[end])
+    millimeters = road.to_millimeters(to.point.y - from.point.y)
+    expect ends_too_fast(log[..end + 1], small_job)
+      == (millimeters * 3600 > 5000 * (to.time - from.time).ms())
+  }
+}
