@@ -1,7 +1,8 @@
 # Notes
 
 ## Open questions
-None.
+- **Should a log with one report a second, or fewer, be judged more strictly?** Each of its steps is judged by itself, as the owner asked. So a dash that shares a step with a wait or a turn can count, and so can a stray position that's no further out than the limit allows in a step.
+- **May the map run a second behind?** A step is judged only by the reports up to it, so the first meter of a sudden dash can count (README.md, "Speed"). Waiting for later reports would catch more of those.
 
 ## Rules that must always hold
 1. A patch gains one pass each time the drum crosses it, however many reports fall on it. A parked roller gains nothing.
@@ -11,14 +12,17 @@ None.
 5. Ground that's short of passes is never shown as done, however far the map is zoomed out.
 6. While any damp patch is short of passes, a strip is suggested, and it takes in the one that dries first.
 7. A new layer starts bare, and only once the old layer's report is saved. No report is ever overwritten.
+8. A roller that keeps well under the speed limit gets its passes, however often its logger reports, and one that's well over it gets none. README.md gives the margin.
+9. A stray position earns no pass, and neither a wait nor turning back excuses a dash, as far as the reports can show them (see the open questions).
 
 ## Other rules
 - A patch is 1 m long and 0.25 m wide. A last piece of road that's under 1 m isn't mapped.
 - A road is at most 50 km long, since the ground is treated as flat. A width is 0.5 to 50 m.
 - The drum and the spray bar are taken as square to the road. One crosses a patch by going in at one end and out at the other, covering the patch's middle at both. So the meter in which a roller turns back gets no pass, and driving straight across the road paints nothing.
 - A pass or a watering is timed when the bar leaves the patch. Exactly at the speed limit, the drying limit or a gap's limit is allowed.
-- Speed is measured over the ground, across one report's step or as many as fit in a second. Speeding over any part of a patch spoils that pass.
+- Speed is measured over the ground, in a straight line across one report's step or as many as fit in a second. If uneven reports make that so short that scatter could put a slow roller over the limit, it must also be over with one more step. Speeding over any part of a patch spoils that pass.
 - Within a second of a wait or of turning back, each shorter stretch up to the latest report is judged too. It's too fast if it's over the limit, and more than 20 cm beyond what 1 km/h under the limit would cover. A wait is a second in which the roller gains 20 cm or less.
+- A roller that comes up to a turn too fast stays too fast for up to a second after it.
 - A single step of a meter or more, at over twice the limit, is too fast whatever the second's average.
 - Gravel is dry until the truck has watered it in this layer.
 - The truck waters between two reports only if the spray is on in both. Watering again restarts the drying time, and keeps the passes that have counted.

@@ -22,6 +22,7 @@ pub fn ends_too_fast(fixes: [Fix], job: Job) -> Bool {
   is_fast_on_average(fixes, start, job)
     or is_jump(Stretch(fixes[end - 1], fixes[end]), job.max_speed_kmh)
     or dashes_from_halt(fixes, start, job)
+    or dashes_into_turn(fixes, start, job)
 }
 
 // Whether a report is the first, or the first after a gap.
@@ -40,14 +41,15 @@ fn window_start(fixes: [Fix], end: Size, job: Job) -> Size {
   start
 }
 
+// This uses only the ends of the window, since adding up its steps would add up their scatter.
 fn is_fast_on_average(fixes: [Fix], start: Size, job: Job) -> Bool {
-  var meters = 0.0
-  for index in start + 1..fixes.size {
-    meters += (fixes[index].point - fixes[index - 1].point).length()
-  }
+  (last, limit) = (fixes[fixes.size - 1], job.max_speed_kmh)
+  window = Stretch(fixes[start], last)
+  if window.is_dash(limit) { return true }
 
-  elapsed = fixes[fixes.size - 1].time - fixes[start].time
-  road.to_millimeters(meters) * 3600 > job.max_speed_kmh.units * elapsed.ms()
+  // Uneven reports can leave the window too short to tell, and then one more step settles it.
+  window.is_over(limit.units)
+    and (begins_run(fixes, start, job) or Stretch(fixes[start - 1], last).is_over(limit.units))
 }
 
 // A stray position can span a whole row in one step, and still leave the average under the limit.
@@ -75,6 +77,23 @@ fn is_halt(from: Fix, to: Fix, goal: Fix) -> Bool {
   speed_window * headway < (to.time - from.time) * scatter
 }
 
+// Whether the machine turned back within the window, having come up to the turn too fast. The way
+// back is then too short to judge by itself.
+fn dashes_into_turn(fixes: [Fix], start: Size, job: Job) -> Bool {
+  for index in start + 1..fixes.size - 1 {
+    if not is_turn(fixes[start], fixes[index], fixes[fixes.size - 1]) { continue }
+    approach = Stretch(fixes[window_start(fixes, index, job)], fixes[index])
+    if approach.is_dash(job.max_speed_kmh) { return true }
+  }
+
+  false
+}
+
+// Whether going by way of `middle` is more of a detour than scatter would explain.
+fn is_turn(from: Fix, middle: Fix, to: Fix) -> Bool {
+  distance(from, middle) + distance(middle, to) - distance(from, to) > 2 * scatter
+}
+
 // This is measured over the ground, since on a bend the station runs faster or slower than the
 // machine does.
 fn distance(from: Fix, to: Fix) -> Millimeters {
@@ -93,5 +112,23 @@ fn Stretch.is_over(self, meters_an_hour: Int) -> Bool { @length * 3600 > meters_
 
 // Whether it's over the limit, and too long to be scatter on a roller that's well under it.
 fn Stretch.is_dash(self, limit: Limit) -> Bool {
+  // Scatter never makes a dash of a stretch that was truly driven 1 km/h or more under the limit.
+  claim every speed in 0..=limit.units - 1000 {
+    if @could_be_driven_at(speed) { not result }
+  }
+
+  // Nor does it hide a second that was truly driven 1 km/h or more over it.
+  claim every speed: Int {
+    if speed >= limit.units + 1000 and @ms >= 1000 and @could_be_driven_at(speed) { result }
+  }
+
+  // Over a second or more, the limit alone decides.
+  claim if @ms >= 1000 { result == (@length * 3600 > limit.units * @ms) }
+
   @is_over(limit.units) and (@length - scatter) * 3600 > (limit.units - margin) * @ms
+}
+
+// Whether a straight run at this speed could be logged as this stretch, with each end 10 cm out.
+spec fn Stretch.could_be_driven_at(self, meters_an_hour: Int) -> Bool {
+  (@length - 200) * 3600 <= meters_an_hour * @ms <= (@length + 200) * 3600
 }
