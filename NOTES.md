@@ -22,7 +22,7 @@
 - A pass or a watering is timed when the bar leaves the patch. Exactly at the speed limit, the drying limit or a gap's limit is allowed.
 - Speed is measured over the ground, in a straight line across one report's step or as many as fit in a second. If uneven reports make that so short that scatter could put a slow roller over the limit, it must also be over with one more step. Speeding over any part of a patch spoils that pass.
 - Within a second of a wait or of turning back, each shorter stretch up to the latest report is judged too. It's too fast if it's over the limit, and more than 20 cm beyond what 1 km/h under the limit would cover. A wait is a second in which the roller gains 20 cm or less.
-- A roller that comes up to a turn too fast stays too fast for up to a second after it.
+- A roller that comes up to a turn too fast is still too fast a meter back from it, for up to a second, unless the reports since the turn rule out 1 km/h over the limit.
 - A single step of a meter or more, at over twice the limit, is too fast whatever the second's average.
 - Gravel is dry until the truck has watered it in this layer.
 - The truck waters between two reports only if the spray is on in both. Watering again restarts the drying time, and keeps the passes that have counted.

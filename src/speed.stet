@@ -10,7 +10,7 @@ const speed_window = 1s
 // How far out a distance can be, in millimeters: 100 at each end, and 1 for rounding.
 const scatter = 201
 
-// Scatter mustn't cost a pass to a roller that's this far under the limit, in meters an hour.
+// Scatter mustn't sway the verdict on a speed that's this far from the limit, in meters an hour.
 const margin = 1000
 
 // Whether the last step was over the speed limit.
@@ -19,10 +19,12 @@ pub fn ends_too_fast(fixes: [Fix], job: Job) -> Bool {
   if begins_run(fixes, end, job) { return false }
 
   start = window_start(fixes, end, job)
-  is_fast_on_average(fixes, start, job)
-    or is_jump(Stretch(fixes[end - 1], fixes[end]), job.max_speed_kmh)
+  if is_fast_on_average(fixes, start, job) { return true }
+  if start == end - 1 { return false }  // One step has no reports inside it to look at.
+
+  is_jump(Stretch(fixes[end - 1], fixes[end]), job.max_speed_kmh)
     or dashes_from_halt(fixes, start, job)
-    or dashes_into_turn(fixes, start, job)
+    or dashes_through_turn(fixes, start, job)
 }
 
 // Whether a report is the first, or the first after a gap.
@@ -77,13 +79,19 @@ fn is_halt(from: Fix, to: Fix, goal: Fix) -> Bool {
   speed_window * headway < (to.time - from.time) * scatter
 }
 
-// Whether the machine turned back within the window, having come up to the turn too fast. The way
-// back is then too short to judge by itself.
-fn dashes_into_turn(fixes: [Fix], start: Size, job: Job) -> Bool {
-  for index in start + 1..fixes.size - 1 {
-    if not is_turn(fixes[start], fixes[index], fixes[fixes.size - 1]) { continue }
-    approach = Stretch(fixes[window_start(fixes, index, job)], fixes[index])
-    if approach.is_dash(job.max_speed_kmh) { return true }
+// Whether the machine came up to a turn too fast, and has gone a row's length back without showing
+// that it has slowed down. The way back may be too short to show a dash by itself.
+fn dashes_through_turn(fixes: [Fix], start: Size, job: Job) -> Bool {
+  (last, limit) = (fixes[fixes.size - 1], job.max_speed_kmh)
+  for index in start..fixes.size - 1 {
+    // If the turn is in this step, the step's own length says nothing about the speed.
+    (before, after) = (fixes[index], fixes[index + 1])
+    if not Stretch(after, last).may_be_well_over(limit) { continue }
+    furthest = if distance(before, last) > distance(after, last) { before } else { after }
+    if distance(furthest, last) < patch_length { continue }
+
+    earlier = fixes[window_start(fixes, index, job)]
+    if is_turn(earlier, furthest, last) and Stretch(earlier, before).is_dash(limit) { return true }
   }
 
   false
@@ -126,6 +134,10 @@ fn Stretch.is_dash(self, limit: Limit) -> Bool {
   claim if @ms >= 1000 { result == (@length * 3600 > limit.units * @ms) }
 
   @is_over(limit.units) and (@length - scatter) * 3600 > (limit.units - margin) * @ms
+}
+
+fn Stretch.may_be_well_over(self, limit: Limit) -> Bool {
+  (@length + scatter) * 3600 >= (limit.units + margin) * @ms
 }
 
 // Whether a straight run at this speed could be logged as this stretch, with each end 10 cm out.

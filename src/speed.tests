@@ -231,3 +231,28 @@ test "a straight run with no scatter goes by its last second's average" (run: St
       == (millimeters * 3600 > 5000 * (to.time - from.time).ms())
   }
 }
+
+test "scatter doesn't hide a parked roller's stray position" (
+  station: Station,
+  size: StraySize,
+  kind: Scatter,
+  seed: u16,
+) {
+  parked = log_of(station, [Leg { speed: 0, time: 4s }], each(short_intervals))
+  expect rows_of(with_stray(scattered(parked, kind, seed), size * each(1, -1))).slow.is_empty()
+}
+
+test "a dash and a slow run are told apart across a turn" (kind: Scatter, seed: u16) {
+  // Each run turns at 8.5 m.
+  (slow, fast) = (Leg { speed: 4000, time: 10_800ms }, Leg { speed: 8000, time: 5400ms })
+  (out, back) = (List.filled_by(8, row => row), List.filled_by(8, row => 7 - row))
+  interval = each(short_intervals)
+  dash_back = log_of(-3500, [slow, Leg { ..fast, speed: -8000 }], interval)
+  expect rows_of(scattered(dash_back, kind, seed)) == Rows { slow: out, too_fast: back }
+  dash_out = log_of(-3500, [fast, Leg { ..slow, speed: -4000 }], interval)
+  expect rows_of(dash_out) == Rows { slow: back, too_fast: out }
+
+  // With scatter, the first row back can be logged just as it would be at 6 km/h.
+  rows = rows_of(scattered(dash_out, kind, seed))
+  expect rows.too_fast.first_items(8) == out and rows.slow.last_items(7) == back[1..]
+}
