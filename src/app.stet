@@ -103,8 +103,11 @@ pub fn App.begin_layer(edit self, now: Moment) -> Text {
   report_name = @save_report(now)
   starts = @layer_starts + [now]
   records.save_layer_starts(@paths.job, starts)
-  @layer = Layer.new(@layer.job, @road.length, starts)
+  finished = replace(edit @layer, Layer.new(@layer.job, @road.length, starts))
   @layer_starts = starts
+
+  // Reports that are dated ahead of the clock belong to the new layer, and won't be read again.
+  @layer.update(finished.truck.waiting(), finished.roller.waiting(), now)
   @refresh(now)
   report_name
 }

@@ -1,0 +1,94 @@
+import system { FakeDisk }
+import ./helpers { at, drive, job_json, roller_text, truck_text }
+import ./position_log { Machine }
+
+with Fs, Disk, FileInfo, FileControl = FakeDisk.new()
+
+// Opens a job on a road of 5 m. Every folder's job reads the same two logs.
+fn open_job(folder: Path, now: Moment) -> App {
+  io.make_folders(folder)
+  io.save("{folder}/job.json", job_json)
+  io.save("{folder}/road.csv", "latitude,longitude\n0,0\n0.00005,0\n")
+  App.open(Paths { job: folder, truck_log: "truck", roller_log: "roller" }, now)
+}
+
+// Returns what a restart would find. It opens a copy, since the live job holds the lock.
+fn restarted(now: Moment) -> App {
+  io.make_folders("copy/records")
+  if io.exists("job/records/layers.json") {
+    io.copy_file("job/records/layers.json", "copy/records/layers.json")
+  }
+
+  open_job("copy", now)
+}
+
+fn App.report_text(self) -> Text { report.compose(@layer, @truck_log, @roller_log) }
+
+test "reports that are ahead of the clock when a layer begins go to the new layer" {
+  io.save("truck", truck_text(drive(61s, 0, 5)))
+  io.save("roller", roller_text(drive(63s, 0, 5)))
+  var live = open_job("job", at(1m))
+  _ = live.begin_layer(at(1m))
+  live.refresh(at(2m))
+  expect live.report_text().contains("40 counted, 0 too fast, 0 on dry gravel")
+}
+
+type Seconds = Int where -12 <= it <= 12
+type Meter = Int where -1 <= it <= 6
+type HeldBytes = Int where 0 <= it <= 60
+
+// A run that starts `lead` seconds ahead of the clock. The logger holds back its last few bytes
+// until it next writes.
+data Run { machine: Machine, lead: Seconds, from: Meter, to: Meter, held: HeldBytes }
+
+type Event = log(Run) | bad_line(Machine) | idle | save_report | begin_layer
+
+// Before each event, the clock moves by some seconds, forward or back.
+type Day = List<(Seconds, Event)> where it.size <= 16
+
+type Logger { path: Path, unwritten: Text = "" }
+
+fn Logger.write(edit self, lines: Str, held: Size) {
+  text = @unwritten + lines
+  @unwritten = text.last_bytes(held)
+  io.open_to_write(@path).add(text[..text.size - @unwritten.size])
+}
+
+test "a job that's followed live is the same as after a restart" (day: Day) {
+  run_as_written()  // A log that can't be read would rightly differ between the two.
+  var loggers = [Logger { path: "truck" }, Logger { path: "roller" }]
+  var elapsed = 1h, live = open_job("job", at(elapsed))
+  var starts = List<Moment>(), reports = List<(Text, Text)>()
+  for (seconds, event) in day + [(12, :idle), (12, :idle)] {
+    elapsed += 1s * seconds
+    now = at(elapsed)
+    match event {
+      :log(run) => {
+        fixes = drive(elapsed + 1s * run.lead, run.from, run.to)
+        lines = if run.machine is :truck { truck_text(fixes) } else { roller_text(fixes) }
+        loggers[Int(run.machine)].write(lines, run.held)
+      }
+      :bad_line(machine) => loggers[Int(machine)].write("static\n", 0)
+      :idle => {}
+      :save_report => reports.push((live.save_report(now), restarted(now).report_text()))
+      :begin_layer => if starts.any(start => now <= start) {
+        expect live.begin_layer(now) fails ClockIsBehind {}
+      } else {
+        last_report = restarted(now).report_text()
+        reports.push((live.begin_layer(now), last_report))
+        starts.push(now)
+        expect live.report_text().contains("not watered: 20 m²")
+        expect live.report_text().contains("................  0-5 m")
+      }
+    }
+
+    live.refresh(now)
+    fresh = restarted(now)
+    expect live.report_text() == fresh.report_text()
+    expect live.layer == fresh.layer
+    expect live.totals == fresh.totals and live.next_strip == fresh.next_strip
+    expect live.layer.number == starts.size + 1 and live.layer.start == starts.last()
+  }
+
+  for (name, text) in reports { expect io.read_text("job/records/{name}") == text }
+}
