@@ -92,3 +92,28 @@ test "a job that's followed live is the same as after a restart" (day: Day) {
 
   for (name, text) in reports { expect io.read_text("job/records/{name}") == text }
 }
+
+test "whatever the disk does, a layer is left only once its report is saved" {
+  io.save("truck", truck_text(drive(0s, 0, 5)))
+  io.save("roller", roller_text(drive(10s, 0, 5)))
+  var live = open_job("job", at(1m))
+  (old_layer, old_report) = (copy live.layer, live.report_text())
+  has_begun = simulate(() => {
+    _ = live.begin_layer(at(1m)) catch _ { return false }
+    true
+  })
+
+  if restarted(at(1m)).layer != old_layer {
+    // If the fault hit the reading of a log, the report says so too.
+    saved = io.read_text("job/records/layer-1-report-1.txt")
+    expect saved.lines().map(line => line.cut_text(", can't read").0) == old_report.lines()
+  }
+
+  // A save that fails at its last sync has still replaced the file. Trying again settles it.
+  if not has_begun {
+    expect live.layer == old_layer
+    _ = live.begin_layer(at(1m))
+  }
+
+  expect live.layer.number == 2 and restarted(at(1m)).layer == live.layer
+}

@@ -7,7 +7,17 @@ import screen_io { ScreenIo }
 import terminal
 import extra/term_ui as ui
 import ./app { App, Paths }
+import ./records
 import ./view
+
+// No report is overwritten or removed: a report is saved only as a new file, and the one other file
+// that's written is the list of layers.
+claim never uses files except [
+  files.read,
+  records.lock,
+  records.save_report,
+  records.save_layer_starts,
+]
 
 // Maps a roller's passes over damp gravel. JOB is a folder with job.json and road.csv.
 data Options {

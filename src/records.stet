@@ -4,6 +4,8 @@ import json { Json }
 
 // Keeps a second screen off the job, since it wouldn't know when this one began a layer.
 pub fn lock(job_folder: Path) -> io.Lock {
+  claim never uses files except [io.make_folders, io.lock]
+
   io.make_folders("{job_folder}/records")
   io.lock("{job_folder}/records/", 0s)
 }
@@ -26,7 +28,8 @@ pub fn save_layer_starts(job_folder: Path, starts: [Moment]) {
 
 // Saves a report under the first name that's free, and returns that name.
 pub fn save_report(job_folder: Path, layer_number: Int, text: Str) -> Text {
-  claim if succeeds { io.save_new returned _ }
+  claim if succeeds { io.save_new(_, text.bytes) returned _ }
+  claim never uses files except [io.make_folders, io.save_new]
 
   io.make_folders("{job_folder}/records")
   var number = 0
