@@ -9,6 +9,12 @@ import ./road { Place, Point }
 // One position report. A truck is working while its spray is on, and a roller always is.
 pub data Fix { time: Moment, point: Point, place: Place, is_working: Bool }
 
+pub spec fn is_in_order(fixes: [Fix]) -> Bool {
+  every later in 0..fixes.size {
+    every earlier in 0..later { fixes[earlier].time < fixes[later].time }
+  }
+}
+
 // `time` is when the bar came out of the row.
 pub data Crossing { row: Int, time: Moment, entry_offset: Int, exit_offset: Int, is_too_fast: Bool }
 
