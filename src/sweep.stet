@@ -19,9 +19,9 @@ pub spec fn is_in_order(fixes: [Fix]) -> Bool {
 pub data Crossing { row: Int, time: Moment, entry_offset: Int, exit_offset: Int, is_too_fast: Bool }
 
 // Where the bar last touched an edge, and whether it has gone too fast since.
-data Entry { edge: Int, offset: Int, is_too_fast: Bool }
+pub data Entry { edge: Int, offset: Int, is_too_fast: Bool }
 
-pub type Sweep { last: Fix? = none, entry: Entry? = none }
+pub type Sweep { pub readonly last: Fix? = none, pub readonly entry: Entry? = none }
   // The bar is in one of the two rows beside the edge that it last touched.
   claim if @entry is some(entry) {
     @last is some(last)
@@ -43,7 +43,7 @@ pub fn is_gap(from: Fix, to: Fix, job: Job) -> Bool {
     or (to.place.offset - from.place.offset).abs() > job.max_gap_m.units
 }
 
-spec fn is_painted(from: Fix, to: Fix, job: Job) -> Bool {
+pub spec fn is_painted(from: Fix, to: Fix, job: Job) -> Bool {
   from.is_working and to.is_working and not is_gap(from, to, job)
 }
 
@@ -62,6 +62,39 @@ spec fn is_at(entry: Entry?, edge: Int) -> Bool { entry is some(touched) and tou
 spec fn completes(entry: Entry?, from: Fix, to: Fix, row: Int) -> Bool {
   (touches(from, to, row) or is_at(entry, row))
     and (touches(from, to, row + 1) or is_at(entry, row + 1))
+}
+
+// Whether a report is between a row's edges, and not on either.
+pub spec fn is_inside(fix: Fix, row: Int) -> Bool {
+  row * patch_length < fix.place.station < (row + 1) * patch_length
+}
+
+// The edge of a row that faces a report that's outside it.
+pub spec fn near_edge(fix: Fix, row: Size) -> Int {
+  if fix.place.station <= row * patch_length { row } else { row + 1 }
+}
+
+// How the bar comes into a row: in this step, or else by the entry that it had already made.
+pub spec fn way_in(entry: Entry?, from: Fix, to: Fix, is_too_fast: Bool, row: Size) -> Entry? {
+  if is_inside(from, row) {
+    made = try entry
+    return Entry { ..made, is_too_fast: made.is_too_fast or is_too_fast }
+  }
+
+  edge = near_edge(from, row)
+  Entry { edge, offset: arrival(from, to, edge).1, is_too_fast }
+}
+
+// The crossing of a row that a step completes, if it leaves by the other edge than it came in by.
+pub spec fn way_out(entry: Entry?, from: Fix, to: Fix, is_too_fast: Bool, row: Size) -> [Crossing] {
+  came = way_in(entry, from, to, is_too_fast, row) else return []
+  if is_inside(to, row) or near_edge(to, row) == came.edge { return [] }
+  (time, exit_offset) = arrival(from, to, near_edge(to, row))
+  [Crossing { row, time, entry_offset: came.offset, exit_offset, is_too_fast: came.is_too_fast }]
+}
+
+pub spec fn in_row(crossings: [Crossing], row: Int) -> [Crossing] {
+  crossings.filter(crossing => crossing.row == row)
 }
 
 // Moves the bar in a straight line to the next report, and returns the crossings that it completes.
@@ -91,6 +124,29 @@ pub fn Sweep.advance(edit self, to: Fix, is_too_fast: Bool, job: Job) -> List<Cr
     result.all(crossing => crossing.is_too_fast) and if @entry is some(entry) { entry.is_too_fast }
   }
 
+  // A slow step spoils nothing, and redeems nothing: its only crossing that's too fast is of a row
+  // that it began inside, and that had been spoiled already.
+  claim if old @last is some(start) and not is_too_fast {
+    was_spoiled = old @entry is some(made) and made.is_too_fast
+    every crossing in result {
+      crossing.is_too_fast == (was_spoiled and is_inside(start, crossing.row))
+    }
+  }
+
+  // Each crossing, and the entry to the row that's under way, has the place, the time and the speed
+  // that the steps over that row give it.
+  claim if old @last is some(start) and is_painted(start, to, job) {
+    every row: Size {
+      in_row(result, row) == way_out(old @entry, start, to, is_too_fast, row)
+    }
+  }
+
+  claim if old @last is some(start) and is_painted(start, to, job) {
+    every row: Size {
+      if is_inside(to, row) { @entry == way_in(old @entry, start, to, is_too_fast, row) }
+    }
+  }
+
   previous = replace(edit @last, to)
   from = previous else return []
   if is_gap(from, to, job) or not from.is_working or not to.is_working {
@@ -109,6 +165,7 @@ pub fn Sweep.advance(edit self, to: Fix, is_too_fast: Bool, job: Job) -> List<Cr
     } else {
       @entry is some(entry)
         and entry.edge == edges.nth(index - 1)
+        and entry.offset == arrival(from, to, entry.edge).1
         and entry.is_too_fast == is_too_fast
     }
 
@@ -117,6 +174,21 @@ pub fn Sweep.advance(edit self, to: Fix, is_too_fast: Bool, job: Job) -> List<Cr
         (edges.is_met(row, index) or is_at(before, row))
           and (edges.is_met(row + 1, index) or is_at(before, row + 1))
       )
+    }
+
+    invariant every row: Size {
+      in_row(crossings, row)
+        == if times_crossed(crossings, row) == 0 {
+          []
+        } else {
+          way_out(old @entry, from, to, is_too_fast, row)
+        }
+    }
+
+    invariant every crossing in crossings {
+      crossing.is_too_fast
+        == (is_too_fast
+          or (is_inside(from, crossing.row) and before is some(made) and made.is_too_fast))
     }
 
     edge = edges.nth(index)
@@ -157,7 +229,19 @@ spec fn Edges.is_met(self, edge: Int, count: Int) -> Bool {
 }
 
 // Returns the time and the offset at which a step meets an edge.
-fn arrival(from: Fix, to: Fix, edge: Int) -> (Moment, Int) {
+pub fn arrival(from: Fix, to: Fix, edge: Int) -> (Moment, Int) {
+  // Both are as far through the step as the edge is, to within a microsecond and a millimeter. A
+  // step of over 1 km or 1,000 s is a gap in any job.
+  spec length = (to.place.station - from.place.station).abs()
+  spec part = (edge * patch_length - from.place.station).abs()
+  claim if touches(from, to, edge)
+      and 0 < length <= 1_000_000
+      and 0s <= to.time - from.time <= 1000s {
+    result.0.micros() - from.time.micros()
+        == (to.time.micros() - from.time.micros()) * part / length
+      and result.1 - from.place.offset == (to.place.offset - from.place.offset) * part / length
+  }
+
   whole = (to.place.station - from.place.station).abs()
   if whole == 0 { return (to.time, to.place.offset) }
   done = (edge * patch_length - from.place.station).abs()
