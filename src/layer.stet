@@ -28,8 +28,8 @@ pub fn Layer.new(job: Job, road_length: Size, starts: [Moment] = []) -> Layer {
     job,
     number: starts.size + 1,
     start: starts.last(),
-    truck: Track.new(),
-    roller: Track.new(),
+    truck: Track.new(job),
+    roller: Track.new(job),
     rows,
   }
 }
@@ -47,12 +47,12 @@ pub fn Layer.update(edit self, truck_fixes: [Fix], roller_fixes: [Fix], now: Mom
   if is_truck_late or is_roller_late or now < @now { @wipe() }
   @now = now
 
-  for crossing in @truck.sweep_until(now, @job) {
+  for crossing in @truck.sweep_until(now) {
     spell = Spell { from: crossing.time, until: crossing.time + @job.drying_time() }
     @paint(crossing, @job.spray_width_m, (edit patch) => patch.water(spell))
   }
 
-  for crossing in @roller.sweep_until(now, @job) {
+  for crossing in @roller.sweep_until(now) {
     pass = Pass { time: crossing.time, is_too_fast: crossing.is_too_fast }
     @paint(crossing, @job.drum_width_m, (edit patch) => patch.roll(pass))
   }

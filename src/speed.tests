@@ -64,9 +64,9 @@ fn scattered(log: [Fix], kind: Scatter, seed: u16 = 0) -> List<Fix> {
 data Rows { slow: List<Int> = [], too_fast: List<Int> = [] }
 
 fn rows_of(log: [Fix], settings: Job = small_job) -> Rows {
-  var track = Track.new(), rows = Rows {}
+  var track = Track.new(settings), rows = Rows {}
   _ = track.add(log)
-  for crossing in track.sweep_until(at(1000h), settings) {
+  for crossing in track.sweep_until(at(1000h)) {
     if crossing.row < 0 { continue }  // The roller isn't on the road yet.
     if crossing.is_too_fast {
       rows.too_fast.push(crossing.row)

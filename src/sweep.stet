@@ -74,6 +74,34 @@ pub spec fn near_edge(fix: Fix, row: Size) -> Int {
   if fix.place.station <= row * patch_length { row } else { row + 1 }
 }
 
+// How far along the road a step goes to meet an edge, and how far it goes in all. A step that
+// stands on the edge meets it at its end.
+spec fn share(from: Fix, to: Fix, edge: Int) -> (Int, Int) {
+  claim 0 <= result.0 <= result.1 and 0 < result.1 <= 200_000_000_000
+
+  length = (to.place.station - from.place.station).abs()
+  if length == 0 { return (1, 1) }
+  (min((edge * patch_length - from.place.station).abs(), length), length)
+}
+
+pub spec fn time_at(from: Fix, to: Fix, edge: Int) -> Moment {
+  opaque
+
+  claim if from.time <= to.time { from.time <= result <= to.time }
+
+  (part, length) = share(from, to, edge)
+  from.time + (to.time - from.time) * part / length
+}
+
+pub spec fn offset_at(from: Fix, to: Fix, edge: Int) -> Int {
+  opaque
+
+  claim min(from.place.offset, to.place.offset) <= result <= max(from.place.offset, to.place.offset)
+
+  (part, length) = share(from, to, edge)
+  from.place.offset + (to.place.offset - from.place.offset) * part / length
+}
+
 // How the bar comes into a row: in this step, or else by the entry that it had already made.
 pub spec fn way_in(entry: Entry?, from: Fix, to: Fix, is_too_fast: Bool, row: Size) -> Entry? {
   if is_inside(from, row) {
@@ -82,14 +110,15 @@ pub spec fn way_in(entry: Entry?, from: Fix, to: Fix, is_too_fast: Bool, row: Si
   }
 
   edge = near_edge(from, row)
-  Entry { edge, offset: arrival(from, to, edge).1, is_too_fast }
+  Entry { edge, offset: offset_at(from, to, edge), is_too_fast }
 }
 
 // The crossing of a row that a step completes, if it leaves by the other edge than it came in by.
 pub spec fn way_out(entry: Entry?, from: Fix, to: Fix, is_too_fast: Bool, row: Size) -> [Crossing] {
   came = way_in(entry, from, to, is_too_fast, row) else return []
   if is_inside(to, row) or near_edge(to, row) == came.edge { return [] }
-  (time, exit_offset) = arrival(from, to, near_edge(to, row))
+  (time, exit_offset) =
+    (time_at(from, to, near_edge(to, row)), offset_at(from, to, near_edge(to, row)))
   [Crossing { row, time, entry_offset: came.offset, exit_offset, is_too_fast: came.is_too_fast }]
 }
 
@@ -165,7 +194,7 @@ pub fn Sweep.advance(edit self, to: Fix, is_too_fast: Bool, job: Job) -> List<Cr
     } else {
       @entry is some(entry)
         and entry.edge == edges.nth(index - 1)
-        and entry.offset == arrival(from, to, entry.edge).1
+        and entry.offset == offset_at(from, to, entry.edge)
         and entry.is_too_fast == is_too_fast
     }
 
@@ -229,17 +258,9 @@ spec fn Edges.is_met(self, edge: Int, count: Int) -> Bool {
 }
 
 // Returns the time and the offset at which a step meets an edge.
-pub fn arrival(from: Fix, to: Fix, edge: Int) -> (Moment, Int) {
-  // Both are as far through the step as the edge is, to within a microsecond and a millimeter. A
-  // step of over 1 km or 1,000 s is a gap in any job.
-  spec length = (to.place.station - from.place.station).abs()
-  spec part = (edge * patch_length - from.place.station).abs()
-  claim if touches(from, to, edge)
-      and 0 < length <= 1_000_000
-      and 0s <= to.time - from.time <= 1000s {
-    result.0.micros() - from.time.micros()
-        == (to.time.micros() - from.time.micros()) * part / length
-      and result.1 - from.place.offset == (to.place.offset - from.place.offset) * part / length
+fn arrival(from: Fix, to: Fix, edge: Int) -> (Moment, Int) {
+  claim if touches(from, to, edge) {
+    result.0 == time_at(from, to, edge) and result.1 == offset_at(from, to, edge)
   }
 
   whole = (to.place.station - from.place.station).abs()

@@ -1,12 +1,37 @@
 // One machine's reports in order of time, and how far through them the map has got.
+import ./crossing_rules { crossings_of, entry_of, one_more_step, verdict }
 import ./job { Job }
 import ./speed
-import ./sweep { Crossing, Fix, Sweep, is_gap }
+import ./sweep { Crossing, Fix, Sweep, in_row, is_gap, is_in_order, is_inside }
 
-pub type Track { fixes: List<Fix> = [], swept: Size = 0, sweep: Sweep, pub readonly gaps: Size = 0 }
-  where swept <= fixes.size
+pub type Track {
+  pub readonly job: Job,
+  pub readonly fixes: List<Fix> = [],
+  pub readonly swept: Size = 0,
+  sweep: Sweep,
+  pub readonly gaps: Size = 0,
+} where swept <= fixes.size
+  claim is_in_order(@fixes)
+  claim has_followed(@sweep, @fixes[..@swept], @job)
 
-pub fn Track.new() -> Track { Track { sweep: Sweep.new() } }
+spec fn has_followed(sweep: Sweep, log: [Fix], job: Job) -> Bool {
+  require log.size <= crossing_rules.longest_list
+
+  identical(sweep.last, log.last()) and every row: Size {
+    if log.last() is some(last) and is_inside(last, row) { sweep.entry == entry_of(log, row, job) }
+  }
+}
+
+// The crossings of a row that the swept reports hold.
+pub spec fn Track.crossings(self, row: Size) -> [Crossing] {
+  crossings_of(@fixes[..@swept], row, @job)
+}
+
+pub spec fn Track.is_swept_until(self, now: Moment) -> Bool {
+  every index, fix in @fixes { (index < @swept) == (fix.time <= now) }
+}
+
+pub fn Track.new(job: Job) -> Track { Track { job, sweep: Sweep.new() } }
 
 // Returns the last report that has been swept.
 pub fn Track.latest(self) -> Fix? { @fixes[..@swept].last() }
@@ -15,36 +40,156 @@ pub fn Track.latest(self) -> Fix? { @fixes[..@swept].last() }
 pub fn Track.waiting(self) -> [Fix] { @fixes[@swept..] }
 
 fn Track.has_time(self, time: Moment) -> Bool {
+  claim result == @fixes.any(fix => fix.time == time)
+
   @fixes.get(@fixes.partition_point(fix => fix.time < time))?.time == time
+}
+
+pub spec fn holds(log: [Fix], fix: Fix) -> Bool {
+  any other in log { identical(other, fix) }
 }
 
 // Adds reports, in any order. Of two with the same time, the first is kept. Returns true if one of
 // them belongs among those already swept, and then the track has been rewound.
 pub fn Track.add(edit self, fixes: [Fix]) -> Bool {
-  var fresh = fixes.filter(fix => not @has_time(fix.time))
-  fresh.sort_by(fix => fix.time)
-  fresh.dedup_by(fix => fix.time)
+  claim @job == old @job
+
+  // No report is lost or made up.
+  claim every fix in old @fixes { holds(@fixes, fix) }
+  claim every fix in fixes { @fixes.any(kept => kept.time == fix.time) }
+  claim every fix in @fixes { holds(old @fixes, fix) or holds(fixes, fix) }
+
+  // What has been swept stays just as it was, or else it will all be swept again.
+  claim if result {
+    @swept == 0
+  } else {
+    @swept == old @swept and identical(@fixes[..@swept], (old @fixes)[..@swept])
+  }
+
+  fresh = one_for_each_time(fixes.filter(fix => not @has_time(fix.time)))
   earliest = fresh.first()?.time else return false
 
   is_late = @latest() is some(latest) and earliest < latest.time
   if is_late { @rewind() }
-  first_moved = @fixes.partition_point(fix => fix.time < earliest)
-  @fixes.append(fresh)
-  @fixes[first_moved..].sort_by(fix => fix.time)
+  prove every index in 0..@swept { @fixes[index].time < earliest }
+  merge(edit @fixes, fresh)
   is_late
+}
+
+fn one_for_each_time(take fixes: List<Fix>) -> List<Fix> {
+  claim is_in_order(result)
+  claim every fix in result { holds(fixes, fix) }
+  claim every fix in fixes { result.any(kept => kept.time == fix.time) }
+
+  spec given = fixes
+  fixes.sort_by(fix => fix.time)
+  proof permutation_has_same_items(fixes, given)
+  proof dropping_repeats(fixes)
+  fixes.dedup_by(fix => fix.time)
+  fixes
+}
+
+proof fn dropping_repeats(sorted: [Fix]) {
+  require every later in 0..sorted.size {
+    every earlier in 0..later { sorted[earlier].time <= sorted[later].time }
+  }
+
+  spec kept = sorted.deduped_by(fix => fix.time)
+  claim is_in_order(kept)
+  claim every fix in kept { holds(sorted, fix) }
+  claim every fix in sorted { kept.any(other => other.time == fix.time) }
+  claim kept.last()?.time == sorted.last()?.time
+
+  if sorted.size > 0 { dropping_repeats(sorted[..sorted.size - 1]) }
+}
+
+// Only the reports after the first fresh one are sorted again, and usually there are none.
+fn merge(edit fixes: List<Fix>, take fresh: List<Fix>) {
+  require fresh.size > 0
+  proved require is_in_order(fixes) and is_in_order(fresh)
+  proved require every fix in fixes {
+    every other in fresh { fix.time != other.time }
+  }
+
+  claim is_in_order(fixes)
+  claim fixes.size >= old fixes.size
+  claim every fix in old fixes { holds(fixes, fix) }
+  claim every fix in fresh { holds(fixes, fix) }
+  claim every fix in fixes { holds(old fixes, fix) or holds(fresh, fix) }
+  claim every count in 0..=old fixes.size {
+    if count == 0 or (old fixes)[count - 1].time < fresh[0].time {
+      identical(fixes[..count], (old fixes)[..count])
+    }
+  }
+
+  earliest = fresh[0].time
+  first_moved = fixes.partition_point(fix => fix.time < earliest)
+  fixes.append(fresh)
+  spec joined = fixes
+  prove joined.all_distinct(fix => fix.time)
+  prove joined[first_moved..].all(fix => fix.time >= earliest)
+  fixes[first_moved..].sort_by(fix => fix.time)
+  prove identical(fixes[..first_moved], joined[..first_moved])
+  prove fixes[first_moved..].all(fix => fix.time >= earliest)
+  prove is_permutation(fixes, joined)
+  proof permutation_distinct(fixes, joined, fix => fix.time)
+  proof permutation_has_same_items(fixes, joined)
 }
 
 // Goes back to the first report, so that every crossing is returned again.
 pub fn Track.rewind(edit self) { (@swept, @sweep, @gaps) = (0, Sweep.new(), 0) }
 
 // Sweeps on through the reports that are dated up to `now`, and returns their crossings.
-pub fn Track.sweep_until(edit self, now: Moment, job: Job) -> List<Crossing> {
+pub fn Track.sweep_until(edit self, now: Moment) -> List<Crossing> {
+  claim identical(@fixes, old @fixes) and @job == old @job
+  claim if (old self).latest() is some(latest) and now < latest.time {
+    @swept == old @swept
+  } else {
+    @is_swept_until(now)
+  }
+
+  // It returns each crossing that the newly swept reports add, once and in order, and no other.
+  claim every row: Size {
+    @crossings(row) == (old self).crossings(row) + in_row(result, row)
+  }
+
   var crossings = List<Crossing>()
   while @fixes.get(@swept) is some(fix) and fix.time <= now {
-    if @latest() is some(latest) and is_gap(latest, fix, job) { @gaps += 1 }
-    @swept += 1
-    crossings.append(@sweep.advance(fix, speed.ends_too_fast(@fixes[..@swept], job), job))
+    invariant identical(@fixes, old @fixes) and @job == old @job
+    invariant old @swept <= @swept
+      and every index in old @swept..@swept { @fixes[index].time <= now }
+    invariant every row: Size {
+      @crossings(row) == (old self).crossings(row) + in_row(crossings, row)
+    }
+
+    crossings.append(@sweep_next())
   }
 
   crossings
+}
+
+fn Track.sweep_next(edit self) -> List<Crossing> {
+  require @swept < @fixes.size
+
+  claim identical(@fixes, old @fixes) and @job == old @job and @swept == old @swept + 1
+  claim every row: Size {
+    @crossings(row) == (old self).crossings(row) + in_row(result, row)
+  }
+
+  fix = @fixes[@swept]
+  if @latest() is some(latest) and is_gap(latest, fix, @job) { @gaps += 1 }
+  is_too_fast = speed.ends_too_fast(@fixes[..@swept + 1], @job)
+  spec log = @fixes[..@swept + 1]
+  prove identical(log[..log.size - 1], @fixes[..@swept])
+  prove verdict(log, @job) == is_too_fast
+  prove every row: Size {
+    if @swept > 0 {
+      crossing_rules.agrees_with_step(log, @sweep.entry, is_too_fast, row, @job)
+    }
+  } by {
+    one_more_step(log, @sweep.entry, is_too_fast, row, @job)
+  }
+
+  @swept += 1
+  @sweep.advance(fix, is_too_fast, @job)
 }

@@ -1,9 +1,9 @@
 import ./helpers { at, fix_at, small_job }
 
 fn speeding(fixes: [Fix], settings: Job = small_job) -> List<Bool> {
-  var track = Track.new()
+  var track = Track.new(settings)
   _ = track.add(fixes)
-  track.sweep_until(at(1h), settings).map(crossing => crossing.is_too_fast)
+  track.sweep_until(at(1h)).map(crossing => crossing.is_too_fast)
 }
 
 test "the speed limit itself is allowed" {
@@ -31,19 +31,19 @@ test "a stray position makes no slow crossing, out or back" {
 }
 
 test "a report that's dated far ahead holds up no others" {
-  var track = Track.new()
+  var track = Track.new(small_job)
   expect not track.add([fix_at(0s, 0), fix_at(9000h, 0)])
-  expect track.sweep_until(at(0s), small_job).is_empty()
+  expect track.sweep_until(at(0s)).is_empty()
   expect not track.add([fix_at(1s, 1000)])
-  expect track.sweep_until(at(1s), small_job).size == 1 and track.waiting().size == 1
+  expect track.sweep_until(at(1s)).size == 1 and track.waiting().size == 1
 }
 
 test "a late report closes a gap, and a repeated one changes nothing" {
-  var track = Track.new()
+  var track = Track.new(small_job)
   _ = track.add([fix_at(0s, 0), fix_at(4s, 4000)])
-  expect track.sweep_until(at(5s), small_job).is_empty() and track.gaps == 1
+  expect track.sweep_until(at(5s)).is_empty() and track.gaps == 1
   expect track.add([fix_at(2s, 2000)])
-  expect track.sweep_until(at(5s), small_job).size == 4 and track.gaps == 0
+  expect track.sweep_until(at(5s)).size == 4 and track.gaps == 0
   expect not track.add([fix_at(2s, 9000)])
-  expect track.sweep_until(at(5s), small_job).is_empty()
+  expect track.sweep_until(at(5s)).is_empty()
 }
