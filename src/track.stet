@@ -22,6 +22,8 @@ spec fn has_followed(sweep: Sweep, log: [Fix], job: Job) -> Bool {
   }
 }
 
+pub spec fn Track.swept_fixes(self) -> [Fix] { @fixes[..@swept] }
+
 // The crossings of a row that the swept reports hold.
 pub spec fn Track.crossings(self, row: Size) -> [Crossing] {
   crossings_of(@fixes[..@swept], row, @job)

@@ -1,0 +1,142 @@
+// What the crew relies on, proved of any layer. Layer's claims say exactly what each patch holds,
+// and these check that rule from the crew's side. Stations and offsets are in millimeters.
+import ./crossing_rules {
+  crossings_of, final_crossing, has_sped, is_unbroken, last_outside, longest_list, verdict,
+}
+import ./job { Job }
+import ./layer { Layer }
+import ./sweep { Fix }
+import ./track { Track, holds }
+
+// Whether a log goes from one side of a row to the other, with no gap and with the spray on.
+pub spec fn spans(log: [Fix], row: Size, job: Job) -> Bool {
+  any to in 0..log.size {
+    any from in 0..to { goes_across(log, from, to, row, job) }
+  }
+}
+
+spec fn goes_across(log: [Fix], from: Size, to: Size, row: Size, job: Job) -> Bool {
+  require from < to < log.size
+
+  (first, last) = (log[from].place.station, log[to].place.station)
+  min(first, last) <= row * 1000
+    and max(first, last) >= row * 1000 + 1000
+    and (every index in from..to + 1 { log[index].is_working })
+    and every index in from + 1..to + 1 { not sweep.is_gap(log[index - 1], log[index], job) }
+}
+
+// Neither a gap nor a parked machine paints anything, and nor does a truck with its spray off.
+pub proof fn only_driven_ground_is_painted(layer: Layer, row: Size, lane: Size) {
+  require row < layer.rows.size and lane < layer.rows[row].size
+
+  spec patch = layer.rows[row][lane]
+  claim patch.spells.is_empty() or spans(layer.truck.swept_fixes(), row, layer.job)
+  claim patch.passes.is_empty() or spans(layer.roller.swept_fixes(), row, layer.job)
+
+  crossed_row_is_spanned(layer.truck.swept_fixes(), layer.truck.swept, row, layer.job)
+  crossed_row_is_spanned(layer.roller.swept_fixes(), layer.roller.swept, row, layer.job)
+}
+
+proof fn crossed_row_is_spanned(log: [Fix], size: Size, row: Size, job: Job) {
+  require size <= log.size <= longest_list
+
+  claim crossings_of(log[..size], row, job).is_empty() or spans(log, row, job)
+
+  if size > 0 {
+    crossed_row_is_spanned(log, size - 1, row, job)
+    prove identical(log[..size][..size - 1], log[..size - 1])
+    if last_outside(log[..size - 1], row) is some(from) {
+      prove final_crossing(log[..size], row, job).is_empty()
+        or goes_across(log, from, size - 1, row, job)
+    }
+  }
+}
+
+// Whether a log goes one way over a row, with no break. It may wait, and have any number of
+// reports.
+spec fn is_one_run(log: [Fix], is_forward: Bool, row: Size, job: Job) -> Bool {
+  log.first() is some(first)
+    and is_past(first, not is_forward, row)
+    and is_unbroken(log, 0, job)
+    and every index in 1..log.size {
+      step = log[index].place.station - log[index - 1].place.station
+      if is_forward { step >= 0 } else { step <= 0 }
+    }
+}
+
+spec fn is_past(fix: Fix, is_forward: Bool, row: Size) -> Bool {
+  if is_forward { fix.place.station >= row * 1000 + 1000 } else { fix.place.station <= row * 1000 }
+}
+
+// One run over a patch gives it one pass, however many reports fall on it.
+pub proof fn one_run_is_one_pass(layer: Layer, is_forward: Bool, row: Size, lane: Size) {
+  require row < layer.rows.size and lane < layer.rows[row].size
+
+  spec log = layer.roller.swept_fixes()
+  spec low = layer.job.lane_offset(lane) - layer.job.drum_width_m.units / 2
+  spec high = layer.job.lane_offset(lane) + layer.job.drum_width_m.units / 2
+  claim if is_one_run(log, is_forward, row, layer.job)
+      and is_past(log[log.size - 1], is_forward, row)
+      and log.all(fix => low < fix.place.offset < high) {
+    layer.rows[row][lane].passes.size == 1
+  }
+
+  one_run_crosses_once(log, is_forward, row, layer.job)
+  crossings_keep_between(log, low, high, row, layer.job)
+}
+
+proof fn one_run_crosses_once(log: [Fix], is_forward: Bool, row: Size, job: Job) {
+  require log.size <= longest_list
+
+  claim if is_one_run(log, is_forward, row, job) {
+    has_passed = is_past(log[log.size - 1], is_forward, row)
+    crossings_of(log, row, job).size == Int(has_passed)
+      and (has_passed or log.all(fix => not is_past(fix, is_forward, row)))
+  }
+
+  if log.size > 1 and is_one_run(log, is_forward, row, job) {
+    prove is_one_run(log[..log.size - 1], is_forward, row, job)
+    one_run_crosses_once(log[..log.size - 1], is_forward, row, job)
+  }
+}
+
+proof fn crossings_keep_between(log: [Fix], low: Int, high: Int, row: Size, job: Job) {
+  require log.size <= longest_list
+
+  claim if log.all(fix => low < fix.place.offset < high) {
+    every crossing in crossings_of(log, row, job) {
+      low < crossing.entry_offset < high and low < crossing.exit_offset < high
+    }
+  }
+
+  if log.size > 0 {
+    crossings_keep_between(log[..log.size - 1], low, high, row, job)
+  }
+}
+
+spec fn have_same_reports(a: Track, b: Track) -> Bool {
+  a.fixes.all(fix => holds(b.fixes, fix)) and b.fixes.all(fix => holds(a.fixes, fix))
+}
+
+// The same reports give the same map at the same time, however they arrived and whatever the clock
+// did in between.
+pub proof fn arrival_order_is_ignored(a: Layer, b: Layer, row: Size, lane: Size) {
+  require a.job == b.job and a.now == b.now and a.rows.size == b.rows.size
+  require have_same_reports(a.truck, b.truck) and have_same_reports(a.roller, b.roller)
+  require row < a.rows.size and lane < a.job.lane_count()
+
+  claim a.rows[row][lane] == b.rows[row][lane]
+
+  same_reports_are_swept(a.truck, b.truck, a.now)
+  same_reports_are_swept(a.roller, b.roller, a.now)
+}
+
+proof fn same_reports_are_swept(a: Track, b: Track, now: Moment) {
+  require have_same_reports(a, b) and a.is_swept_until(now) and b.is_swept_until(now)
+
+  claim identical(a.fixes, b.fixes) and a.swept == b.swept
+
+  same_members_sorted(a.fixes, b.fixes, (earlier, later) => earlier.time < later.time)
+  if a.swept < b.swept { prove a.fixes[a.swept].time > now }
+  if b.swept < a.swept { prove b.fixes[b.swept].time > now }
+}
