@@ -72,6 +72,10 @@ pub fn App.open(take paths: Paths, now: Moment) -> App {
 
 // Reads what's new in the logs, and brings the map up to date.
 pub fn App.refresh(edit self, now: Moment) {
+  // Neither the totals nor the suggestion lags behind the map.
+  claim @layer.now == now
+  claim @totals == Totals.new(@layer) and @next_strip == advice.next_strip(@layer)
+
   truck_fixes = @truck_log.poll(@paths.truck_log, @road)
   roller_fixes = @roller_log.poll(@paths.roller_log, @road)
   @layer.update(truck_fixes, roller_fixes, now)
@@ -97,6 +101,12 @@ pub fn App.begin_layer(edit self, now: Moment) -> Text {
   claim before records.save_layer_starts(_, _) { io.save_new returned _ }
   claim before Layer.new(_, _, _) { records.save_layer_starts returned _ }
 
+  // The new layer has no water and no passes, whatever the logs hold.
+  claim if succeeds { @layer.start == now and @layer.is_bare() }
+  claim if fails {
+    @layer.start == old @layer.start and @layer.number == old @layer.number
+  }
+
   // An earlier start would hand this layer's passes to the next.
   if not @layer.has_begun(now) { fail ClockIsBehind {} }
 
@@ -109,5 +119,6 @@ pub fn App.begin_layer(edit self, now: Moment) -> Text {
   // Reports that are dated ahead of the clock belong to the new layer, and won't be read again.
   @layer.update(finished.truck.waiting(), finished.roller.waiting(), now)
   @refresh(now)
+  proof layer.bare_at_its_start(@layer)
   report_name
 }

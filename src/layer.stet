@@ -55,10 +55,7 @@ pub spec fn passes_of(crossings: [Crossing], lane: Int, job: Job) -> [Pass] {
 // `road_length` is in millimeters. `starts` says when each layer after the first began, up to this
 // one.
 pub fn Layer.new(job: Job, road_length: Size, starts: [Moment] = []) -> Layer {
-  claim result.rows.all(
-    row => row.all(patch => patch.passes.is_empty() and patch.spells.is_empty())
-  )
-
+  claim result.is_bare()
   claim result.job == job and result.start == starts.last() and result.number == starts.size + 1
   claim result.rows.size == road_length / 1000
   claim result.truck.fixes.is_empty() and result.roller.fixes.is_empty()
@@ -71,6 +68,20 @@ pub fn Layer.new(job: Job, road_length: Size, starts: [Moment] = []) -> Layer {
     truck: Track.new(job),
     roller: Track.new(job),
     rows,
+  }
+}
+
+pub spec fn Layer.is_bare(self) -> Bool {
+  @rows.all(row => row.all(patch => patch.passes.is_empty() and patch.spells.is_empty()))
+}
+
+pub proof fn bare_at_its_start(layer: Layer) {
+  claim if layer.start == layer.now { layer.is_bare() }
+
+  if layer.start == layer.now {
+    if layer.truck.swept > 0 { prove layer.truck.fixes[0].time > layer.now }
+    if layer.roller.swept > 0 { prove layer.roller.fixes[0].time > layer.now }
+    prove layer.truck.swept == 0 and layer.roller.swept == 0
   }
 }
 
