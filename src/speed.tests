@@ -4,7 +4,9 @@ import random
 import vectors { vec2 }
 import ./helpers { at, drive, small_job }
 import ./layer { Layer }
+import ./plain_speed
 import ./position_log { PositionLog }
+import ./random_jobs { random_job, random_log }
 import ./report
 import ./road { Place, Point }
 import ./track { Track }
@@ -255,4 +257,13 @@ test "a dash and a slow run are told apart across a turn" (kind: Scatter, seed: 
   // With scatter, the first row back can be logged just as it would be at 6 km/h.
   rows = rows_of(scattered(dash_out, kind, seed))
   expect rows.too_fast.first_items(8) == out and rows.slow.last_items(7) == back[1..]
+}
+
+test "each step of an uneven log is judged as a plain model judges it" (seed: u32) {
+  var rng = random.new(seed)
+  settings = random_job(edit rng)
+  log = random_log(edit rng, 4, 400, has_spray: false)
+  for end, is_too_fast in plain_speed.speeding(log, settings) {
+    expect ends_too_fast(log[..=end], settings) == is_too_fast
+  }
 }
