@@ -1,5 +1,7 @@
-import random
+import random { Rng }
 import ./helpers { at, drive, fix_at, small_job }
+import ./plain_speed { is_break, speeding }
+import ./random_jobs { one_of, random_job, random_log }
 
 // Returns a line for each row, with a digit for each patch.
 fn counts(layer: Layer) -> List<Text> {
@@ -137,4 +139,118 @@ test "the map matches a plain model, however the reports arrive" (
 
   layer.update(truck, roller, at(1000h))
   expect counts(layer) == expected
+}
+
+// The first report to arrive for each time from `start` to `now`, in order of time.
+fn model_log(arrived: [Fix], start: Moment?, now: Moment) -> List<Fix> {
+  var by_time = Map<Moment, Fix>()
+  for fix in arrived {
+    if fix.time > now or (start is some(time) and fix.time <= time) { continue }
+    if not by_time.has(fix.time) { by_time[fix.time] = fix }
+  }
+
+  by_time.values().sorted_by(fix => fix.time)
+}
+
+// Follows one machine past one row, and returns each lane's crossings.
+fn model_row(log: [Fix], row: Int, bar_width: Width, job: Job) -> List<List<Pass>> {
+  var lanes = List.filled((job.road_width_m.units + 125) / 250, List<Pass>())
+  var touched: (Int, Int)? = none, has_sped = false
+  too_fast = speeding(log, job)
+  for index in 1..log.size {
+    (from, to) = (log[index - 1], log[index])
+    if is_break(from, to, job) or not from.is_working or not to.is_working {
+      touched = none
+      continue
+    }
+
+    has_sped = has_sped or too_fast[index]
+    (first, last) = (from.place.station, to.place.station)
+    for edge in [row * 1000, row * 1000 + 1000].sorted_by(station => (station - first).abs()) {
+      if first == last or edge < min(first, last) or edge > max(first, last) { continue }
+      offset =
+        from.place.offset + (to.place.offset - from.place.offset) * (edge - first) / (last - first)
+      time = from.time + (to.time - from.time) * (edge - first) / (last - first)
+      if touched is some((other_edge, other_offset)) and other_edge != edge {
+        leftmost = 125 - 125 * lanes.size
+        for lane, edit passes in lanes {
+          is_under = [offset, other_offset].all(center => {
+            -bar_width.units <= 2 * (leftmost + 250 * lane - center) < bar_width.units
+          })
+
+          if is_under { passes.push(Pass { time, is_too_fast: has_sped }) }
+        }
+      }
+
+      (touched, has_sped) = ((edge, offset), too_fast[index])
+    }
+  }
+
+  lanes
+}
+
+fn model_gaps(log: [Fix], job: Job) -> Int {
+  var gaps = 0
+  for index in 1..log.size { gaps += Int(is_break(log[index - 1], log[index], job)) }
+  gaps
+}
+
+fn expect_map_of(layer: Layer, truck: [Fix], roller: [Fix], job: Job) {
+  expect layer.truck.gaps == model_gaps(truck, job) and layer.roller.gaps == model_gaps(roller, job)
+  damp_for = 1m * job.drying_minutes
+  for row, patches in layer.rows {
+    waterings = model_row(truck, row, job.spray_width_m, job)
+    passes = model_row(roller, row, job.drum_width_m, job)
+    expect patches.map(patch => patch.passes) == passes
+    for lane, patch in patches {
+      times = waterings[lane].map(watering => watering.time)
+      expect patch.spells == times.map(time => Spell { from: time, until: time + damp_for })
+      expect patch.counted == passes[lane].count(pass => {
+        not pass.is_too_fast and times.any(time => 0s <= pass.time - time <= damp_for)
+      })
+    }
+  }
+}
+
+const polls = 6
+
+// Shares a log among the polls. A few reports come early or late, and a few come twice, with
+// another position for the same time.
+fn deliveries(edit rng: Rng, log: [Fix]) -> List<List<Fix>> {
+  var batches = List.filled(polls, List<Fix>())
+  for index, fix in log {
+    poll = if rng.below(40) == 0 { rng.below(polls) } else { index * polls / log.size }
+    batches[poll].push(fix)
+    if rng.below(20) == 0 {
+      rival = Fix { ..one_of(edit rng, log), time: fix.time }
+      batches[if rng.below(2) == 0 { poll } else { rng.below(polls) }].push(rival)
+    }
+  }
+
+  batches
+}
+
+test "any job's map matches a plain model after each poll, wherever the clock goes" (seed: u32) {
+  var rng = random.new(seed)
+  settings = random_job(edit rng)
+  truck = random_log(edit rng, 3, 90, has_spray: true)
+  roller = random_log(edit rng, 3, 120, has_spray: false)
+  starts: List<Moment> = if rng.below(3) == 0 { [roller[rng.below(20)].time] } else { [] }
+  (truck_polls, roller_polls) = (deliveries(edit rng, truck), deliveries(edit rng, roller))
+
+  var layer = Layer.new(settings, 3000, starts)
+  for poll in 0..polls {
+    // The clock is near the roller's latest report, or else anywhere.
+    latest = (poll + 1) * roller.size / polls - 1
+    now = roller[
+      if rng.below(4) == 0 { rng.below(roller.size) } else { latest - rng.below(10) }
+    ].time + one_of(edit rng, [-1ms, 0s, 2s])
+    layer.update(truck_polls[poll], roller_polls[poll], now)
+    expect_map_of(
+      layer,
+      model_log(truck_polls[..=poll].flatten(), starts.last(), now),
+      model_log(roller_polls[..=poll].flatten(), starts.last(), now),
+      settings,
+    )
+  }
 }
