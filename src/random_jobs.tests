@@ -1,7 +1,7 @@
 // Makes up small jobs and their logs, for tests. Values come from coarse grids, so that reports
 // often fall right on an edge or a limit.
 import random { Rng }
-import ./helpers { fix_at }
+import ./helpers { at, drive, fix_at }
 import ./job { Job, Measure }
 import ./sweep { Fix }
 
@@ -46,4 +46,30 @@ pub fn random_log(edit rng: Rng, meters: Int, reports: Size, has_spray: Bool) ->
     station += direction * millimeters_a_second * interval.ms() / 1000
     Fix { ..fix_at(elapsed, station + stray, offset), is_working }
   })
+}
+
+pub data Work { job: Job, meters: Size, truck: List<Fix>, roller: List<Fix>, now: Moment }
+
+// Straight runs over parts of a road, which tend to leave patches in every condition.
+pub fn random_work(edit rng: Rng) -> Work {
+  meters = 1 + rng.below(40)
+  Work {
+    job: Job { ..random_job(edit rng), max_speed_kmh: 5, max_gap_seconds: 3, max_gap_m: 15 },
+    meters,
+    truck: random_runs(edit rng, meters, 4, 90s),
+    roller: random_runs(edit rng, meters, 8, 45s),
+    now: at(1s * (90 + rng.below(300))),
+  }
+}
+
+// One run in five is at twice the usual speed.
+fn random_runs(edit rng: Rng, meters: Size, count: Size, spacing: Duration) -> List<Fix> {
+  runs = List.filled_by(count, index => {
+    (from, to) = (rng.below(meters / 2 + 1), meters - rng.below(meters / 2 + 1))
+    (offset, haste) = (250 * (rng.below(7) - 3), one_of(edit rng, [1, 1, 1, 1, 2]))
+    drive(0s, from, to, offset)
+      .map(fix => Fix { ..fix, time: at(spacing * index + (fix.time - at(0s)) / haste) })
+  })
+
+  runs.flatten()
 }

@@ -1,4 +1,7 @@
+import random
 import ./helpers { at, drive, fix_at, small_job }
+import ./plain_survey
+import ./random_jobs { random_work }
 
 test "a report gives the settings, the totals and every patch" {
   done = [-1000, -1000, 1000, 1000]
@@ -46,4 +49,66 @@ test "a report gives the settings, the totals and every patch" {
       ................  8-10 m
 
     """
+}
+
+// Returns the lines under a heading.
+fn section(text: Str, heading: Str) -> List<Text> {
+  rest = text.cut_text("\n{heading}").1 else panic("the report has no {heading}")
+  rest.cut_text("\n\n").0.lines()[1..].map(line => "{line.trim()}")
+}
+
+// Lists the rows of a stretch such as "3-5 m".
+fn rows_in(stretch: Str) -> List<Int> {
+  [some(from), some(to)] = stretch.trim_suffix(" m").split('-').map(end => end.to_int())
+    else panic("{stretch} isn't a stretch")
+  List.filled_by(to - from, index => from + index)
+}
+
+test "any layer's report reads back as its patches" (seed: u32) {
+  var rng = random.new(seed)
+  work = random_work(edit rng)
+  var layer = Layer.new(work.job, work.meters * 1000)
+  layer.update(work.truck, work.roller, work.now)
+  text = compose(layer, PositionLog.new(:truck), PositionLog.new(:roller))
+
+  var mapped = List<Int>()
+  for line in section(text, "Counted passes")[1..] {
+    (picture, some(stretch)) = line.cut_text("  ") else panic("{line} has no stretch")
+    for row in rows_in(stretch) {
+      mapped.push(row)
+      expect picture.bytes == layer.rows[row].map(patch => if patch.passes.is_empty() {
+        u8('.')
+      } else {
+        "x123456789+"[min(patch.counted, 10)]
+      })
+    }
+  }
+
+  expect mapped == List.filled_by(work.meters, row => row)
+  short = mapped.filter(row => layer.rows[row].any(patch => patch.counted < work.job.target_passes))
+  stretches = section(text, "Stretches")
+  expect if short.is_empty() {
+    stretches == ["none"]
+  } else {
+    stretches.flat_map(line => rows_in(line)) == short
+  }
+
+  patches = layer.rows.flatten()
+  conditions = patches.map(patch => plain_survey.condition(patch, layer))
+  percent = conditions.count(condition => condition is :done) * 100 / patches.size
+  totals = section(text, "Coverage of {work.meters} m: {percent}% done")
+  for condition in Condition.all {
+    expect totals.has(
+      "{condition.label}: {F64(conditions.count(other => other == condition)) / 4.0} m²"
+    )
+  }
+
+  counted = patches.sum(patch => patch.counted)
+  too_fast = patches.sum(patch => patch.passes.count(pass => pass.is_too_fast))
+  dry = patches.sum(patch => patch.passes.count(pass => {
+    not pass.is_too_fast
+      and patch.spells.all(spell => pass.time < spell.from or spell.until < pass.time)
+  }))
+
+  expect totals.has("Patch crossings: {counted} counted, {too_fast} too fast, {dry} on dry gravel")
 }
