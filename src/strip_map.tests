@@ -1,0 +1,168 @@
+// Reads the whole screen back, cell by cell, and compares it with the patches.
+import arrays
+import io
+import json
+import random
+import system { FakeDisk }
+import extra/term_ui as ui
+import ./app { App, Paths }
+import ./helpers { roller_text, truck_text }
+import ./patch { Patch }
+import ./plain_survey { most_urgent }
+import ./random_jobs { Work, one_of, random_work }
+import ./view
+
+with Fs, Disk, FileInfo, FileControl = FakeDisk.new()
+
+fn open_job(work: Work) -> App {
+  io.make_folders("job")
+  io.save("job/job.json", json.encode(work.job))
+  io.save("job/road.csv", "latitude,longitude\n0,0\n{(F64(work.meters) + 0.5) / 110_574.28},0\n")
+  io.save("truck", truck_text(work.truck))
+  io.save("roller", roller_text(work.roller))
+  App.open(Paths { job: "job", truck_log: "truck", roller_log: "roller" }, work.now)
+}
+
+// Returns a run for each cell of each line.
+fn cells_of(frame: Frame) -> List<List<Run>> {
+  frame.runs().map(line => {
+    var cells = line.flat_map(run => run.text.char_list()
+      .map(char => Run { text: "{char}", style: run.style }))
+    cells.grow_to(frame.columns, Run { text: " " })
+    cells
+  })
+}
+
+fn text_of(cells: [Run]) -> Text { cells.map(run => run.text).join("") }
+
+// As README.md gives them.
+table looks(condition: Condition) -> (Str, tui.Color) {
+  :done      => ("#", :green)
+  :unwatered => ("·", :usual)
+  :damp      => ("~", :blue)
+  :dried     => ("-", :red)
+  :drying    => ("!", :yellow)
+}
+
+fn fill_of(run: Run) -> tui.Color {
+  if run.style.reverse { run.style.color } else { run.style.background }
+}
+
+fn expect_cell(shown: Run, patches: [Patch], layer: Layer) {
+  (symbol, fill) = looks(most_urgent(patches, layer))
+  fewest = patches.map(patch => patch.counted).min() else panic("a cell has a patch")
+  has_count = fewest < layer.job.target_passes and patches.all(patch => patch.passes.size > 0)
+  expect shown.text == if has_count { "x123456789"[fewest..=fewest] } else { symbol }
+  expect fill_of(shown) == fill
+}
+
+// Whether a machine was on these rows in the last 3 s, with its bar over this offset.
+fn is_there(track: Track, width: Width, rows: Span, offset: Int, now: Moment) -> Bool {
+  track.fixes.last_where(fix => 0s <= now - fix.time <= 3s) is some(fix)
+    and rows.from * 1000 <= fix.place.station < rows.to * 1000
+    and 2 * (offset - fix.place.offset).abs() <= width.units
+}
+
+// `lines` runs from the ruler to the line above the legend.
+fn expect_map(lines: [List<Run>], window: Window, layer: Layer, strip: Area?) {
+  lane_count = layer.rows[0].size
+  lanes_per_line = lane_count.ceil_div(lines.size - 2)
+  height = lane_count.ceil_div(lanes_per_line)
+  for y in 0..height {
+    (left, right) = (y * lanes_per_line, min((y + 1) * lanes_per_line, lane_count))
+    (line, offset) = (lines[1 + y], 125 * (left + right - lane_count))
+    expect line[4].text == ["L", " ", "R"][offset.sign() + 1]
+    expect text_of(line[..4]).trim() == (F64(offset.abs()) / 1000.0).to_fixed(1)
+    expect (line[5].text == ">")
+      == (strip?.lanes is some(lanes) and max(left, lanes.from) < min(right, lanes.to))
+
+    for x in 0..window.rows.size().ceil_div(window.scale) {
+      from = window.rows.from + x * window.scale
+      rows = Span { from, to: min(from + window.scale, layer.rows.size) }
+      if lines[0][6 + x].text == "╷" { expect text_of(lines[0][7 + x..]).starts_with("{from} m") }
+      expect (lines[1 + height][6 + x].text == "^")
+        == (strip?.rows is some(marked) and max(from, marked.from) < min(rows.to, marked.to))
+
+      if is_there(layer.roller, layer.job.drum_width_m, rows, offset, layer.now) {
+        expect line[6 + x].text == "R"
+      } else if is_there(layer.truck, layer.job.spray_width_m, rows, offset, layer.now) {
+        expect line[6 + x].text == "W"
+      } else {
+        expect_cell(
+          line[6 + x],
+          layer.rows[from..rows.to].flat_map(row => copy row[left..right]),
+          layer,
+        )
+      }
+    }
+  }
+}
+
+fn expect_overview(line: [Run], layer: Layer) {
+  meters = layer.rows.size
+  cells = line[6..line.size - " {meters} m".size]
+  expect text_of(line) == " Road {text_of(cells)} {meters} m"
+  for x, shown in cells {
+    // A cell has the row that it starts in, and each that ends within it.
+    var patches = copy layer.rows[x * meters / cells.size]
+    for index, row in layer.rows {
+      if x * meters < (index + 1) * cells.size <= (x + 1) * meters { patches.extend(row) }
+    }
+
+    (symbol, fill) = looks(most_urgent(patches, layer))
+    expect shown.text == symbol and fill_of(shown) == fill
+  }
+}
+
+const keys = ["-", "-", "+", "f", "g", "\x1b[C", "\x1b[D"]
+
+test "each cell of the map and the overview shows its worst patch, at any size and zoom" (
+  seed: u32,
+) {
+  run_as_written()
+  var rng = random.new(seed)
+  work = random_work(edit rng)
+  (columns, lines) = (12 + rng.below(40), 11 + rng.below(12))
+  var app = open_job(work), session = ui.Session.new((columns, lines))
+  for _ in 0..5 {
+    session.send_keys(one_of(edit rng, keys))
+    screen = cells_of(session.render((edit provider) => with ui.View = edit provider {
+      view.show(edit app, work.now)
+    }))
+
+    roller_row = (app.layer.roller.latest()?.place.station else 0) / 1000
+    window = app.camera.window(work.meters, columns - 6, roller_row)
+    expect_map(screen[3..lines - 5], window, app.layer, app.next_strip?.area)
+    expect_overview(screen[lines - 4], app.layer)
+  }
+}
+
+test "the lines above the map add up any layer's patches" (seed: u32) {
+  run_as_written()
+  var rng = random.new(seed)
+  work = random_work(edit rng)
+  var app = open_job(work), session = ui.Session.new((80, 24))
+  frame = session.render((edit provider) => with ui.View = edit provider {
+    view.show(edit app, work.now)
+  })
+
+  screen = cells_of(frame).map(line => text_of(line))
+
+  rows = app.layer.rows.map(row => row.map(patch => plain_survey.condition(patch, app.layer)))
+  [done, damp, drying, dried] = arrays.map(
+    [Condition.done, :damp, :drying, :dried],
+    wanted => rows.sum(row => row.count(other => other == wanted)),
+  )
+  expect screen[0].starts_with("Layer 1 · {done * 100 / rows.sum(row => row.size)}% has")
+  expect screen[1].starts_with("Roll next") == (damp + drying > 0)
+  expect screen[1].starts_with("This layer is done") == (done == rows.sum(row => row.size))
+
+  var warnings = ""
+  if drying > 0 { warnings.add("Drying soon: {F64(drying) / 4.0} m². ") }
+  if rows.find_where(row => row.has(:dried)) is some(first)
+      and rows.find_last_where(row => row.has(:dried)) is some(last) {
+    warnings.add("Water again: {F64(dried) / 4.0} m² within {first}-{last + 1} m.")
+  }
+
+  expect screen[2].trim() == warnings.trim()
+}
