@@ -43,6 +43,13 @@ pub fn next_strip(layer: Layer) -> Strip? {
     }
   }
 
+  // It's as many whole lanes as fit under the drum, and it's on the road.
+  claim if result?.area is some(area) {
+    area.lanes.size() == min(layer.job.drum_width_m.units / 250, layer.job.lane_count())
+      and area.lanes.to <= layer.job.lane_count()
+      and area.rows.to <= layer.rows.size
+  }
+
   urgent = try most_urgent(layer)
   lane_count = layer.rows[urgent.row].size
   width = min(layer.job.drum_width_m.units / patch_width, lane_count)

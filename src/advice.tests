@@ -1,5 +1,8 @@
+import random
 import ./helpers { at, drive, small_job }
 import ./job { Job, Measure }
+import ./plain_survey
+import ./random_jobs { random_work }
 import ./survey { Totals, middle_offset }
 
 fn area(rows: (Size, Size), lanes: (Size, Size)) -> Area {
@@ -42,4 +45,26 @@ test "a roller that does as it's told finishes the layer" (road: Centimeters, dr
   }
 
   expect Totals.new(layer).percent_done() == 100
+}
+
+test "the strip fits under the drum, and runs for just as long as it has something to roll" (
+  seed: u32,
+) {
+  var rng = random.new(seed)
+  work = random_work(edit rng)
+  var layer = Layer.new(work.job, work.meters * 1000)
+  layer.update(work.truck, work.roller, work.now)
+  strip = next_strip(layer)?.area else return
+  expect strip.lanes.size() == min(work.job.drum_width_m.units / 250, layer.rows[0].size)
+  for row in max(strip.rows.from - 1, 0)..min(strip.rows.to + 1, work.meters) {
+    patches = layer.rows[row][strip.lanes.from..strip.lanes.to]
+    expect strip.rows.has(row)
+      == patches.any(patch => plain_survey.condition(patch, layer) is :damp | :drying)
+  }
+}
+
+test "the strip runs back from the patch that dries first, even along a single damp lane" {
+  var layer = Layer.new(small_job, 10_000)
+  layer.update(drive(0s, 8, 2, offset: 3750), [], at(1m))
+  expect next_strip(layer)?.area == area((2, 8), (8, 16))
 }
