@@ -17,6 +17,10 @@ pub fn Camera.new() -> Camera { Camera {} }
 pub fn Camera.window(self, row_count: Size, columns: Size, roller_row: Int) -> Window {
   require row_count > 0 and columns > 0
 
+  // The window fits the screen, and has the row that it's aimed at, or the nearer end of the road.
+  claim result.rows.to <= row_count and result.rows.size() <= columns * @scale
+  claim result.rows.has((@center else roller_row).clamp(0, row_count - 1))
+
   // A column starts at a multiple of the scale, so that cells don't flicker as the map moves.
   centered = (@center else roller_row) / @scale - columns / 2
   first = centered.clamp(0, max(row_count.ceil_div(@scale) - columns, 0))

@@ -73,3 +73,32 @@ test "the nearest segment of a winding road is as near as a plain search finds" 
   // Two segments that share a corner may round the distance to it differently.
   expect road.segments.all(segment => found <= segment.distance_squared(point) + 1e-6)
 }
+
+test "places are measured along every leg and outside every corner of a winding road" (seed: u32) {
+  // Each leg is 20 m long, and heads within 45 degrees of one bearing, so the road never loops
+  // back.
+  var rng = random.new(seed), corners: List<Point> = [vec2(0.0, 0.0)]
+  bearing = rng.float() * 360.0
+  headings = List.filled_by(40, _ => (bearing + rng.float() * 90.0 - 45.0).to_radians())
+  for leg, heading in headings {
+    corners.push(corners[leg] + vec2(heading.sin(), heading.cos()) * 20.0)
+  }
+
+  road = Road.new(corners.map(corner => at(corner.x, corner.y)))
+  expect road.length == 800_000
+
+  for leg, heading in headings {
+    (along, offset) = (5000 + rng.below(10_000), rng.below(8000) - 4000)
+    beside = corners[leg]
+      + (
+        vec2(heading.sin(), heading.cos()) * F64(along)
+          + vec2(heading.cos(), -heading.sin()) * F64(offset)
+      ) * 0.001
+    expect place_on(road, at(beside.x, beside.y)) == (leg * 20_000 + along, offset)
+
+    before = headings.get(leg - 1) else continue
+    (middle, outward) = ((before + heading) / 2.0, if heading > before { -3 } else { 3 })
+    outside = corners[leg] + vec2(middle.cos(), -middle.sin()) * F64(outward)
+    expect place_on(road, at(outside.x, outside.y)) == (leg * 20_000, outward * 1000)
+  }
+}
