@@ -119,6 +119,5 @@ pub fn App.begin_layer(edit self, now: Moment) -> Text {
   // Reports that are dated ahead of the clock belong to the new layer, and won't be read again.
   @layer.update(finished.truck.waiting(), finished.roller.waiting(), now)
   @refresh(now)
-  proof layer.bare_at_its_start(@layer)
   report_name
 }

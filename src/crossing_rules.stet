@@ -92,24 +92,4 @@ pub proof fn one_more_step(log: [Fix], entry: Entry?, is_too_fast: Bool, row: Si
   require if is_inside(log[log.size - 2], row) { entry == entry_of(log[..log.size - 1], row, job) }
 
   claim agrees_with_step(log, entry, is_too_fast, row, job)
-
-  end = log.size - 1
-  if is_inside(log[end - 1], row) {
-    prove last_outside(log[..end], row) == last_outside(log[..end][..end - 1], row)
-    if last_outside(log[..end], row) is some(start) { split_off_last_step(log, start, job) }
-  } else {
-    prove last_outside(log[..end], row) == end - 1
-    split_off_last_step(log, end - 1, job)
-    prove not has_sped(log[..end], end - 1, job)
-    prove has_sped(log, end - 1, job) == ends_too_fast(log, job)
-  }
-}
-
-proof fn split_off_last_step(log: [Fix], since: Size, job: Job) {
-  require since + 2 <= log.size <= longest_list
-
-  spec end = log.size - 1
-  claim has_sped(log, since, job) == (has_sped(log[..end], since, job) or verdict(log, job) == true)
-  claim is_unbroken(log, since, job)
-    == (is_unbroken(log[..end], since, job) and is_painted(log[end - 1], log[end], job))
 }

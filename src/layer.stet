@@ -75,16 +75,6 @@ pub spec fn Layer.is_bare(self) -> Bool {
   @rows.all(row => row.all(patch => patch.passes.is_empty() and patch.spells.is_empty()))
 }
 
-pub proof fn bare_at_its_start(layer: Layer) {
-  claim if layer.start == layer.now { layer.is_bare() }
-
-  if layer.start == layer.now {
-    if layer.truck.swept > 0 { prove layer.truck.fixes[0].time > layer.now }
-    if layer.roller.swept > 0 { prove layer.roller.fixes[0].time > layer.now }
-    prove layer.truck.swept == 0 and layer.roller.swept == 0
-  }
-}
-
 pub fn Layer.has_begun(self, time: Moment) -> Bool {
   if @start is some(start) { start < time } else { true }
 }

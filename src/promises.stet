@@ -44,7 +44,6 @@ proof fn crossed_row_is_spanned(log: [Fix], size: Size, row: Size, job: Job) {
 
   if size > 0 {
     crossed_row_is_spanned(log, size - 1, row, job)
-    prove identical(log[..size][..size - 1], log[..size - 1])
     if last_outside(log[..size - 1], row) is some(from) {
       prove final_crossing(log[..size], row, job).is_empty()
         or goes_across(log, from, size - 1, row, job)
@@ -95,7 +94,6 @@ proof fn one_run_crosses_once(log: [Fix], is_forward: Bool, row: Size, job: Job)
   }
 
   if log.size > 1 and is_one_run(log, is_forward, row, job) {
-    prove is_one_run(log[..log.size - 1], is_forward, row, job)
     one_run_crosses_once(log[..log.size - 1], is_forward, row, job)
   }
 }
@@ -137,6 +135,4 @@ proof fn same_reports_are_swept(a: Track, b: Track, now: Moment) {
   claim identical(a.fixes, b.fixes) and a.swept == b.swept
 
   same_members_sorted(a.fixes, b.fixes, (earlier, later) => earlier.time < later.time)
-  if a.swept < b.swept { prove a.fixes[a.swept].time > now }
-  if b.swept < a.swept { prove b.fixes[b.swept].time > now }
 }

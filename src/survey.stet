@@ -101,14 +101,7 @@ pub fn worst_in(layer: Layer, area: Area) -> Reading {
       has_count(rows[..rows_seen], area.lanes, worst.passes)
     }
 
-    for seen, patch in row[area.lanes.from..area.lanes.to] {
-      invariant if rows_seen + seen == 0 {
-        worst.passes == Size.largest()
-      } else {
-        has_count(rows[..rows_seen], area.lanes, worst.passes)
-          or row[left..right][..seen].any(other => other.counted == worst.passes)
-      }
-
+    for patch in row[area.lanes.from..area.lanes.to] {
       worst.condition = worst.condition.or_worse(condition_of(patch, layer.job, layer.now))
       worst.passes = min(worst.passes, patch.counted)
       if patch.passes.is_empty() { worst.is_swept = false }

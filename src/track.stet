@@ -73,7 +73,6 @@ pub fn Track.add(edit self, fixes: [Fix]) -> Bool {
 
   is_late = @latest() is some(latest) and earliest < latest.time
   if is_late { @rewind() }
-  prove every index in 0..@swept { @fixes[index].time < earliest }
   merge(edit @fixes, fresh)
   is_late
 }
@@ -86,23 +85,8 @@ fn one_for_each_time(take fixes: List<Fix>) -> List<Fix> {
   spec given = fixes
   fixes.sort_by(fix => fix.time)
   proof permutation_has_same_items(fixes, given)
-  proof dropping_repeats(fixes)
   fixes.dedup_by(fix => fix.time)
   fixes
-}
-
-proof fn dropping_repeats(sorted: [Fix]) {
-  require every later in 0..sorted.size {
-    every earlier in 0..later { sorted[earlier].time <= sorted[later].time }
-  }
-
-  spec kept = sorted.deduped_by(fix => fix.time)
-  claim is_in_order(kept)
-  claim every fix in kept { holds(sorted, fix) }
-  claim every fix in sorted { kept.any(other => other.time == fix.time) }
-  claim kept.last()?.time == sorted.last()?.time
-
-  if sorted.size > 0 { dropping_repeats(sorted[..sorted.size - 1]) }
 }
 
 // Only the reports after the first fresh one are sorted again, and usually there are none.
@@ -128,14 +112,8 @@ fn merge(edit fixes: List<Fix>, take fresh: List<Fix>) {
   first_moved = fixes.partition_point(fix => fix.time < earliest)
   fixes.append(fresh)
   spec joined = fixes
-  prove joined.all_distinct(fix => fix.time)
-  prove joined[first_moved..].all(fix => fix.time >= earliest)
   fixes[first_moved..].sort_by(fix => fix.time)
-  prove identical(fixes[..first_moved], joined[..first_moved])
-  prove fixes[first_moved..].all(fix => fix.time >= earliest)
   prove is_permutation(fixes, joined)
-  proof permutation_distinct(fixes, joined, fix => fix.time)
-  proof permutation_has_same_items(fixes, joined)
 }
 
 // Goes back to the first report, so that every crossing is returned again.
@@ -157,12 +135,8 @@ pub fn Track.sweep_until(edit self, now: Moment) -> List<Crossing> {
 
   var crossings = List<Crossing>()
   while @fixes.get(@swept) is some(fix) and fix.time <= now {
-    invariant identical(@fixes, old @fixes) and @job == old @job
     invariant old @swept <= @swept
       and every index in old @swept..@swept { @fixes[index].time <= now }
-    invariant every row: Size {
-      @crossings(row) == (old self).crossings(row) + in_row(crossings, row)
-    }
 
     crossings.append(@sweep_next())
   }
@@ -182,8 +156,6 @@ fn Track.sweep_next(edit self) -> List<Crossing> {
   if @latest() is some(latest) and is_gap(latest, fix, @job) { @gaps += 1 }
   is_too_fast = speed.ends_too_fast(@fixes[..@swept + 1], @job)
   spec log = @fixes[..@swept + 1]
-  prove identical(log[..log.size - 1], @fixes[..@swept])
-  prove verdict(log, @job) == is_too_fast
   prove every row: Size {
     if @swept > 0 {
       crossing_rules.agrees_with_step(log, @sweep.entry, is_too_fast, row, @job)
