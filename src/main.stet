@@ -10,8 +10,7 @@ import ./app { App, Paths }
 import ./records
 import ./view
 
-// No report is overwritten or removed: a report is saved only as a new file, and the one other file
-// that's written is the list of layers.
+// Only these functions write, so no other code can overwrite or remove a report.
 claim never uses files except [
   files.read,
   records.lock,
