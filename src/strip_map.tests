@@ -1,5 +1,4 @@
 // Reads the whole screen back, cell by cell, and compares it with the patches.
-import arrays
 import io
 import json
 import random
@@ -149,13 +148,13 @@ test "the lines above the map add up any layer's patches" (seed: u32) {
   screen = cells_of(frame).map(line => text_of(line))
 
   rows = app.layer.rows.map(row => row.map(patch => plain_survey.condition(patch, app.layer)))
-  [done, damp, drying, dried] = arrays.map(
-    [Condition.done, :damp, :drying, :dried],
-    wanted => rows.sum(row => row.count(other => other == wanted)),
-  )
-  expect screen[0].starts_with("Layer 1 · {done * 100 / rows.sum(row => row.size)}% has")
-  expect screen[1].starts_with("Roll next") == (damp + drying > 0)
-  expect screen[1].starts_with("This layer is done") == (done == rows.sum(row => row.size))
+  all = rows.flatten()
+  done = all.count(condition => condition is :done)
+  drying = all.count(condition => condition is :drying)
+  dried = all.count(condition => condition is :dried)
+  expect screen[0].starts_with("Layer 1 · {done * 100 / all.size}% has")
+  expect screen[1].starts_with("Roll next") == (all.has(:damp) or drying > 0)
+  expect screen[1].starts_with("This layer is done") == (done == all.size)
 
   var warnings = ""
   if drying > 0 { warnings.add("Drying soon: {F64(drying) / 4.0} m². ") }
