@@ -50,6 +50,10 @@ test "a gap leaves out every row that it reaches into" {
   expect rows_crossed([fix_at(0s, 0), fix_at(1s, 2000, offset: 15_001)]).is_empty()
 }
 
+test "two reports that are 17 m apart on a slant make a gap" {
+  expect rows_crossed([fix_at(0s, 2000, offset: -5000), fix_at(3s, 16_000, offset: 5000)]) == []
+}
+
 test "the spray has to be on at both ends of a step" {
   dry = Fix { ..fix_at(2s, 2000), is_working: false }
   expect rows_crossed([fix_at(0s, 0), fix_at(1s, 1000), dry, fix_at(3s, 3000), fix_at(4s, 4000)])
