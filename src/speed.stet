@@ -1,7 +1,7 @@
 // Judges a machine's speed from position reports that may each be 10 cm out.
 import ./job { Job, Limit, patch_length }
 import ./road { Millimeters }
-import ./sweep { Fix, is_gap, is_in_order }
+import ./sweep { Fix, distance, is_gap, is_in_order }
 
 // Speed is averaged over the reports of the last second, since with many reports a second, each
 // step is too short to measure.
@@ -198,12 +198,6 @@ fn dashes_through_turn(fixes: [Fix], start: Size, job: Job) -> Bool {
 // Whether going by way of `middle` is more of a detour than scatter would explain.
 fn is_turn(from: Fix, middle: Fix, to: Fix) -> Bool {
   distance(from, middle) + distance(middle, to) - distance(from, to) > 2 * scatter
-}
-
-// This is measured over the ground, since on a bend the station runs faster or slower than the
-// machine does.
-fn distance(from: Fix, to: Fix) -> Millimeters {
-  road.to_millimeters((to.point - from.point).length())
 }
 
 // The straight line between two reports.

@@ -4,10 +4,16 @@
 // has gone in at one edge and come out at the other. So the reports in between don't matter, and
 // nor does the wander of a parked machine's position. Row n lies between the edges n and n + 1.
 import ./job { Job, patch_length }
-import ./road { Place, Point }
+import ./road { Millimeters, Place, Point }
 
 // One position report. A truck is working while its spray is on, and a roller always is.
 pub data Fix { time: Moment, point: Point, place: Place, is_working: Bool }
+
+// This is measured over the ground, since on a bend the station runs faster or slower than the
+// machine does.
+pub fn distance(from: Fix, to: Fix) -> Millimeters {
+  road.to_millimeters((to.point - from.point).length())
+}
 
 pub spec fn is_in_order(fixes: [Fix]) -> Bool {
   every later in 0..fixes.size {
@@ -140,6 +146,12 @@ pub fn Sweep.advance(edit self, to: Fix, is_too_fast: Bool, job: Job) -> List<Cr
     result.is_empty() and @entry is none
   }
 
+  // Nothing is painted between reports that are too far apart on the ground, wherever they're
+  // placed.
+  claim if old @last is some(start) and distance(start, to) > job.max_gap_m.units {
+    result.is_empty() and @entry is none
+  }
+
   // The entry is an edge that was really touched, and it's only forgotten at a gap.
   claim if old @last is some(start) and is_painted(start, to, job) {
     match @entry {
@@ -241,7 +253,7 @@ pub fn Sweep.advance(edit self, to: Fix, is_too_fast: Bool, job: Job) -> List<Cr
 // The edges that a step meets, in order, including any that's right at either end.
 data Edges { first: Int, count: Int, is_forward: Bool }
 
-fn Edges.between(from: road.Millimeters, to: road.Millimeters) -> Edges {
+fn Edges.between(from: Millimeters, to: Millimeters) -> Edges {
   low = min(from, to).ceil_div(patch_length)
   high = max(from, to).floor_div(patch_length)
   is_forward = from <= to
