@@ -4,9 +4,7 @@ import ./job { Job }
 import ./sweep { Fix }
 
 pub fn is_break(from: Fix, to: Fix, job: Job) -> Bool {
-  jump =
-    max((to.place.station - from.place.station).abs(), (to.place.offset - from.place.offset).abs())
-  ms(from, to) > job.max_gap_seconds.units or jump > job.max_gap_m.units
+  ms(from, to) > job.max_gap_seconds.units or apart(from, to) > job.max_gap_m.units
 }
 
 fn ms(from: Fix, to: Fix) -> Int { (to.time - from.time).ms() }

@@ -37,14 +37,16 @@ pub type Sweep { pub readonly last: Fix? = none, pub readonly entry: Entry? = no
 pub fn Sweep.new() -> Sweep { Sweep {} }
 
 // Whether two reports are too far apart to say where the machine went between them. The distance is
-// measured on the map, since where a road loops back, a short step can be a long jump there.
+// measured on the map too, since where a road loops back, a short step can be a long jump there.
 pub fn is_gap(from: Fix, to: Fix, job: Job) -> Bool {
   claim result
     != (to.time.micros() - from.time.micros() <= job.max_gap_seconds.units * 1000
+      and distance(from, to) <= job.max_gap_m.units
       and -job.max_gap_m.units <= to.place.station - from.place.station <= job.max_gap_m.units
       and -job.max_gap_m.units <= to.place.offset - from.place.offset <= job.max_gap_m.units)
 
   to.time - from.time > job.max_gap_time()
+    or distance(from, to) > job.max_gap_m.units
     or (to.place.station - from.place.station).abs() > job.max_gap_m.units
     or (to.place.offset - from.place.offset).abs() > job.max_gap_m.units
 }
