@@ -1,0 +1,50 @@
+// The proofs start from places on the road. These tests start from the ground, in meters east and
+// north, so that they also cover how a center line turns a machine's route into places.
+import vectors { vec2 }
+import ./helpers { at, small_job }
+import ./job { Job }
+import ./layer { Layer }
+import ./road { Point, Position, Road }
+import ./sweep { Fix }
+
+fn position_of(point: Point) -> Position {
+  Position { latitude: point.y / 110_574.28, longitude: point.x / 111_319.49 }
+}
+
+// Returns a road of 8 m in width, after a roller has logged these points, ten to a second.
+fn rolled(center_line: [Point], log: [Point]) -> Layer {
+  surveyed = Road.new(center_line.map(position_of))
+  fixes = List.filled_by(log.size, index => {
+    point = surveyed.point(position_of(log[index]))
+    Fix { time: at(100ms * index), point, place: surveyed.place(point), is_working: true }
+  })
+
+  var layer = Layer.new(Job { ..small_job, road_width_m: 8 }, surveyed.length)
+  layer.update([], fixes, at(1h))
+  layer
+}
+
+// The most passes that a patch has in each row.
+fn passes_by_row(layer: Layer) -> List<Int> {
+  layer.rows.map(row => row.map(patch => patch.passes.size).max() else panic("a row has a patch"))
+}
+
+// Joins up corners with points that are at most `spacing` apart.
+fn route(corners: [Point], spacing: F64) -> List<Point> {
+  var points: List<Point> = [corners[0]]
+  for index in 1..corners.size {
+    (from, to) = (corners[index - 1], corners[index])
+    steps = ((to - from).length() / spacing).ceil().to_int() else panic("it's finite")
+    for step in 1..=steps { points.push(from.mix(to, F64(step) / F64(steps))) }
+  }
+
+  points
+}
+
+test "points that were surveyed while standing still don't stop a row from being rolled" {
+  (start, end) = (vec2(0.0, 0.0), vec2(0.0, 20.1))
+  in_middle: List<Point> = [start, vec2(0.0, 10.0), vec2(0.05, 10.02), vec2(0.05, 9.9), end]
+  at_end: List<Point> = [start, vec2(0.0, 19.99), vec2(0.01, 19.96)]
+  layer = rolled(each(in_middle, at_end), route([vec2(2.0, -3.05), vec2(2.0, 24.0)], 0.1))
+  expect passes_by_row(layer) == List.filled(layer.rows.size, 1)
+}
