@@ -1,9 +1,12 @@
 // The proofs start from places on the road. These tests start from the ground, in meters east and
 // north, so that they also cover how a center line turns a machine's route into places.
+import math { tau }
+import random { Rng }
 import vectors { vec2 }
 import ./helpers { at, small_job }
 import ./job { Job }
 import ./layer { Layer }
+import ./random_jobs { one_of }
 import ./road { Point, Position, Road }
 import ./sweep { Fix }
 
@@ -46,5 +49,29 @@ test "points that were surveyed while standing still don't stop a row from being
   in_middle: List<Point> = [start, vec2(0.0, 10.0), vec2(0.05, 10.02), vec2(0.05, 9.9), end]
   at_end: List<Point> = [start, vec2(0.0, 19.99), vec2(0.01, 19.96)]
   layer = rolled(each(in_middle, at_end), route([vec2(2.0, -3.05), vec2(2.0, 24.0)], 0.1))
+  expect passes_by_row(layer) == List.filled(layer.rows.size, 1)
+}
+
+// One meter on a bearing, which is in radians clockwise from north.
+fn toward(bearing: F64) -> Point { vec2(bearing.sin(), bearing.cos()) }
+
+// Puts each point 10 cm out.
+fn scattered(edit rng: Rng, points: [Point]) -> List<Point> {
+  points.map(point => point + toward(rng.float() * tau) * 0.1)
+}
+
+test "however roughly a straight road was surveyed, a run along it rolls each row once" (
+  seed: u32,
+) {
+  var rng = random.new(seed), center_line: List<Point> = [vec2(0.0, 0.0)], length = 0.0
+  bearing = rng.float() * tau
+  while length < 10.0 or rng.below(4) > 0 {
+    length += one_of(edit rng, [0.0, 0.0, 0.1, 0.3, 1.0, 5.0])
+    center_line.push(toward(bearing) * length)
+  }
+
+  aside = toward(bearing + tau / 4.0) * (rng.float() * 6.0 - 3.0)
+  log = route([aside - toward(bearing) * 4.0, aside + toward(bearing) * (length + 4.0)], 0.1)
+  layer = rolled(scattered(edit rng, center_line), log)
   expect passes_by_row(layer) == List.filled(layer.rows.size, 1)
 }
