@@ -17,6 +17,7 @@
 
 ## Other rules
 - A patch is 1 m long and 0.25 m wide. A last piece of road that's under 1 m isn't mapped.
+- A point of the center line that's within 0.5 m of the one before is skipped, as if it repeated it. The road still ends at the last point.
 - A road is at most 50 km long, since the ground is treated as flat. A width is 0.5 to 50 m.
 - The drum and the spray bar are taken as square to the road. One crosses a patch by going in at one end and out at the other, covering the patch's middle at both. So the meter in which a roller turns back gets no pass, and driving straight across the road paints nothing.
 - A pass or a watering is timed when the bar leaves the patch. Exactly at the speed limit, the drying limit or a gap's limit is allowed.

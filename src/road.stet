@@ -63,15 +63,36 @@ pub BadRoad is Shown {
   }
 }
 
+// In meters. The direction between points that are any closer is mostly their own error.
+const shortest_segment = 0.5
+
+// Leaves out the points that all but repeat another. The last is kept, so the road ends where it
+// should.
+fn without_repeats(points: [Point]) -> List<Point> {
+  var kept = List<Point>()
+  for point in points {
+    if not repeats_last(kept, point) { kept.push(point) }
+  }
+
+  end = points[points.size - 1]
+  while repeats_last(kept, end) { _ = kept.pop() }
+  kept + [end]
+}
+
+fn repeats_last(points: [Point], point: Point) -> Bool {
+  points.last() is some(last) and (point - last).length() < shortest_segment
+}
+
 pub fn Road.new(center_line: [Position]) -> Road {
   projection = Projection.new(center_line.first() else fail BadRoad.too_short)
-  var segments = List<Segment>(), start = vec2(0.0, 0.0), station = 0.0
-  for position in center_line {
-    end = projection.point(position)
-    direction = (end - start).normalize() else continue  // The point repeats the one before it.
+  corners = without_repeats(center_line.map(position => projection.point(position)))
+  var segments = List<Segment>(), station = 0.0
+  for index in 1..corners.size {
+    (start, end) = (corners[index - 1], corners[index])
+    direction = (end - start).normalize() else panic("no corner repeats the one before it")
     length = (end - start).length()
     segments.push(Segment { start, direction, station, length })
-    (start, station) = (end, station + length)
+    station += length
   }
 
   if station > F64(max_kilometers * 1000) { fail BadRoad.too_long }
