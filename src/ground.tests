@@ -75,3 +75,9 @@ test "however roughly a straight road was surveyed, a run along it rolls each ro
   layer = rolled(scattered(edit rng, center_line), log)
   expect passes_by_row(layer) == List.filled(layer.rows.size, 1)
 }
+
+test "a roller that's parked inside a corner gains no pass" {
+  log = List.filled_by(9, index => vec2(2.0, if index % 2 == 0 { 17.98 } else { 18.02 }))
+  layer = rolled([vec2(0.0, 0.0), vec2(0.0, 20.0), vec2(20.2, 20.0)], log)
+  expect passes_by_row(layer) == List.filled(40, 0)
+}
