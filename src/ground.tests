@@ -81,3 +81,46 @@ test "a roller that's parked inside a corner gains no pass" {
   layer = rolled([vec2(0.0, 0.0), vec2(0.0, 20.0), vec2(20.2, 20.0)], log)
   expect passes_by_row(layer) == List.filled(40, 0)
 }
+
+test "a parked roller gains no pass, on a road of any shape" (seed: u32) {
+  var rng = random.new(seed), center_line: List<Point> = [vec2(0.0, 0.0)], bearing = 0.0
+  for leg in 0..4 {
+    center_line.push(center_line[leg] + toward(bearing) * (2.0 + rng.float() * 15.0))
+    bearing += (rng.float() - 0.5) * tau
+  }
+
+  for on_center in route(center_line, 2.0) {
+    parked = on_center + toward(rng.float() * tau) * (rng.float() * 4.0)
+    layer = rolled(center_line, scattered(edit rng, List.filled(30, parked)))
+    expect passes_by_row(layer).sum() == 0
+  }
+}
+
+// Follows a line at an offset to its right.
+fn alongside(line: [Point], offset: F64) -> List<Point> {
+  List.filled_by(line.size, index => {
+    (before, after) = (max(index, 1), min(index + 1, line.size - 1))
+    incoming = (line[before] - line[before - 1]).normalize_or_zero()
+    both = incoming + (line[after] - line[after - 1]).normalize_or_zero()
+    line[index] + vec2(both.y, -both.x) * (offset / both.dot(incoming))
+  })
+}
+
+test "one scattered run round a bend of up to 120 degrees rolls each row once" (seed: u32) {
+  var rng = random.new(seed), bearing = rng.float() * tau
+  var corners: List<Point> = [vec2(0.0, 0.0), toward(bearing) * (15.0 + rng.float())]
+
+  // The bend is one corner, or several that are 4 m apart.
+  (angle, count) = ((rng.float() * 240.0 - 120.0).to_radians(), one_of(edit rng, [1, 1, 4, 8]))
+  for corner in 1..=count {
+    bearing += angle / F64(count)
+    corners.push(corners[corner] + toward(bearing) * if corner < count { 4.0 } else { 15.0 })
+  }
+
+  var lane = alongside(corners, rng.float() * 6.0 - 3.0)
+  lane[0] = lane[0].mix(lane[1], -0.2)
+  lane[count + 1] += toward(bearing) * 2.0
+  log = scattered(edit rng, route(lane, one_of(edit rng, [0.03, 0.1, 1.0])))
+  layer = rolled(route(corners, one_of(edit rng, [1.0, 20.0])), log)
+  expect passes_by_row(layer) == List.filled(layer.rows.size, 1) and layer.roller.gaps == 0
+}
