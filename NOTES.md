@@ -20,6 +20,8 @@
 - A point of the center line that's within 0.5 m of the one before is skipped, as if it repeated it. The road still ends at the last point.
 - A road is at most 50 km long, since the ground is treated as flat. A width is 0.5 to 50 m.
 - The drum and the spray bar are taken as square to the road. One crosses a patch by going in at one end and out at the other, covering the patch's middle at both. So the meter in which a roller turns back gets no pass, and driving straight across the road paints nothing.
+- A position is measured from the nearest part of the center line. Close inside a corner, its distance along the road runs up to four times as fast as the machine, and doesn't leap from one leg to the other.
+- A step is also a gap if it's over `max_gap_m` along or across the map, or if it's a meter or more along the map and that's over five times its length on the ground. That happens where a road doubles back.
 - A pass or a watering is timed when the bar leaves the patch. Exactly at the speed limit, the drying limit or a gap's limit is allowed.
 - Speed is measured over the ground, in a straight line across one report's step or as many as fit in a second. If uneven reports make that so short that scatter could put a slow roller over the limit, it must also be over with one more step. Speeding over any part of a patch spoils that pass.
 - Within a second of a wait or of turning back, each shorter stretch up to the latest report is judged too. It's too fast if it's over the limit, and more than 20 cm beyond what 1 km/h under the limit would cover. A wait is a second in which the roller gains 20 cm or less.

@@ -124,3 +124,9 @@ test "one scattered run round a bend of up to 120 degrees rolls each row once" (
   layer = rolled(route(corners, one_of(edit rng, [1.0, 20.0])), log)
   expect passes_by_row(layer) == List.filled(layer.rows.size, 1) and layer.roller.gaps == 0
 }
+
+test "weaving between the legs of a road that doubles back doesn't roll its tip" {
+  log = List.filled_by(5, index => vec2(if index % 2 == 0 { 0.2 } else { 0.9 }, 14.0))
+  layer = rolled([vec2(0.0, 0.0), vec2(0.0, 20.0), vec2(4.0, 0.0)], log)
+  expect passes_by_row(layer).sum() == 0 and layer.roller.gaps == 4
+}

@@ -44,9 +44,13 @@ fn Projection.point(self, position: Position) -> Point {
 // A straight piece of the center line, in meters. `direction` has a length of 1.
 data Segment { start: Point, direction: Vec2<F64>, station: F64, length: F64 }
 
-fn Segment.distance_squared(self, point: Point) -> F64 {
-  relative = point - @start
-  (relative - @direction * relative.dot(@direction).clamp(0.0, @length)).length_squared()
+// The spot on a segment that's nearest to a point.
+data Foot { point: Point, station: F64, distance_squared: F64 }
+
+fn Segment.foot(self, point: Point) -> Foot {
+  along = (point - @start).dot(@direction).clamp(0.0, @length)
+  spot = @start + @direction * along
+  Foot { point: spot, station: @station + along, distance_squared: (point - spot).length_squared() }
 }
 
 pub type Road { projection: Projection, segments: List<Segment>, pub readonly length: Millimeters }
@@ -112,21 +116,66 @@ pub fn Road.point(self, position: Position) -> Point { @projection.point(positio
 // so that a machine can run off the end to turn.
 pub fn Road.place(self, point: Point) -> Place {
   index = find_nearest(@segments, point)
-  nearest = @segments[index]
+  place = place_beside(@segments, index, point)
+  shift = pull(@segments, index, point, 1) - pull(@segments, index, point, -1)
+  Place { ..place, station: place.station + to_millimeters(shift) }
+}
+
+fn place_beside(segments: [Segment], index: Size, point: Point) -> Place {
+  nearest = segments[index]
   relative = point - nearest.start
   along = relative.dot(nearest.direction)
   if along < 0.0 and index > 0 {
-    return place_outside_bend(@segments[index - 1], nearest, point)
+    return place_outside_bend(segments[index - 1], nearest, point)
   }
 
-  if along > nearest.length and index + 1 < @segments.size {
-    return place_outside_bend(nearest, @segments[index + 1], point)
+  if along > nearest.length and index + 1 < segments.size {
+    return place_outside_bend(nearest, segments[index + 1], point)
   }
 
   Place {
     station: to_millimeters(nearest.station + along),
     offset: to_millimeters(relative.cross(nearest.direction)),
   }
+}
+
+// How many meters of a leap in the station are made up over each meter of ground. With any more,
+// a parked machine's scatter could span a patch.
+const easing = 3.0
+
+// A road that has turned by over 135 degrees runs back beside itself, and no easing can join it up.
+const doubled_back = 135.0.to_radians().cos()
+
+// In meters. From further off than this, no bar reaches the road.
+const widest_reach = 50.0
+
+// Inside a bend, the nearest spot on the center line leaps from one leg to the other, and scatter
+// there would cross the rows in between again and again. So a point that's close to the leap has
+// its station pulled toward the middle of it. Returns how far, in meters, toward the later segments
+// if `step` is 1, or the earlier ones if it's -1.
+fn pull(segments: [Segment], nearest: Size, point: Point, step: Int) -> F64 {
+  own = segments[nearest].foot(point)
+  offset = own.distance_squared.sqrt()
+  if offset > widest_reach { return 0.0 }
+
+  var strongest = 0.0, index = nearest + step
+  while segments.get(index) is some(segment)
+      and segment.direction.dot(segments[nearest].direction) > doubled_back {
+    other = segment.foot(point)
+    leap = (other.station - own.station).abs()
+    if leap > 4.0 * easing * offset { break }  // This is too far along to be the same bend.
+
+    // The leap is where both feet would be equally near. Outside a corner, they're the same spot.
+    apart = (other.point - own.point).length()
+    if apart > 0.001 {
+      ground_to_leap = (other.distance_squared - own.distance_squared) / (2.0 * apart)
+      strongest = max(strongest, leap / 2.0 - easing * ground_to_leap)
+    }
+
+    index += step
+  }
+
+  strongest
 }
 
 const group_size = 32
@@ -146,7 +195,7 @@ fn find_nearest(segments: [Segment], point: Point) -> Size {
     length = segments[end - 1].station + segments[end - 1].length - segments[first].station
     if (point - segments[first].start).length() - length > distance_to_beat { continue }
     for index in first..end {
-      squared = segments[index].distance_squared(point)
+      squared = segments[index].foot(point).distance_squared
       if squared < best_squared { (best, best_squared) = (index, squared) }
     }
   }

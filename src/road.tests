@@ -68,10 +68,10 @@ test "the nearest segment of a winding road is as near as a plain search finds" 
   }))
 
   point = vec2(F64(east), F64(north))
-  found = road.segments[find_nearest(road.segments, point)].distance_squared(point)
+  found = road.segments[find_nearest(road.segments, point)].foot(point).distance_squared
 
   // Two segments that share a corner may round the distance to it differently.
-  expect road.segments.all(segment => found <= segment.distance_squared(point) + 1e-6)
+  expect road.segments.all(segment => found <= segment.foot(point).distance_squared + 1e-6)
 }
 
 test "places are measured along every leg and outside every corner of a winding road" (seed: u32) {
@@ -88,13 +88,23 @@ test "places are measured along every leg and outside every corner of a winding 
   expect road.length == 800_000
 
   for leg, heading in headings {
-    (along, offset) = (5000 + rng.below(10_000), rng.below(8000) - 4000)
+    (along, offset) = (4500 + rng.below(11_000), rng.below(8000) - 4000)
     beside = corners[leg]
       + (
         vec2(heading.sin(), heading.cos()) * F64(along)
           + vec2(heading.cos(), -heading.sin()) * F64(offset)
       ) * 0.001
-    expect place_on(road, at(beside.x, beside.y)) == (leg * 20_000 + along, offset)
+    (station, found_offset) = place_on(road, at(beside.x, beside.y))
+    expect found_offset == offset
+
+    // Close inside a corner, the station is eased toward the corner's.
+    (plain, corner) = (leg * 20_000 + along, leg + along / 10_000)
+    turn = headings[min(corner, 39)] - headings[max(corner - 1, 0)]
+    if F64((plain - corner * 20_000).abs()) < 2.0 * F64(offset) * (turn / 2.0).tan() {
+      expect min(plain, corner * 20_000) <= station <= max(plain, corner * 20_000)
+    } else {
+      expect station == plain
+    }
 
     before = headings.get(leg - 1) else continue
     (middle, outward) = ((before + heading) / 2.0, if heading > before { -3 } else { 3 })

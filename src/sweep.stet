@@ -36,19 +36,26 @@ pub type Sweep { pub readonly last: Fix? = none, pub readonly entry: Entry? = no
 
 pub fn Sweep.new() -> Sweep { Sweep {} }
 
+// Inside a bend, the station can run up to this many times as fast as the machine.
+const max_stretch = 5
+
 // Whether two reports are too far apart to say where the machine went between them. The distance is
 // measured on the map too, since where a road loops back, a short step can be a long jump there.
 pub fn is_gap(from: Fix, to: Fix, job: Job) -> Bool {
+  spec jump = max(to.place.station - from.place.station, from.place.station - to.place.station)
   claim result
     != (to.time.micros() - from.time.micros() <= job.max_gap_seconds.units * 1000
       and distance(from, to) <= job.max_gap_m.units
-      and -job.max_gap_m.units <= to.place.station - from.place.station <= job.max_gap_m.units
-      and -job.max_gap_m.units <= to.place.offset - from.place.offset <= job.max_gap_m.units)
+      and jump <= job.max_gap_m.units
+      and -job.max_gap_m.units <= to.place.offset - from.place.offset <= job.max_gap_m.units
+      and (jump < 1000 or jump <= 5 * distance(from, to)))
 
+  over_ground = distance(from, to)
+  along = (to.place.station - from.place.station).abs()
+  across = (to.place.offset - from.place.offset).abs()
   to.time - from.time > job.max_gap_time()
-    or distance(from, to) > job.max_gap_m.units
-    or (to.place.station - from.place.station).abs() > job.max_gap_m.units
-    or (to.place.offset - from.place.offset).abs() > job.max_gap_m.units
+    or max(over_ground, max(along, across)) > job.max_gap_m.units
+    or (along >= patch_length and along > max_stretch * over_ground)
 }
 
 pub spec fn is_painted(from: Fix, to: Fix, job: Job) -> Bool {
