@@ -82,7 +82,7 @@ test "a roller that's parked inside a corner gains no pass" {
   expect passes_by_row(layer) == List.filled(40, 0)
 }
 
-test "a parked roller gains no pass, on a road of any shape" (seed: u32) {
+fn expect_no_pass_while_parked(seed: u32) {
   var rng = random.new(seed), center_line: List<Point> = [vec2(0.0, 0.0)], bearing = 0.0
   for leg in 0..4 {
     center_line.push(center_line[leg] + toward(bearing) * (2.0 + rng.float() * 15.0))
@@ -94,6 +94,14 @@ test "a parked roller gains no pass, on a road of any shape" (seed: u32) {
     layer = rolled(center_line, scattered(edit rng, List.filled(30, parked)))
     expect passes_by_row(layer).sum() == 0
   }
+}
+
+test "a parked roller gains no pass, on a road of any shape" (seed: u32) {
+  expect_no_pass_while_parked(seed)
+}
+
+test "a parked roller gains no pass where its short steps add up to a row" {
+  expect_no_pass_while_parked(254_296_234)
 }
 
 // Follows a line at an offset to its right.

@@ -5,7 +5,7 @@ import ./crossing_rules {
 }
 import ./job { Job }
 import ./layer { Layer }
-import ./sweep { Fix }
+import ./sweep { Fix, distance }
 import ./track { Track, holds }
 
 // Whether a log goes from one side of a row to the other, with no gap and with the spray on.
@@ -25,7 +25,7 @@ spec fn goes_across(log: [Fix], from: Size, to: Size, row: Size, job: Job) -> Bo
     and every index in from + 1..to + 1 { not sweep.is_gap(log[index - 1], log[index], job) }
 }
 
-// Neither a gap nor a parked machine paints anything, and nor does a truck with its spray off.
+// A gap paints nothing, and nor does a truck with its spray off.
 pub proof fn only_driven_ground_is_painted(layer: Layer, row: Size, lane: Size) {
   require row < layer.rows.size and lane < layer.rows[row].size
 
@@ -49,6 +49,22 @@ proof fn crossed_row_is_spanned(log: [Fix], size: Size, row: Size, job: Job) {
         or goes_across(log, from, size - 1, row, job)
     }
   }
+}
+
+// Whether every report could be of one spot on the ground, with each of them 10 cm out.
+spec fn is_parked(log: [Fix]) -> Bool {
+  every to in 0..log.size {
+    every from in 0..to { distance(log[from], log[to]) <= 200 }
+  }
+}
+
+// A parked machine paints nothing, wherever on the road its reports are placed.
+pub proof fn parking_paints_nothing(layer: Layer, row: Size, lane: Size) {
+  require row < layer.rows.size and lane < layer.rows[row].size
+
+  spec patch = layer.rows[row][lane]
+  claim if is_parked(layer.truck.swept_fixes()) { patch.spells.is_empty() }
+  claim if is_parked(layer.roller.swept_fixes()) { patch.passes.is_empty() }
 }
 
 // Whether a log goes one way over a row, with no break. It may wait, and have any number of
