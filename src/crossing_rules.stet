@@ -3,7 +3,8 @@
 import ./job { Job }
 import ./speed { ends_too_fast }
 import ./sweep {
-  Crossing, Entry, Fix, is_inside, is_painted, near_edge, offset_at, time_at, way_in, way_out,
+  Crossing, Entry, Fix, distance, is_inside, is_painted, near_edge, offset_at, time_at, way_in,
+  way_out,
 }
 
 // The language's limit. A proof's lists have none, so one that's passed to code has to say it.
@@ -32,6 +33,7 @@ pub spec fn final_crossing(log: [Fix], row: Size, job: Job) -> [Crossing] {
       time: time_at(log[end - 1], log[end], exit),
       entry_offset: offset_at(log[start], log[start + 1], entry),
       exit_offset: offset_at(log[end - 1], log[end], exit),
+      travel: distance(log[start], log[end]),
       is_too_fast: has_sped(log, start, job),
     },
   ]
@@ -64,7 +66,7 @@ pub spec fn entry_of(log: [Fix], row: Size, job: Job) -> Entry? {
   if not is_unbroken(log, start, job) { return none }
   edge = near_edge(log[start], row)
   offset = offset_at(log[start], log[start + 1], edge)
-  Entry { edge, offset, is_too_fast: has_sped(log, start, job) }
+  Entry { edge, offset, from: log[start], is_too_fast: has_sped(log, start, job) }
 }
 
 // Whether Sweep's account of the last step agrees with this account of the whole log.
@@ -80,7 +82,7 @@ pub spec fn agrees_with_step(
   (from, to) = (log[log.size - 2], log[log.size - 1])
   if is_painted(from, to, job) {
     final_crossing(log, row, job) == way_out(entry, from, to, is_too_fast, row)
-      and entry_of(log, row, job) == way_in(entry, from, to, is_too_fast, row)
+      and identical(entry_of(log, row, job), way_in(entry, from, to, is_too_fast, row))
   } else {
     final_crossing(log, row, job).is_empty() and entry_of(log, row, job) is none
   }
@@ -89,7 +91,9 @@ pub spec fn agrees_with_step(
 pub proof fn one_more_step(log: [Fix], entry: Entry?, is_too_fast: Bool, row: Size, job: Job) {
   require 2 <= log.size <= longest_list
   require verdict(log, job) == is_too_fast
-  require if is_inside(log[log.size - 2], row) { entry == entry_of(log[..log.size - 1], row, job) }
+  require if is_inside(log[log.size - 2], row) {
+    identical(entry, entry_of(log[..log.size - 1], row, job))
+  }
 
   claim agrees_with_step(log, entry, is_too_fast, row, job)
 }

@@ -1,7 +1,7 @@
 // One layer of gravel: every patch of the road, painted from the two machines' reports.
 import ./job { Job, Width, patch_length }
 import ./patch { Pass, Patch, Spell }
-import ./sweep { Crossing, Fix, in_row }
+import ./sweep { Crossing, Fix, in_row, scatter }
 import ./track { Track, holds }
 
 pub type Layer {
@@ -33,10 +33,12 @@ spec fn follows(track: Track, job: Job, start: Moment?, now: Moment) -> Bool {
     and if start is some(time) { track.fixes.all(fix => time < fix.time) }
 }
 
-// Whether a lane's middle was under the bar at both of the row's edges. Lanes are 250 mm apart.
+// Whether the machine moved by more than scatter, with a lane's middle under the bar at both of the
+// row's edges. Lanes are 250 mm apart.
 pub spec fn covers(crossing: Crossing, bar_width: Width, lane: Int, job: Job) -> Bool {
   (middle, reach) = (250 * lane + 125 - 125 * job.lane_count(), bar_width.units / 2)
-  -reach <= middle - crossing.entry_offset < reach
+  crossing.travel > 201
+    and -reach <= middle - crossing.entry_offset < reach
     and -reach <= middle - crossing.exit_offset < reach
 }
 
@@ -174,6 +176,9 @@ fn paint_row(edit patches: List<Patch>, crossing: Crossing, bar: Bar, job: Job) 
   claim patches.size == old patches.size and every lane, patch in patches {
     is_marked(patch, (old patches)[lane], [crossing], bar, lane, job)
   }
+
+  // Where a road folds over itself, a row can be so thin that a parked machine's scatter spans it.
+  if crossing.travel <= scatter { return }
 
   width = if bar is :spray { job.spray_width_m } else { job.drum_width_m }
   reach = width.units / 2

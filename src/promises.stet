@@ -18,11 +18,14 @@ pub spec fn spans(log: [Fix], row: Size, job: Job) -> Bool {
 spec fn goes_across(log: [Fix], from: Size, to: Size, row: Size, job: Job) -> Bool {
   require from < to < log.size
 
-  (first, last) = (log[from].place.station, log[to].place.station)
-  min(first, last) <= row * 1000
-    and max(first, last) >= row * 1000 + 1000
+  straddle(log[from], log[to], row)
     and (every index in from..to + 1 { log[index].is_working })
     and every index in from + 1..to + 1 { not sweep.is_gap(log[index - 1], log[index], job) }
+}
+
+spec fn straddle(from: Fix, to: Fix, row: Size) -> Bool {
+  (first, last) = (from.place.station, to.place.station)
+  min(first, last) <= row * 1000 and max(first, last) >= row * 1000 + 1000
 }
 
 // A gap paints nothing, and nor does a truck with its spray off.
@@ -65,6 +68,19 @@ pub proof fn parking_paints_nothing(layer: Layer, row: Size, lane: Size) {
   spec patch = layer.rows[row][lane]
   claim if is_parked(layer.truck.swept_fixes()) { patch.spells.is_empty() }
   claim if is_parked(layer.roller.swept_fixes()) { patch.passes.is_empty() }
+
+  parking_goes_nowhere(layer.truck.swept_fixes(), row, layer.job)
+  parking_goes_nowhere(layer.roller.swept_fixes(), row, layer.job)
+}
+
+proof fn parking_goes_nowhere(log: [Fix], row: Size, job: Job) {
+  require log.size <= longest_list
+
+  claim if is_parked(log) {
+    crossings_of(log, row, job).all(crossing => crossing.travel <= 200)
+  }
+
+  if log.size > 0 { parking_goes_nowhere(log[..log.size - 1], row, job) }
 }
 
 // Whether a log goes one way over a row, with no break. It may wait, and have any number of
@@ -83,6 +99,15 @@ spec fn is_past(fix: Fix, is_forward: Bool, row: Size) -> Bool {
   if is_forward { fix.place.station >= row * 1000 + 1000 } else { fix.place.station <= row * 1000 }
 }
 
+// Whether reports on either side of a row are always too far apart to be of one spot.
+spec fn is_longer_than_scatter(log: [Fix], row: Size) -> Bool {
+  every to in 0..log.size {
+    every from in 0..to {
+      if straddle(log[from], log[to], row) { distance(log[from], log[to]) > 201 }
+    }
+  }
+}
+
 // One run over a patch gives it one pass, however many reports fall on it.
 pub proof fn one_run_is_one_pass(layer: Layer, is_forward: Bool, row: Size, lane: Size) {
   require row < layer.rows.size and lane < layer.rows[row].size
@@ -92,12 +117,24 @@ pub proof fn one_run_is_one_pass(layer: Layer, is_forward: Bool, row: Size, lane
   spec high = layer.job.lane_offset(lane) + layer.job.drum_width_m.units / 2
   claim if is_one_run(log, is_forward, row, layer.job)
       and is_past(log[log.size - 1], is_forward, row)
+      and is_longer_than_scatter(log, row)
       and log.all(fix => low < fix.place.offset < high) {
     layer.rows[row][lane].passes.size == 1
   }
 
   one_run_crosses_once(log, is_forward, row, layer.job)
   crossings_keep_between(log, low, high, row, layer.job)
+  crossings_move(log, row, layer.job)
+}
+
+proof fn crossings_move(log: [Fix], row: Size, job: Job) {
+  require log.size <= longest_list
+
+  claim if is_longer_than_scatter(log, row) {
+    crossings_of(log, row, job).all(crossing => crossing.travel > 201)
+  }
+
+  if log.size > 0 { crossings_move(log[..log.size - 1], row, job) }
 }
 
 proof fn one_run_crosses_once(log: [Fix], is_forward: Bool, row: Size, job: Job) {

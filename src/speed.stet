@@ -1,14 +1,11 @@
 // Judges a machine's speed from position reports that may each be 10 cm out.
 import ./job { Job, Limit, patch_length }
 import ./road { Millimeters }
-import ./sweep { Fix, distance, is_gap, is_in_order }
+import ./sweep { Fix, distance, is_gap, is_in_order, scatter }
 
 // Speed is averaged over the reports of the last second, since with many reports a second, each
 // step is too short to measure.
 const speed_window = 1s
-
-// How far out a distance can be, in millimeters: 100 at each end, and 1 for rounding.
-const scatter = 201
 
 // Scatter mustn't sway the verdict on a speed that's this far from the limit, in meters an hour.
 const margin = 1000

@@ -15,17 +15,29 @@ pub fn distance(from: Fix, to: Fix) -> Millimeters {
   road.to_millimeters((to.point - from.point).length())
 }
 
+// How far out a distance can be, in millimeters: 100 at each end, and 1 for rounding.
+pub const scatter = 201
+
 pub spec fn is_in_order(fixes: [Fix]) -> Bool {
   every later in 0..fixes.size {
     every earlier in 0..later { fixes[earlier].time < fixes[later].time }
   }
 }
 
-// `time` is when the bar came out of the row.
-pub data Crossing { row: Int, time: Moment, entry_offset: Int, exit_offset: Int, is_too_fast: Bool }
+// `time` is when the bar came out of the row. `travel` is the distance over the ground between the
+// reports on either side of the row.
+pub data Crossing {
+  row: Int,
+  time: Moment,
+  entry_offset: Int,
+  exit_offset: Int,
+  travel: Millimeters,
+  is_too_fast: Bool,
+}
 
-// Where the bar last touched an edge, and whether it has gone too fast since.
-pub data Entry { edge: Int, offset: Int, is_too_fast: Bool }
+// Where the bar last touched an edge, the report that it came from, and whether it has gone too
+// fast since.
+pub data Entry { edge: Int, offset: Int, from: Fix, is_too_fast: Bool }
 
 pub type Sweep { pub readonly last: Fix? = none, pub readonly entry: Entry? = none }
   // The bar is in one of the two rows beside the edge that it last touched.
@@ -125,7 +137,7 @@ pub spec fn way_in(entry: Entry?, from: Fix, to: Fix, is_too_fast: Bool, row: Si
   }
 
   edge = near_edge(from, row)
-  Entry { edge, offset: offset_at(from, to, edge), is_too_fast }
+  Entry { edge, offset: offset_at(from, to, edge), from, is_too_fast }
 }
 
 // The crossing of a row that a step completes, if it leaves by the other edge than it came in by.
@@ -134,7 +146,16 @@ pub spec fn way_out(entry: Entry?, from: Fix, to: Fix, is_too_fast: Bool, row: S
   if is_inside(to, row) or near_edge(to, row) == came.edge { return [] }
   (time, exit_offset) =
     (time_at(from, to, near_edge(to, row)), offset_at(from, to, near_edge(to, row)))
-  [Crossing { row, time, entry_offset: came.offset, exit_offset, is_too_fast: came.is_too_fast }]
+  [
+    Crossing {
+      row,
+      time,
+      entry_offset: came.offset,
+      exit_offset,
+      travel: distance(came.from, to),
+      is_too_fast: came.is_too_fast,
+    },
+  ]
 }
 
 pub spec fn in_row(crossings: [Crossing], row: Int) -> [Crossing] {
@@ -193,7 +214,9 @@ pub fn Sweep.advance(edit self, to: Fix, is_too_fast: Bool, job: Job) -> List<Cr
 
   claim if old @last is some(start) and is_painted(start, to, job) {
     every row: Size {
-      if is_inside(to, row) { @entry == way_in(old @entry, start, to, is_too_fast, row) }
+      if is_inside(to, row) {
+        identical(@entry, way_in(old @entry, start, to, is_too_fast, row))
+      }
     }
   }
 
@@ -211,11 +234,12 @@ pub fn Sweep.advance(edit self, to: Fix, is_too_fast: Bool, job: Job) -> List<Cr
   edges = Edges.between(from.place.station, to.place.station)
   for index in 0..edges.count {
     invariant if index == 0 {
-      @entry == before
+      identical(@entry, before)
     } else {
       @entry is some(entry)
         and entry.edge == edges.nth(index - 1)
         and entry.offset == offset_at(from, to, entry.edge)
+        and identical(entry.from, from)
         and entry.is_too_fast == is_too_fast
     }
 
@@ -249,11 +273,12 @@ pub fn Sweep.advance(edit self, to: Fix, is_too_fast: Bool, job: Job) -> List<Cr
         time,
         entry_offset: entry.offset,
         exit_offset: offset,
+        travel: distance(entry.from, to),
         is_too_fast: entry.is_too_fast,
       })
     }
 
-    @entry = Entry { edge, offset, is_too_fast }
+    @entry = Entry { edge, offset, from, is_too_fast }
   }
 
   crossings

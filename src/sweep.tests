@@ -64,8 +64,16 @@ test "a crossing's time and offsets are interpolated" {
   var sweep = Sweep.new()
   _ = sweep.advance(fix_at(0s, 1500), false, small_job)
   time = at(1500ms)
-  expect sweep.advance(fix_at(2s, -500, offset: 400), false, small_job)
-    == [Crossing { row: 0, time, entry_offset: 100, exit_offset: 300, is_too_fast: false }]
+  expect sweep.advance(fix_at(2s, -500, offset: 400), false, small_job) == [
+    Crossing {
+      row: 0,
+      time,
+      entry_offset: 100,
+      exit_offset: 300,
+      travel: 2040,
+      is_too_fast: false,
+    },
+  ]
 }
 
 test "speeding over any part of a row spoils that crossing" {

@@ -18,7 +18,9 @@ spec fn has_followed(sweep: Sweep, log: [Fix], job: Job) -> Bool {
   require log.size <= crossing_rules.longest_list
 
   identical(sweep.last, log.last()) and every row: Size {
-    if log.last() is some(last) and is_inside(last, row) { sweep.entry == entry_of(log, row, job) }
+    if log.last() is some(last) and is_inside(last, row) {
+      identical(sweep.entry, entry_of(log, row, job))
+    }
   }
 }
 
