@@ -204,6 +204,12 @@ test "a roller that's well over the limit gains no pass" (
   expect rows.slow.is_empty() and rows.too_fast.has(0)
 }
 
+test "a logger that's a millisecond slow doesn't let a fast roller gain passes" {
+  legs = [Leg { speed: 13_000, time: 10s }]
+  log = scattered(log_with_run_up(legs, 501ms), :ahead_or_behind)
+  expect rows_of(log, Job { ..small_job, max_speed_kmh: 12 }).slow == []
+}
+
 test "no turn excuses a dash" (
   any_limit: SpeedLimit,
   excess: Excess,
