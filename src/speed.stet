@@ -32,6 +32,17 @@ pub fn ends_too_fast(fixes: [Fix], job: Job) -> Bool {
     }
   }
 
+  // One that has driven straight at 1 km/h over the limit for as long is too fast, at any rate.
+  claim every from in 0..last {
+    if is_in_order(fixes)
+        and has_no_gap(fixes, from, last, job)
+        and keeps_up(fixes, from, limit + 1000)
+        and fixes[last].time - fixes[from].time
+          >= if begins_run(fixes, from, job) { 1s } else { 2s } {
+      result
+    }
+  }
+
   // A step of a second or more is judged by itself, and by the limit alone.
   claim if last > 0 and has_no_gap(fixes, last - 1, last, job) and is_in_order(fixes) {
     if fixes[last].time - fixes[last - 1].time >= 1s {
@@ -242,6 +253,13 @@ spec fn outruns(from: Fix, to: Fix, meters_an_hour: Int, slack: Int) -> Bool {
 spec fn keeps_to(fixes: [Fix], since: Size, meters_an_hour: Int, slack: Int) -> Bool {
   every to in since..fixes.size {
     every from in since..to + 1 { not outruns(fixes[from], fixes[to], meters_an_hour, slack) }
+  }
+}
+
+// Whether the last report is as far from each of these as this speed covers, to within 20 cm.
+spec fn keeps_up(fixes: [Fix], since: Size, meters_an_hour: Int) -> Bool {
+  every from in since..fixes.size {
+    outruns(fixes[from], fixes[fixes.size - 1], meters_an_hour, -201)
   }
 }
 

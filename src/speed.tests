@@ -195,13 +195,21 @@ test "a roller that's well under the limit loses no pass" (
 test "a roller that's well over the limit gains no pass" (
   limit: SpeedLimit,
   excess: Excess,
+  interval_ms: IntervalMs,
   kind: Scatter,
   seed: u16,
 ) {
   legs = [Leg { speed: limit.units + excess, time: 10s }]
-  log = scattered(log_with_run_up(legs, each(1s, 500ms, 200ms, 100ms, 50ms)), kind, seed)
-  rows = rows_of(log, Job { ..small_job, max_speed_kmh: limit })
+  interval = each(1s, 500ms, 200ms, 100ms, 50ms, 1ms * interval_ms)
+  log = scattered(log_with_run_up(legs, interval), kind, seed)
+  settings = Job { ..small_job, max_speed_kmh: limit }
+  rows = rows_of(log, settings)
   expect rows.slow.is_empty() and rows.too_fast.has(0)
+
+  // Nor does it if the logger drops half of its reports.
+  var rng = random.new(seed)
+  patchy = log.filter(fix => fix == log[0] or rng.below(2) == 0)
+  expect rows_of(patchy, Job { ..settings, max_gap_seconds: 1000, max_gap_m: 1000 }).slow == []
 }
 
 test "a logger that's a millisecond slow doesn't let a fast roller gain passes" {
