@@ -23,7 +23,7 @@
 - A position is measured from the nearest part of the center line. Close inside a corner, its distance along the road runs up to four times as fast as the machine, and doesn't leap from one leg to the other.
 - A step is also a gap if it's over `max_gap_m` along or across the map, or if it's a meter or more along the map and that's over five times its length on the ground. That happens where a road doubles back.
 - A pass or a watering is timed when the bar leaves the patch. Exactly at the speed limit, the drying limit or a gap's limit is allowed.
-- Speed is measured over the ground, in a straight line across one report's step or as many as fit in a second. If uneven reports make that so short that scatter could put a slow roller over the limit, it must also be over with one more step. Speeding over any part of a patch spoils that pass.
+- Speed is measured over the ground, in a straight line across one report's step or as many as fit in a second. If uneven reports make that so short that it could be scatter on a roller 1 km/h to either side of the limit, the line across one more step decides. Speeding over any part of a patch spoils that pass.
 - Within a second of a wait or of turning back, each shorter stretch up to the latest report is judged too. It's too fast if it's over the limit, and more than 20 cm beyond what 1 km/h under the limit would cover. A wait is a second in which the roller gains 20 cm or less.
 - A roller that comes up to a turn too fast is still too fast a meter back from it, for up to a second, unless the reports since the turn rule out 1 km/h over the limit.
 - A single step of a meter or more, at over twice the limit, is too fast whatever the second's average.

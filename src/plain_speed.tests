@@ -33,9 +33,8 @@ fn is_speeding(run: [Fix], limit: Int) -> Bool {
   end = run.size - 1
   (start, last) = (second_before(run, end), run[end])
   if is_dash(run[start], last, limit) { return true }
-  if excess(run[start], last, limit) > 0 and excess(run[max(start - 1, 0)], last, limit) > 0 {
-    return true
-  }
+  is_in_doubt = excess(run[start], last, limit + 1000, 201) >= 0
+  if is_in_doubt and excess(run[max(start - 1, 0)], last, limit) > 0 { return true }
 
   if end - start < 2 { return false }
   if apart(run[end - 1], last) >= 1000 and excess(run[end - 1], last, 2 * limit) > 0 { return true }

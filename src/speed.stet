@@ -117,16 +117,20 @@ fn is_fast_on_average(fixes: [Fix], start: Size, job: Job) -> Bool {
   spec top_speed = job.max_speed_kmh.units
   claim result
     == (shows_dash(fixes[start], end, top_speed)
-      or (outruns(fixes[start], end, top_speed, 0)
-        and (begins_run(fixes, start, job) or outruns(fixes[start - 1], end, top_speed, 0))))
+      or if begins_run(fixes, start, job) {
+        outruns(fixes[start], end, top_speed, 0)
+      } else {
+        could_be_well_over(fixes[start], end, top_speed)
+          and outruns(fixes[start - 1], end, top_speed, 0)
+      })
 
   (last, limit) = (fixes[fixes.size - 1], job.max_speed_kmh)
   window = Stretch(fixes[start], last)
   if window.is_dash(limit) { return true }
+  if begins_run(fixes, start, job) { return window.is_over(limit.units) }
 
   // Uneven reports can leave the window too short to tell, and then one more step settles it.
-  window.is_over(limit.units)
-    and (begins_run(fixes, start, job) or Stretch(fixes[start - 1], last).is_over(limit.units))
+  window.may_be_well_over(limit) and Stretch(fixes[start - 1], last).is_over(limit.units)
 }
 
 // A stray position can span a whole row in one step, and still leave the average under the limit.
@@ -268,6 +272,11 @@ spec fn shows_dash(from: Fix, to: Fix, limit: Int) -> Bool {
   outruns(from, to, limit, 0) and outruns(from, to, limit - 1000, 201)
 }
 
+// Whether a machine at 1 km/h over the limit could be logged as these two reports.
+spec fn could_be_well_over(from: Fix, to: Fix, limit: Int) -> Bool {
+  (distance(from, to) + 201) * 3600 >= (limit + 1000) * (to.time - from.time).ms()
+}
+
 spec fn has_no_gap(fixes: [Fix], from: Size, to: Size, job: Job) -> Bool {
   to < fixes.size
     and every index in from + 1..to + 1 { not is_gap(fixes[index - 1], fixes[index], job) }
@@ -301,11 +310,9 @@ spec fn dashes_back(fixes: [Fix], index: Size, job: Job) -> Bool {
   (before, after, last) = (fixes[index], fixes[index + 1], fixes[fixes.size - 1])
   turn = if distance(before, last) > distance(after, last) { before } else { after }
   limit = job.max_speed_kmh.units
-  distance(turn, last) >= 1000
-    and (distance(after, last) + 201) * 3600 >= (limit + 1000) * (last.time - after.time).ms()
-    and any from in 0..index {
-      is_second(fixes, from, index, job)
-        and outruns(fixes[from], before, limit, 0)
-        and distance(fixes[from], turn) + distance(turn, last) > distance(fixes[from], last) + 402
-    }
+  distance(turn, last) >= 1000 and could_be_well_over(after, last, limit) and any from in 0..index {
+    is_second(fixes, from, index, job)
+      and outruns(fixes[from], before, limit, 0)
+      and distance(fixes[from], turn) + distance(turn, last) > distance(fixes[from], last) + 402
+  }
 }
