@@ -74,6 +74,13 @@ test "on a shorter screen, lanes share a line" {
   expect screen.press("").contains(" 0.0 >xxxxxxxxR~~~~~~~~~~~~~~~~~~~~~·····")
 }
 
+test "on a short screen, a roller near the edge is still drawn" {
+  var screen = Screen.new()
+  screen.session.resize((80, 11))
+  io.append_lines("roller", roller_text([fix_at(241s, 8500, 1200)]))
+  expect screen.wait(1s).contains(" 0.0 >xxxxxxxxR~")
+}
+
 test "the gravel dries on the screen while the logs are silent" {
   var screen = Screen.new()
   expect screen.wait(21m + 25500ms).contains(" 0.1L ##########11!!!!!111!!!!!~~~~~·····")
