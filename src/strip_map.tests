@@ -5,7 +5,8 @@ import random
 import system { FakeDisk }
 import extra/term_ui as ui
 import ./app { App, Paths }
-import ./helpers { roller_text, truck_text }
+import ./helpers { at, fix_at, small_job, roller_text, truck_text }
+import ./job { Job }
 import ./patch { Patch }
 import ./plain_survey { most_urgent }
 import ./random_jobs { Work, one_of, random_work }
@@ -164,4 +165,26 @@ test "the lines above the map add up any layer's patches" (seed: u32) {
   }
 
   expect screen[2].trim() == warnings.trim()
+}
+
+type Lines = Int where 11 <= it <= 40
+
+test "a machine that's on the map is drawn, on any road and screen" (
+  road_width_m: Width,
+  bar_width: Width,
+  lines: Lines,
+  across: u16,
+) {
+  run_as_written()
+  settings = Job { ..small_job, road_width_m, drum_width_m: bar_width, spray_width_m: bar_width }
+  half_width = settings.lane_count() * 125
+  offset = Int(across) % (2 * half_width) - half_width
+  (truck, roller) = ([fix_at(0s, 500, offset)], [fix_at(0s, 1500, offset)])
+  var app = open_job(Work { job: settings, meters: 2, truck, roller, now: at(0s) })
+  var session = ui.Session.new((20, lines))
+  screen = cells_of(session.render((edit provider) => with ui.View = edit provider {
+    view.show(edit app, at(0s))
+  }))
+
+  expect screen[4..lines - 5].any(line => text_of(line[6..8]) == "WR")
 }
