@@ -1,7 +1,7 @@
 // Draws the road as a strip. Its start is on the left, and its left edge is at the top.
 import extra/tui { Frame, Run, Style }
 import ./camera { Window }
-import ./job { Width, patch_length }
+import ./job { Width, patch_length, patch_width }
 import ./layer { Layer }
 import ./survey { Area, Condition, Reading, Span, middle_offset, worst_in }
 import ./track { Track }
@@ -106,10 +106,12 @@ fn cell(layer: Layer, area: Area) -> Run {
 
 // A machine whose log has gone silent isn't drawn, since it could be anywhere.
 fn is_over(track: Track, bar_width: Width, layer: Layer, area: Area) -> Bool {
+  // A cell can be wider than the bar, and then it shows a machine that's anywhere in it.
+  reach = max(bar_width.units, area.lanes.size() * patch_width) / 2
   track.latest() is some(fix)
     and layer.now - fix.time <= layer.job.max_gap_time()
     and area.rows.has(fix.place.station.floor_div(patch_length))
-    and (middle_offset(layer.job, area.lanes) - fix.place.offset).abs() <= bar_width.units / 2
+    and (middle_offset(layer.job, area.lanes) - fix.place.offset).abs() <= reach
 }
 
 // Draws the whole road on one line, so that trouble outside the window still shows.

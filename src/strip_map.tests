@@ -56,11 +56,13 @@ fn expect_cell(shown: Run, patches: [Patch], layer: Layer) {
   expect fill_of(shown) == fill
 }
 
-// Whether a machine was on these rows in the last 3 s, with its bar over this offset.
-fn is_there(track: Track, width: Width, rows: Span, offset: Int, now: Moment) -> Bool {
+// Whether a machine was on these rows in the last 3 s, between these offsets or with its bar over
+// their middle.
+fn is_there(track: Track, width: Width, rows: Span, sides: (Int, Int), now: Moment) -> Bool {
   track.fixes.last_where(fix => 0s <= now - fix.time <= 3s) is some(fix)
     and rows.from * 1000 <= fix.place.station < rows.to * 1000
-    and 2 * (offset - fix.place.offset).abs() <= width.units
+    and (sides.0 <= fix.place.offset <= sides.1
+      or (sides.0 + sides.1 - 2 * fix.place.offset).abs() <= width.units)
 }
 
 // `lines` runs from the ruler to the line above the legend.
@@ -71,6 +73,7 @@ fn expect_map(lines: [List<Run>], window: Window, layer: Layer, strip: Area?) {
   for y in 0..height {
     (left, right) = (y * lanes_per_line, min((y + 1) * lanes_per_line, lane_count))
     (line, offset) = (lines[1 + y], 125 * (left + right - lane_count))
+    sides = (250 * left - 125 * lane_count, 250 * right - 125 * lane_count)
     expect line[4].text == ["L", " ", "R"][offset.sign() + 1]
     expect text_of(line[..4]).trim() == (F64(offset.abs()) / 1000.0).to_fixed(1)
     expect (line[5].text == ">")
@@ -83,9 +86,9 @@ fn expect_map(lines: [List<Run>], window: Window, layer: Layer, strip: Area?) {
       expect (lines[1 + height][6 + x].text == "^")
         == (strip?.rows is some(marked) and max(from, marked.from) < min(rows.to, marked.to))
 
-      if is_there(layer.roller, layer.job.drum_width_m, rows, offset, layer.now) {
+      if is_there(layer.roller, layer.job.drum_width_m, rows, sides, layer.now) {
         expect line[6 + x].text == "R"
-      } else if is_there(layer.truck, layer.job.spray_width_m, rows, offset, layer.now) {
+      } else if is_there(layer.truck, layer.job.spray_width_m, rows, sides, layer.now) {
         expect line[6 + x].text == "W"
       } else {
         expect_cell(
