@@ -117,3 +117,11 @@ test "whatever the disk does, a layer is left only once its report is saved" {
 
   expect live.layer.number == 2 and restarted(at(1m)).layer == live.layer
 }
+
+test "if the last sync fails as a layer begins, the screen and a restart agree" {
+  var live = open_job("job", at(1m))
+  Fs.syncs_before_failure = 4
+  _ = live.begin_layer(at(1m)) catch _ {}
+  Fs.syncs_before_failure = none
+  expect Fs.has_met_fault and (live.layer.number, restarted(at(1m)).layer.number) == (2, 2)
+}
