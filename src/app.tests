@@ -125,3 +125,17 @@ test "if the last sync fails as a layer begins, the screen and a restart agree" 
   Fs.syncs_before_failure = none
   expect Fs.has_met_fault and (live.layer.number, restarted(at(1m)).layer.number) == (2, 2)
 }
+
+test "wherever the disk fails, the screen has the layer that a restart finds" {
+  var live = open_job("job", at(1m))
+  if each(false, true) { _ = live.begin_layer(at(1m)) }
+  if each(false, true) {
+    Fs.failing_calls = [each(0..60)]
+  } else {
+    Fs.syncs_before_failure = each(0..8)
+  }
+
+  _ = live.begin_layer(at(2m)) catch _ {}
+  (Fs.failing_calls, Fs.syncs_before_failure) = ([], none)
+  expect restarted(at(2m)).layer == live.layer
+}
