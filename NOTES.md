@@ -37,6 +37,6 @@
 - A log that's replaced or cut short loses nothing from the screen, but a restart has only what the file holds.
 - Reports from before a layer began are ignored, even if they arrive late, and so they're missing from the old layer's report too. To reopen that layer, quit and remove the last time from JOB/records/layers.json.
 - A report that is still waiting for its time when a layer begins goes to the new layer.
-- If a disk fails just as a new layer is recorded, the screen says "No new layer", but a restart may find that it began. The old layer's report is saved by then, and trying again settles it.
+- If a disk fails just as a new layer is recorded, the screen goes by what the disk then holds, and warns if a power cut may undo the layer. If it can't be read either, the screen says "No new layer", though a restart may find that it began. Trying again settles it.
 - The settings and the road are read at the start, and apply to the whole of the current layer.
 - Only one screen can have a job open at a time.

@@ -95,8 +95,10 @@ pub ClockIsBehind is Shown {
   fn text(self) -> LogLine { "this computer's clock is behind the start of the layer" }
 }
 
-// Saves this layer's report and begins the next. Returns the name of the report's file.
-pub fn App.begin_layer(edit self, now: Moment) -> Text {
+pub data NewLayer { report_name: Text, start: records.Saved }
+
+// Saves this layer's report and begins the next.
+pub fn App.begin_layer(edit self, now: Moment) -> NewLayer {
   // A layer is never left behind, on the disk or on the screen, until its report is saved.
   claim before records.save_layer_starts(_, _) { io.save_new returned _ }
   claim before Layer.new(_, _, _) { records.save_layer_starts returned _ }
@@ -112,12 +114,12 @@ pub fn App.begin_layer(edit self, now: Moment) -> Text {
 
   report_name = @save_report(now)
   starts = @layer_starts + [now]
-  records.save_layer_starts(@paths.job, starts)
+  saved = records.save_layer_starts(@paths.job, starts)
   finished = replace(edit @layer, Layer.new(@layer.job, @road.length, starts))
   @layer_starts = starts
 
   // Reports that are dated ahead of the clock belong to the new layer, and won't be read again.
   @layer.update(finished.truck.waiting(), finished.roller.waiting(), now)
   @refresh(now)
-  report_name
+  NewLayer { report_name, start: saved }
 }

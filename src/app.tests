@@ -75,7 +75,7 @@ test "a job that's followed live is the same as after a restart" (day: Day) {
         expect live.begin_layer(now) fails ClockIsBehind {}
       } else {
         last_report = restarted(now).report_text()
-        reports.push((live.begin_layer(now), last_report))
+        reports.push((live.begin_layer(now).report_name, last_report))
         starts.push(now)
         expect live.report_text().contains("not watered: 20 m²")
         expect live.report_text().contains("................  0-5 m")
@@ -109,7 +109,7 @@ test "whatever the disk does, a layer is left only once its report is saved" {
     expect saved.lines().map(line => line.cut_text(", can't read").0) == old_report.lines()
   }
 
-  // A save that fails at its last sync has still replaced the file. Trying again settles it.
+  // A disk that can't be read either may hide a save that took effect. Trying again settles it.
   if not has_begun {
     expect live.layer == old_layer
     _ = live.begin_layer(at(1m))

@@ -22,8 +22,21 @@ pub fn load_layer_starts(job_folder: Path) -> List<Moment> {
   json.decode_saved<Layers>(saved).starts
 }
 
-pub fn save_layer_starts(job_folder: Path, starts: [Moment]) {
-  io.save("{job_folder}/records/layers.json", json.encode(Layers { starts }))
+// What's `unsynced` would be found by a restart, but may not outlast a power cut.
+pub type Saved = synced | unsynced
+
+pub fn save_layer_starts(job_folder: Path, starts: [Moment]) -> Saved {
+  claim if succeeds and result is :synced { io.save returned _ }
+  claim never uses files except [files.read, io.save]
+
+  io.save("{job_folder}/records/layers.json", json.encode(Layers { starts })) catch e {
+    // A save that fails at its last sync has still replaced the file.
+    found = load_layer_starts(job_folder) catch _ { fail e }
+    if found != starts { fail e }
+    return :unsynced
+  }
+
+  :synced
 }
 
 // Saves a report under the first name that's free, and returns that name.

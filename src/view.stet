@@ -73,8 +73,12 @@ fn confirm_layer(edit app: App, now: Moment) {
 }
 
 fn begin_layer(edit app: App, now: Moment) -> Notice {
-  name = app.begin_layer(now) catch e { return :failure("No new layer: {e}") }
-  :success("Began layer {app.layer.number}, and saved records/{name}")
+  begun = app.begin_layer(now) catch e { return :failure("No new layer: {e}") }
+  number = app.layer.number
+  match begun.start {
+    :synced => :success("Began layer {number}, and saved records/{begun.report_name}")
+    :unsynced => :failure("Began layer {number}, but the disk failed, so a power cut may undo it")
+  }
 }
 
 fn save_report(edit app: App, now: Moment) -> Notice {

@@ -158,6 +158,14 @@ test "the layer carries on if its report or the new start can't be saved" {
   expect text.contains("No new layer") and text.contains("Layer 1 · 4%")
 }
 
+test "a new layer that may not outlast a power cut says so until it's dismissed" {
+  var screen = Screen.new()
+  Fs.syncs_before_failure = 4
+  expect screen.press("ny").contains("Layer 2 · 0%")
+  expect screen.wait(1m).contains("a power cut may undo it")
+  expect screen.press(escape).contains("q quit")
+}
+
 test "a layer can't begin before the one under it" {
   var screen = Screen.new()
   _ = screen.press("ny")
