@@ -33,6 +33,16 @@ test "reports that are ahead of the clock when a layer begins go to the new laye
   expect live.report_text().contains("40 counted, 0 too fast, 0 on dry gravel")
 }
 
+test "a report says when its layer began, and what's wrong with its logs" {
+  io.save("truck", "static\n")
+  var live = open_job("job", at(1m))
+  _ = live.begin_layer(at(1m))
+  text = io.read_text("job/records/{live.save_report(at(2m))}")
+  expect text.contains("From 1970-01-01T00:01:00Z to 1970-01-01T00:02:00Z")
+  expect text.contains("roller: no reports, 0 gaps, 0 bad lines, can't read roller: no such file")
+  expect text.contains("truck: no reports, 0 gaps, 1 bad line\n")
+}
+
 type Seconds = Int where -12 <= it <= 12
 type Meter = Int where -1 <= it <= 6
 type HeldBytes = Int where 0 <= it <= 60

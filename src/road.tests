@@ -30,6 +30,12 @@ test "all of the outside of a sharp right turn is on the left" {
   expect place_on(road, at(each(-3.0, 3.0), 104.0)) == (100_000, -5000)
 }
 
+test "each leg of a hairpin is measured by itself" {
+  road = Road.new([at(0.0, 0.0), at(0.0, 100.0), at(10.0, 100.0), at(10.0, 0.0)])
+  expect place_on(road, at(3.0, 90.0)) == (90_000, 3000)
+  expect place_on(road, at(7.0, 90.0)) == (120_000, 3000)
+}
+
 test "lengths match the published size of a degree at 45 north" {
   start = Position { latitude: 45.0, longitude: 7.0 }
   expect Road.new([start, Position { ..start, latitude: 45.001 }]).length == 111_132

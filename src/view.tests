@@ -45,6 +45,8 @@ test "the screen says where each machine is, and follows its log" {
   expect screen.press("").contains("W Water   silent for 3 min · at 30.0 m, on center")
   io.append_lines("truck", "static\n" + truck_text([fix_at(241s, 50_000)]))
   expect screen.wait(1s).contains("W Water   at 50.0 m, on center · spraying · 1 gap · 1 bad line")
+  io.append_lines("truck", truck_text([fix_at(242s, 50_000)]).replace(",1\n", ",0\n"))
+  expect screen.wait(1s).contains("on center · spray off")
 }
 
 test "a log that's missing or ahead of the clock is pointed out, and the map is kept" {
