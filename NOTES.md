@@ -3,6 +3,10 @@
 ## Open questions
 - **Should a log with one report a second, or fewer, be judged more strictly?** Each of its steps is judged by itself, as the owner asked. So a dash that shares a step with a wait or a turn can count, and so can a stray position that's no further out than the limit allows in a step.
 - **May the map run a second behind?** A step is judged only by the reports up to it, so the first meter of a sudden dash can count (README.md, "Speed"). Waiting for later reports would catch more of those.
+- **How fast can the truck go?** It has no speed limit, so with the spray on, a stray position within `max_gap_m` waters the ground out to it, and passes there count. A top speed in job.json would make such a step a gap.
+- **Should a new layer wait for the logs?** It begins by the computer's clock. If a logger's clock is ahead, the old layer's last passes go to the new one, and if a log is delayed, they go to neither. `n` could be refused until both logs are level with the clock, but then a dead logger would hold up the crew.
+- **Do any roads meet themselves?** A position belongs to the nearest part of the center line alone. So the meter or two at the join of a closed loop can't be finished, and nor can ground that two legs share, as inside a corner of over 135 degrees. For now, split such a road into two jobs.
+- **Should the program keep its own copy of a layer's reports and settings?** A restart draws the layer from the files as they are then. So rotating a log loses its passes, and changing a limit judges the whole layer again.
 
 ## Rules that must always hold
 1. A patch gains one pass each time the drum crosses it, however many reports fall on it. A parked roller gains nothing.
@@ -19,7 +23,7 @@
 - A patch is 1 m long and 0.25 m wide. A last piece of road that's under 1 m isn't mapped.
 - A point of the center line that's within 0.5 m of the one before is skipped, as if it repeated it. The road still ends at the last point.
 - A road is at most 50 km long, since the ground is treated as flat. A width is 0.5 to 50 m.
-- The drum and the spray bar are taken as square to the road. One crosses a patch by going in at one end and out at the other, covering the patch's middle at both. So the meter in which a roller turns back gets no pass, and driving straight across the road paints nothing.
+- The drum and the spray bar are taken as square to the road. One crosses a patch by going in at one end and out at the other, covering the patch's middle at both, and moving over 20 cm on the ground. So the meter in which a roller turns back gets no pass, and driving straight across the road paints nothing.
 - A position is measured from the nearest part of the center line. Close inside a corner, its distance along the road runs up to four times as fast as the machine, and doesn't leap from one leg to the other.
 - A step is also a gap if it's over `max_gap_m` along or across the map, or if it's a meter or more along the map and that's over five times its length on the ground. That happens where a road doubles back.
 - A pass or a watering is timed when the bar leaves the patch. Exactly at the speed limit, the drying limit or a gap's limit is allowed.
