@@ -69,6 +69,7 @@ pub proof fn parking_paints_nothing(layer: Layer, row: Size, lane: Size) {
   claim if is_parked(layer.truck.swept_fixes()) { patch.spells.is_empty() }
   claim if is_parked(layer.roller.swept_fixes()) { patch.passes.is_empty() }
 
+  // Neither machine has a crossing that goes far enough to be painted.
   parking_goes_nowhere(layer.truck.swept_fixes(), row, layer.job)
   parking_goes_nowhere(layer.roller.swept_fixes(), row, layer.job)
 }
@@ -187,5 +188,6 @@ proof fn same_reports_are_swept(a: Track, b: Track, now: Moment) {
 
   claim identical(a.fixes, b.fixes) and a.swept == b.swept
 
+  // There's only one way to put the same reports in order of time.
   same_members_sorted(a.fixes, b.fixes, (earlier, later) => earlier.time < later.time)
 }

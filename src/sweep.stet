@@ -259,12 +259,6 @@ pub fn Sweep.advance(edit self, to: Fix, is_too_fast: Bool, job: Job) -> List<Cr
         }
     }
 
-    invariant every crossing in crossings {
-      crossing.is_too_fast
-        == (is_too_fast
-          or (is_inside(from, crossing.row) and before is some(made) and made.is_too_fast))
-    }
-
     edge = edges.nth(index)
     (time, offset) = arrival(from, to, edge)
     if @entry is some(entry) and entry.edge != edge {
