@@ -20,6 +20,7 @@ pub data Job {
   spray_width_m: Width,
   target_passes: Target = 6,
   max_speed_kmh: Limit = 5,
+  max_spray_kmh: Limit = 30,
   drying_minutes: Minutes = 30,
   warning_minutes: Minutes = 5,
   max_gap_seconds: Limit = 3,

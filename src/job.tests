@@ -6,6 +6,7 @@ test "only the widths are required" {
   job = parse_with("")
   expect job.drum_width_m.units == 2130 and job.target_passes == 6
   expect job.drying_time() == 30m and job.max_gap_time() == 3s
+  expect job.max_spray_kmh == 30 and parse_with(`, "max_spray_kmh": 1000`).max_spray_kmh == 1000
   expect parse_with(`, "max_gap_seconds": 1.5`).max_gap_time() == 1500ms
   expect Job.parse(`{"road_width_m": 6}`) fails json.Error { .. }
 }

@@ -51,6 +51,13 @@ test "it says what's wrong with the job's settings" {
   expect Log.lines == [`passmap: can't use job.json: "drum_width_m": must be 0.5 to 50 meters`]
 }
 
+test "a spray speed that's out of range is refused by name" {
+  io.save("job/job.json", job_json.replace("}", ", \"max_spray_kmh\": {each(0, 1001)}}"))
+  expect main() == 1
+  expect Log.lines
+    == [`passmap: can't use job.json: "max_spray_kmh": must be over 0 and at most 1000`]
+}
+
 test "it says so if there's no road" {
   io.remove("job/road.csv")
   expect main() == 1 and Log.lines.any(line => line.contains("can't use road.csv"))

@@ -33,6 +33,7 @@ fn settings(job: Job) -> List<Text> {
     "Spray width: {number(job.spray_width_m)} m",
     "Target: {job.target_passes.with_noun("pass", "passes")}",
     "Speed limit: {number(job.max_speed_kmh)} km/h",
+    "Spray speed limit: {number(job.max_spray_kmh)} km/h",
     "Drying limit: {job.drying_minutes} min",
     "Gap: reports over {number(job.max_gap_seconds)} s or {number(job.max_gap_m)} m apart",
   ]

@@ -20,6 +20,7 @@ test "a report gives the settings, the totals and every patch" {
       Spray width: 4 m
       Target: 2 passes
       Speed limit: 5 km/h
+      Spray speed limit: 30 km/h
       Drying limit: 30 min
       Gap: reports over 3 s or 15 m apart
 
