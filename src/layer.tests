@@ -1,6 +1,6 @@
 import random { Rng }
 import ./helpers { at, drive, fix_at, small_job }
-import ./plain_speed { is_break, speeding }
+import ./plain_speed { is_break, is_truck_break, speeding }
 import ./random_jobs { one_of, random_job, random_log }
 
 // Returns a line for each row, with a digit for each patch.
@@ -153,13 +153,19 @@ fn model_log(arrived: [Fix], start: Moment?, now: Moment) -> List<Fix> {
 }
 
 // Follows one machine past one row, and returns each lane's crossings.
-fn model_row(log: [Fix], row: Int, bar_width: Width, job: Job) -> List<List<Pass>> {
+fn model_row(
+  log: [Fix],
+  row: Int,
+  bar_width: Width,
+  job: Job,
+  is_gap: fn(Fix, Fix, Job) -> Bool,
+) -> List<List<Pass>> {
   var lanes = List.filled((job.road_width_m.units + 125) / 250, List<Pass>())
   var touched: (Int, Int)? = none, has_sped = false
   too_fast = speeding(log, job)
   for index in 1..log.size {
     (from, to) = (log[index - 1], log[index])
-    if is_break(from, to, job) or not from.is_working or not to.is_working {
+    if is_gap(from, to, job) or not from.is_working or not to.is_working {
       touched = none
       continue
     }
@@ -189,18 +195,19 @@ fn model_row(log: [Fix], row: Int, bar_width: Width, job: Job) -> List<List<Pass
   lanes
 }
 
-fn model_gaps(log: [Fix], job: Job) -> Int {
+fn model_gaps(log: [Fix], job: Job, is_gap: fn(Fix, Fix, Job) -> Bool) -> Int {
   var gaps = 0
-  for index in 1..log.size { gaps += Int(is_break(log[index - 1], log[index], job)) }
+  for index in 1..log.size { gaps += Int(is_gap(log[index - 1], log[index], job)) }
   gaps
 }
 
 fn expect_map_of(layer: Layer, truck: [Fix], roller: [Fix], job: Job) {
-  expect layer.truck.gaps == model_gaps(truck, job) and layer.roller.gaps == model_gaps(roller, job)
+  expect layer.truck.gaps == model_gaps(truck, job, is_truck_break)
+  expect layer.roller.gaps == model_gaps(roller, job, is_break)
   damp_for = 1m * job.drying_minutes
   for row, patches in layer.rows {
-    waterings = model_row(truck, row, job.spray_width_m, job)
-    passes = model_row(roller, row, job.drum_width_m, job)
+    waterings = model_row(truck, row, job.spray_width_m, job, is_truck_break)
+    passes = model_row(roller, row, job.drum_width_m, job, is_break)
     expect patches.map(patch => patch.passes) == passes
     for lane, patch in patches {
       times = waterings[lane].map(watering => watering.time)

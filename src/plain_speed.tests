@@ -7,6 +7,13 @@ pub fn is_break(from: Fix, to: Fix, job: Job) -> Bool {
   ms(from, to) > job.max_gap_seconds.units or apart(from, to) > job.max_gap_m.units
 }
 
+// The truck's log also breaks where it sprays over 20 cm beyond what its top speed covers.
+pub fn is_truck_break(from: Fix, to: Fix, job: Job) -> Bool {
+  covered = (F64(job.max_spray_kmh.units * ms(from, to)) / 3600.0).round()
+  is_break(from, to, job)
+    or (from.is_working and to.is_working and F64(apart(from, to)) > covered + 200.0)
+}
+
 fn ms(from: Fix, to: Fix) -> Int { (to.time - from.time).ms() }
 
 fn apart(from: Fix, to: Fix) -> Int {

@@ -54,6 +54,49 @@ proof fn crossed_row_is_spanned(log: [Fix], size: Size, row: Size, job: Job) {
   }
 }
 
+// Whether each of these steps could be of a truck that keeps to its top speed, with both ends 10 cm
+// out and the length rounded to a millimeter. The sides are in micrometers, times 3,600.
+spec fn keeps_to_top_speed(log: [Fix], from: Size, to: Size, job: Job) -> Bool {
+  require to < log.size
+
+  every index in from + 1..to + 1 {
+    (distance(log[index - 1], log[index]) * 1000 - 200_500) * 3600
+      <= job.max_spray_kmh.units * (log[index].time.micros() - log[index - 1].time.micros())
+  }
+}
+
+// Whether a truck was crossing a row at this time, in a way that it really could have.
+spec fn could_water(log: [Fix], row: Size, time: Moment, job: Job) -> Bool {
+  any to in 0..log.size {
+    any from in 0..to {
+      straddle(log[from], log[to], row)
+        and keeps_to_top_speed(log, from, to, job)
+        and log[to - 1].time <= time <= log[to].time
+    }
+  }
+}
+
+// No watering comes from a crossing that the truck could only have made at over its top speed.
+pub proof fn strays_water_nothing(layer: Layer, row: Size, lane: Size) {
+  require row < layer.rows.size and lane < layer.rows[row].size
+
+  claim every spell in layer.rows[row][lane].spells {
+    could_water(layer.truck.swept_fixes(), row, spell.from, layer.job)
+  }
+
+  crossings_keep_to_top_speed(layer.truck.swept_fixes(), layer.truck.swept, row, layer.job)
+}
+
+proof fn crossings_keep_to_top_speed(log: [Fix], size: Size, row: Size, job: Job) {
+  require size <= log.size <= longest_list and sweep.is_in_order(log)
+
+  claim every crossing in crossings_of(log[..size], row, job) {
+    could_water(log, row, crossing.time, job)
+  }
+
+  if size > 0 { crossings_keep_to_top_speed(log, size - 1, row, job) }
+}
+
 // Whether every report could be of one spot on the ground, with each of them 10 cm out.
 spec fn is_parked(log: [Fix]) -> Bool {
   every to in 0..log.size {

@@ -14,6 +14,7 @@ pub fn random_job(edit rng: Rng) -> Job {
     spray_width_m: Measure.units(500 + 50 * rng.below(80)),
     target_passes: 1 + rng.below(3),
     max_speed_kmh: Measure.units(one_of(edit rng, [900, 3600, 5000, 7200, 12_000])),
+    max_spray_kmh: Measure.units(one_of(edit rng, [1800, 3600, 7200, 30_000, 1_000_000])),
     drying_minutes: 1 + rng.below(4),
     warning_minutes: 1 + rng.below(2),
     max_gap_seconds: Measure.units(one_of(edit rng, [500, 1000, 3000, 30_000])),
@@ -54,7 +55,13 @@ pub data Work { job: Job, meters: Size, truck: List<Fix>, roller: List<Fix>, now
 pub fn random_work(edit rng: Rng) -> Work {
   meters = 1 + rng.below(40)
   Work {
-    job: Job { ..random_job(edit rng), max_speed_kmh: 5, max_gap_seconds: 3, max_gap_m: 15 },
+    job: Job {
+      ..random_job(edit rng),
+      max_speed_kmh: 5,
+      max_spray_kmh: 30,
+      max_gap_seconds: 3,
+      max_gap_m: 15,
+    },
     meters,
     truck: random_runs(edit rng, meters, 4, 90s),
     roller: random_runs(edit rng, meters, 8, 45s),
