@@ -2,8 +2,7 @@
 
 ## Open questions
 - **Should a log with one report a second, or fewer, be judged more strictly?** Each of its steps is judged by itself, as the owner asked. So a dash that shares a step with a wait or a turn can count, and so can a stray position that's no further out than the limit allows in a step.
-- **May the map run a second behind?** A step is judged only by the reports up to it, so the first meter of a sudden dash can count (README.md, "Speed"). Waiting for later reports would catch more of those.
-- **How fast can the truck go?** It has no speed limit, so with the spray on, a stray position within `max_gap_m` waters the ground out to it, and passes there count. A top speed in job.json would make such a step a gap.
+- **May the map run a second behind?** A step is judged only by the reports up to it, so the first meter of a sudden dash can count (README.md, "The roller's speed"). Waiting for later reports would catch more of those.
 - **Should a new layer wait for the logs?** It begins by the computer's clock. If a logger's clock is ahead, the old layer's last passes go to the new one, and if a log is delayed, they go to neither. `n` could be refused until both logs are level with the clock, but then a dead logger would hold up the crew.
 - **Do any roads meet themselves?** A position belongs to the nearest part of the center line alone. So the meter or two at the join of a closed loop can't be finished, and nor can ground that two legs share, as inside a corner of over 135 degrees. For now, split such a road into two jobs.
 - **Should the program keep its own copy of a layer's reports and settings?** A restart draws the layer from the files as they are then. So rotating a log loses its passes, and changing a limit judges the whole layer again.
@@ -18,6 +17,8 @@
 7. A new layer starts bare, and only once the old layer's report is saved. No report is ever overwritten.
 8. A roller that keeps well under the speed limit gets its passes, however often its logger reports, and one that's well over it gets none. README.md gives the margin.
 9. A stray position earns no pass, and neither a wait nor turning back excuses a dash, as far as the reports can show them (see the open questions).
+10. Ground that the truck could only have crossed at over `max_spray_kmh`, going by each step with 20 cm to spare, isn't watered by that crossing.
+11. A truck that keeps to `max_spray_kmh`, with positions good to 10 cm, loses no watering to that limit, however often it reports.
 
 ## Other rules
 - A patch is 1 m long and 0.25 m wide. A last piece of road that's under 1 m isn't mapped.
@@ -26,6 +27,7 @@
 - The drum and the spray bar are taken as square to the road. One crosses a patch by going in at one end and out at the other, covering the patch's middle at both, and moving over 20 cm on the ground. So the meter in which a roller turns back gets no pass, and driving straight across the road paints nothing.
 - A position is measured from the nearest part of the center line. Close inside a corner, its distance along the road runs up to four times as fast as the machine, and doesn't leap from one leg to the other.
 - A step is also a gap if it's over `max_gap_m` along or across the map, or if it's a meter or more along the map and that's over five times its length on the ground. That happens where a road doubles back.
+- A spraying truck's step, and what its top speed covers in that time, are each rounded to a millimeter. Exactly 20 cm beyond is allowed. A step that's a gap for several reasons is counted once.
 - A pass or a watering is timed when the bar leaves the patch. Exactly at the speed limit, the drying limit or a gap's limit is allowed.
 - Speed is measured over the ground, in a straight line across one report's step or as many as fit in a second. If uneven reports make that so short that it could be scatter on a roller 1 km/h to either side of the limit, the line across one more step decides. Speeding over any part of a patch spoils that pass.
 - Within a second of a wait or of turning back, each shorter stretch up to the latest report is judged too. It's too fast if it's over the limit, and more than 20 cm beyond what 1 km/h under the limit would cover. A wait is a second in which the roller gains 20 cm or less.

@@ -1,6 +1,6 @@
 import system { FakeDisk }
 import ./helpers { at, drive, job_json, roller_text, truck_text }
-import ./position_log { Machine }
+import ./sweep { Machine }
 
 with Fs, Disk, FileInfo, FileControl = FakeDisk.new()
 

@@ -3,8 +3,8 @@
 import ./job { Job }
 import ./speed { ends_too_fast }
 import ./sweep {
-  Crossing, Entry, Fix, distance, is_inside, is_painted, near_edge, offset_at, time_at, way_in,
-  way_out,
+  Crossing, Entry, Fix, Machine, distance, is_inside, is_painted, near_edge, offset_at, time_at,
+  way_in, way_out,
 }
 
 // The language's limit. A proof's lists have none, so one that's passed to code has to say it.
@@ -12,21 +12,24 @@ pub const longest_list = 1 << 48
 
 // A log crosses a row each time that it goes from one side of it to the other with no break. The
 // reports that fall inside the row make no difference to how often that is.
-pub spec fn crossings_of(log: [Fix], row: Size, job: Job) -> [Crossing] {
+pub spec fn crossings_of(log: [Fix], row: Size, machine: Machine, job: Job) -> [Crossing] {
   require log.size <= longest_list
 
   if log.is_empty() { return [] }
-  crossings_of(log[..log.size - 1], row, job) + final_crossing(log, row, job)
+  crossings_of(log[..log.size - 1], row, machine, job) + final_crossing(log, row, machine, job)
 }
 
 // The crossing that the log's last report completes, if there is one.
-pub spec fn final_crossing(log: [Fix], row: Size, job: Job) -> [Crossing] {
+pub spec fn final_crossing(log: [Fix], row: Size, machine: Machine, job: Job) -> [Crossing] {
   require 0 < log.size <= longest_list
 
   end = log.size - 1
   start = last_outside(log[..end], row) else return []
   (entry, exit) = (near_edge(log[start], row), near_edge(log[end], row))
-  if is_inside(log[end], row) or entry == exit or not is_unbroken(log, start, job) { return [] }
+  if is_inside(log[end], row) or entry == exit or not is_unbroken(log, start, machine, job) {
+    return []
+  }
+
   [
     Crossing {
       row,
@@ -44,8 +47,8 @@ pub spec fn last_outside(log: [Fix], row: Size) -> Int? {
 }
 
 // Whether there has been no gap since a report, and no step with the spray off.
-pub spec fn is_unbroken(log: [Fix], since: Size, job: Job) -> Bool {
-  every index in since + 1..log.size { is_painted(log[index - 1], log[index], job) }
+pub spec fn is_unbroken(log: [Fix], since: Size, machine: Machine, job: Job) -> Bool {
+  every index in since + 1..log.size { is_painted(log[index - 1], log[index], machine, job) }
 }
 
 // Whether any step since a report was too fast.
@@ -59,11 +62,11 @@ pub spec fn has_sped(log: [Fix], since: Size, job: Job) -> Bool {
 pub fn verdict(log: [Fix], job: Job) -> Bool? { ends_too_fast(log, job) }
 
 // How a log came into the row that it ends inside, unless there has been a break since.
-pub spec fn entry_of(log: [Fix], row: Size, job: Job) -> Entry? {
+pub spec fn entry_of(log: [Fix], row: Size, machine: Machine, job: Job) -> Entry? {
   require 0 < log.size <= longest_list
 
   start = try last_outside(log[..log.size - 1], row)
-  if not is_unbroken(log, start, job) { return none }
+  if not is_unbroken(log, start, machine, job) { return none }
   edge = near_edge(log[start], row)
   offset = offset_at(log[start], log[start + 1], edge)
   Entry { edge, offset, from: log[start], is_too_fast: has_sped(log, start, job) }
@@ -75,25 +78,33 @@ pub spec fn agrees_with_step(
   entry: Entry?,
   is_too_fast: Bool,
   row: Size,
+  machine: Machine,
   job: Job,
 ) -> Bool {
   require 2 <= log.size <= longest_list
 
   (from, to) = (log[log.size - 2], log[log.size - 1])
-  if is_painted(from, to, job) {
-    final_crossing(log, row, job) == way_out(entry, from, to, is_too_fast, row)
-      and identical(entry_of(log, row, job), way_in(entry, from, to, is_too_fast, row))
+  if is_painted(from, to, machine, job) {
+    final_crossing(log, row, machine, job) == way_out(entry, from, to, is_too_fast, row)
+      and identical(entry_of(log, row, machine, job), way_in(entry, from, to, is_too_fast, row))
   } else {
-    final_crossing(log, row, job).is_empty() and entry_of(log, row, job) is none
+    final_crossing(log, row, machine, job).is_empty() and entry_of(log, row, machine, job) is none
   }
 }
 
-pub proof fn one_more_step(log: [Fix], entry: Entry?, is_too_fast: Bool, row: Size, job: Job) {
+pub proof fn one_more_step(
+  log: [Fix],
+  entry: Entry?,
+  is_too_fast: Bool,
+  row: Size,
+  machine: Machine,
+  job: Job,
+) {
   require 2 <= log.size <= longest_list
   require verdict(log, job) == is_too_fast
   require if is_inside(log[log.size - 2], row) {
-    identical(entry, entry_of(log[..log.size - 1], row, job))
+    identical(entry, entry_of(log[..log.size - 1], row, machine, job))
   }
 
-  claim agrees_with_step(log, entry, is_too_fast, row, job)
+  claim agrees_with_step(log, entry, is_too_fast, row, machine, job)
 }

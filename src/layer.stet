@@ -15,6 +15,7 @@ pub type Layer {
   // There's a row for each meter of road, and in it a patch for each lane.
   pub readonly rows: List<List<Patch>>,
 }
+  claim @truck.machine is :truck and @roller.machine is :roller
   // The map is drawn from just those reports that are dated after the start, and up to now.
   claim follows(@truck, @job, @start, @now) and follows(@roller, @job, @start, @now)
   // A patch has one damp spell for each time that the spray crossed it, and one pass for each time
@@ -67,8 +68,8 @@ pub fn Layer.new(job: Job, road_length: Size, starts: [Moment] = []) -> Layer {
     job,
     number: starts.size + 1,
     start: starts.last(),
-    truck: Track.new(job),
-    roller: Track.new(job),
+    truck: Track.new(:truck, job),
+    roller: Track.new(:roller, job),
     rows,
   }
 }

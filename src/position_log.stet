@@ -3,11 +3,11 @@ import csv
 import io
 import time
 import ./road { Latitude, Longitude, Position, Road }
-import ./sweep { Fix }
+import ./sweep { Fix, Machine }
 
-pub table Machine | header: Str {
-  truck           | "time,latitude,longitude,spray"
-  roller          | "time,latitude,longitude"
+table header(machine: Machine) -> Str {
+  :truck  => "time,latitude,longitude,spray"
+  :roller => "time,latitude,longitude"
 }
 
 type Line = report(Fix) | header_or_blank | unreadable
@@ -19,7 +19,7 @@ fn parse_line(line: [u8], machine: Machine, center_line: Road) -> Line {
   rows = csv.rows(text.trim(), ',') catch _ { return :unreadable }
   [row] = rows else return :unreadable
   cells = row.map(cell => cell.trim())
-  if cells.join(",") == machine.header { return :header_or_blank }
+  if cells.join(",") == header(machine) { return :header_or_blank }
   :report(parse_fix(cells, machine, center_line) else return :unreadable)
 }
 

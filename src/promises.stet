@@ -4,23 +4,32 @@ import ./crossing_rules {
   crossings_of, final_crossing, has_sped, is_unbroken, last_outside, longest_list, verdict,
 }
 import ./job { Job }
-import ./layer { Layer }
-import ./sweep { Fix, distance }
+import ./layer { Layer, spells_of }
+import ./sweep { Fix, Machine, distance }
 import ./track { Track, holds }
 
 // Whether a log goes from one side of a row to the other, with no gap and with the spray on.
-pub spec fn spans(log: [Fix], row: Size, job: Job) -> Bool {
+pub spec fn spans(log: [Fix], row: Size, machine: Machine, job: Job) -> Bool {
   any to in 0..log.size {
-    any from in 0..to { goes_across(log, from, to, row, job) }
+    any from in 0..to { goes_across(log, from, to, row, machine, job) }
   }
 }
 
-spec fn goes_across(log: [Fix], from: Size, to: Size, row: Size, job: Job) -> Bool {
+spec fn goes_across(
+  log: [Fix],
+  from: Size,
+  to: Size,
+  row: Size,
+  machine: Machine,
+  job: Job,
+) -> Bool {
   require from < to < log.size
 
   straddle(log[from], log[to], row)
     and (every index in from..to + 1 { log[index].is_working })
-    and every index in from + 1..to + 1 { not sweep.is_gap(log[index - 1], log[index], job) }
+    and every index in from + 1..to + 1 {
+      not sweep.is_gap(log[index - 1], log[index], machine, job)
+    }
 }
 
 spec fn straddle(from: Fix, to: Fix, row: Size) -> Bool {
@@ -33,23 +42,23 @@ pub proof fn only_driven_ground_is_painted(layer: Layer, row: Size, lane: Size) 
   require row < layer.rows.size and lane < layer.rows[row].size
 
   spec patch = layer.rows[row][lane]
-  claim patch.spells.is_empty() or spans(layer.truck.swept_fixes(), row, layer.job)
-  claim patch.passes.is_empty() or spans(layer.roller.swept_fixes(), row, layer.job)
+  claim patch.spells.is_empty() or spans(layer.truck.swept_fixes(), row, :truck, layer.job)
+  claim patch.passes.is_empty() or spans(layer.roller.swept_fixes(), row, :roller, layer.job)
 
-  crossed_row_is_spanned(layer.truck.swept_fixes(), layer.truck.swept, row, layer.job)
-  crossed_row_is_spanned(layer.roller.swept_fixes(), layer.roller.swept, row, layer.job)
+  crossed_row_is_spanned(layer.truck.swept_fixes(), layer.truck.swept, row, :truck, layer.job)
+  crossed_row_is_spanned(layer.roller.swept_fixes(), layer.roller.swept, row, :roller, layer.job)
 }
 
-proof fn crossed_row_is_spanned(log: [Fix], size: Size, row: Size, job: Job) {
+proof fn crossed_row_is_spanned(log: [Fix], size: Size, row: Size, machine: Machine, job: Job) {
   require size <= log.size <= longest_list
 
-  claim crossings_of(log[..size], row, job).is_empty() or spans(log, row, job)
+  claim crossings_of(log[..size], row, machine, job).is_empty() or spans(log, row, machine, job)
 
   if size > 0 {
-    crossed_row_is_spanned(log, size - 1, row, job)
+    crossed_row_is_spanned(log, size - 1, row, machine, job)
     if last_outside(log[..size - 1], row) is some(from) {
-      prove final_crossing(log[..size], row, job).is_empty()
-        or goes_across(log, from, size - 1, row, job)
+      prove final_crossing(log[..size], row, machine, job).is_empty()
+        or goes_across(log, from, size - 1, row, machine, job)
     }
   }
 }
@@ -68,12 +77,23 @@ spec fn keeps_to_top_speed(log: [Fix], from: Size, to: Size, job: Job) -> Bool {
 // Whether a truck was crossing a row at this time, in a way that it really could have.
 spec fn could_water(log: [Fix], row: Size, time: Moment, job: Job) -> Bool {
   any to in 0..log.size {
-    any from in 0..to {
-      straddle(log[from], log[to], row)
-        and keeps_to_top_speed(log, from, to, job)
-        and log[to - 1].time <= time <= log[to].time
-    }
+    any from in 0..to { could_drive_across(log, from, to, row, time, job) }
   }
+}
+
+spec fn could_drive_across(
+  log: [Fix],
+  from: Size,
+  to: Size,
+  row: Size,
+  time: Moment,
+  job: Job,
+) -> Bool {
+  require from < to < log.size
+
+  straddle(log[from], log[to], row)
+    and keeps_to_top_speed(log, from, to, job)
+    and log[to - 1].time <= time <= log[to].time
 }
 
 // No watering comes from a crossing that the truck could only have made at over its top speed.
@@ -90,11 +110,42 @@ pub proof fn strays_water_nothing(layer: Layer, row: Size, lane: Size) {
 proof fn crossings_keep_to_top_speed(log: [Fix], size: Size, row: Size, job: Job) {
   require size <= log.size <= longest_list and sweep.is_in_order(log)
 
-  claim every crossing in crossings_of(log[..size], row, job) {
+  claim every crossing in crossings_of(log[..size], row, :truck, job) {
     could_water(log, row, crossing.time, job)
   }
 
-  if size > 0 { crossings_keep_to_top_speed(log, size - 1, row, job) }
+  if size > 0 {
+    crossings_keep_to_top_speed(log, size - 1, row, job)
+    if last_outside(log[..size - 1], row) is some(from) {
+      prove every crossing in final_crossing(log[..size], row, :truck, job) {
+        could_drive_across(log, from, size - 1, row, crossing.time, job)
+      }
+    }
+  }
+}
+
+// A truck that keeps to its top speed waters all that it would with only the roller's kinds of gap,
+// which take no account of speed.
+pub proof fn top_speed_loses_no_watering(layer: Layer, row: Size, lane: Size) {
+  require row < layer.rows.size and lane < layer.rows[row].size
+
+  spec log = layer.truck.swept_fixes()
+  claim if log.is_empty() or keeps_to_top_speed(log, 0, log.size - 1, layer.job) {
+    layer.rows[row][lane].spells
+      == spells_of(crossings_of(log, row, :roller, layer.job), lane, layer.job)
+  }
+
+  top_speed_loses_no_crossing(log, row, layer.job)
+}
+
+proof fn top_speed_loses_no_crossing(log: [Fix], row: Size, job: Job) {
+  require log.size <= longest_list
+
+  claim if log.is_empty() or keeps_to_top_speed(log, 0, log.size - 1, job) {
+    crossings_of(log, row, :truck, job) == crossings_of(log, row, :roller, job)
+  }
+
+  if log.size > 0 { top_speed_loses_no_crossing(log[..log.size - 1], row, job) }
 }
 
 // Whether every report could be of one spot on the ground, with each of them 10 cm out.
@@ -113,18 +164,18 @@ pub proof fn parking_paints_nothing(layer: Layer, row: Size, lane: Size) {
   claim if is_parked(layer.roller.swept_fixes()) { patch.passes.is_empty() }
 
   // Neither machine has a crossing that goes far enough to be painted.
-  parking_goes_nowhere(layer.truck.swept_fixes(), row, layer.job)
-  parking_goes_nowhere(layer.roller.swept_fixes(), row, layer.job)
+  parking_goes_nowhere(layer.truck.swept_fixes(), row, :truck, layer.job)
+  parking_goes_nowhere(layer.roller.swept_fixes(), row, :roller, layer.job)
 }
 
-proof fn parking_goes_nowhere(log: [Fix], row: Size, job: Job) {
+proof fn parking_goes_nowhere(log: [Fix], row: Size, machine: Machine, job: Job) {
   require log.size <= longest_list
 
   claim if is_parked(log) {
-    crossings_of(log, row, job).all(crossing => crossing.travel <= 200)
+    crossings_of(log, row, machine, job).all(crossing => crossing.travel <= 200)
   }
 
-  if log.size > 0 { parking_goes_nowhere(log[..log.size - 1], row, job) }
+  if log.size > 0 { parking_goes_nowhere(log[..log.size - 1], row, machine, job) }
 }
 
 // Whether a log goes one way over a row, with no break. It may wait, and have any number of
@@ -132,7 +183,7 @@ proof fn parking_goes_nowhere(log: [Fix], row: Size, job: Job) {
 spec fn is_one_run(log: [Fix], is_forward: Bool, row: Size, job: Job) -> Bool {
   log.first() is some(first)
     and is_past(first, not is_forward, row)
-    and is_unbroken(log, 0, job)
+    and is_unbroken(log, 0, :roller, job)
     and every index in 1..log.size {
       step = log[index].place.station - log[index - 1].place.station
       if is_forward { step >= 0 } else { step <= 0 }
@@ -175,7 +226,7 @@ proof fn crossings_move(log: [Fix], row: Size, job: Job) {
   require log.size <= longest_list
 
   claim if is_longer_than_scatter(log, row) {
-    crossings_of(log, row, job).all(crossing => crossing.travel > 201)
+    crossings_of(log, row, :roller, job).all(crossing => crossing.travel > 201)
   }
 
   if log.size > 0 { crossings_move(log[..log.size - 1], row, job) }
@@ -186,7 +237,7 @@ proof fn one_run_crosses_once(log: [Fix], is_forward: Bool, row: Size, job: Job)
 
   claim if is_one_run(log, is_forward, row, job) {
     has_passed = is_past(log[log.size - 1], is_forward, row)
-    crossings_of(log, row, job).size == Int(has_passed)
+    crossings_of(log, row, :roller, job).size == Int(has_passed)
       and (has_passed or log.all(fix => not is_past(fix, is_forward, row)))
   }
 
@@ -199,7 +250,7 @@ proof fn crossings_keep_between(log: [Fix], low: Int, high: Int, row: Size, job:
   require log.size <= longest_list
 
   claim if log.all(fix => low < fix.place.offset < high) {
-    every crossing in crossings_of(log, row, job) {
+    every crossing in crossings_of(log, row, :roller, job) {
       low < crossing.entry_offset < high and low < crossing.exit_offset < high
     }
   }

@@ -1,4 +1,4 @@
-// Judges a machine's speed from position reports that may each be 10 cm out.
+// Judges the roller's speed from position reports that may each be 10 cm out.
 import ./job { Job, Limit, patch_length }
 import ./road { Millimeters }
 import ./sweep { Fix, distance, is_gap, is_in_order, scatter }
@@ -88,7 +88,7 @@ pub fn ends_too_fast(fixes: [Fix], job: Job) -> Bool {
 
 // Whether a report is the first, or the first after a gap.
 fn begins_run(fixes: [Fix], index: Size, job: Job) -> Bool {
-  index == 0 or is_gap(fixes[index - 1], fixes[index], job)
+  index == 0 or is_gap(fixes[index - 1], fixes[index], :roller, job)
 }
 
 // Goes back from `end` by one step, or as many as fit in the window, but never across a gap.
@@ -279,7 +279,7 @@ spec fn could_be_well_over(from: Fix, to: Fix, limit: Int) -> Bool {
 
 spec fn has_no_gap(fixes: [Fix], from: Size, to: Size, job: Job) -> Bool {
   to < fixes.size
-    and every index in from + 1..to + 1 { not is_gap(fixes[index - 1], fixes[index], job) }
+    and every index in from + 1..to + 1 { not is_gap(fixes[index - 1], fixes[index], :roller, job) }
 }
 
 // Whether two reports are just a second apart, in a log that's in order and has had no gap since.

@@ -66,7 +66,7 @@ fn scattered(log: [Fix], kind: Scatter, seed: u16 = 0) -> List<Fix> {
 data Rows { slow: List<Int> = [], too_fast: List<Int> = [] }
 
 fn rows_of(log: [Fix], settings: Job = small_job) -> Rows {
-  var track = Track.new(settings), rows = Rows {}
+  var track = Track.new(:roller, settings), rows = Rows {}
   _ = track.add(log)
   for crossing in track.sweep_until(at(1000h)) {
     if crossing.row < 0 { continue }  // The roller isn't on the road yet.

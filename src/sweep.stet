@@ -6,6 +6,8 @@
 import ./job { Job, patch_length }
 import ./road { Millimeters, Place, Point }
 
+pub type Machine = truck | roller
+
 // One position report. A truck is working while its spray is on, and a roller always is.
 pub data Fix { time: Moment, point: Point, place: Place, is_working: Bool }
 
@@ -15,8 +17,11 @@ pub fn distance(from: Fix, to: Fix) -> Millimeters {
   road.to_millimeters((to.point - from.point).length())
 }
 
-// How far out a distance can be, in millimeters: 100 at each end, and 1 for rounding.
-pub const scatter = 201
+// How far out a position can be, in millimeters.
+const position_error = 100
+
+// How far out a distance can be: that much at each end, and 1 for rounding.
+pub const scatter = 2 * position_error + 1
 
 pub spec fn is_in_order(fixes: [Fix]) -> Bool {
   every later in 0..fixes.size {
@@ -53,14 +58,18 @@ const max_stretch = 5
 
 // Whether two reports are too far apart to say where the machine went between them. The distance is
 // measured on the map too, since where a road loops back, a short step can be a long jump there.
-pub fn is_gap(from: Fix, to: Fix, job: Job) -> Bool {
+pub fn is_gap(from: Fix, to: Fix, machine: Machine, job: Job) -> Bool {
   spec jump = max(to.place.station - from.place.station, from.place.station - to.place.station)
+  spec micros = to.time.micros() - from.time.micros()
   claim result
-    != (to.time.micros() - from.time.micros() <= job.max_gap_seconds.units * 1000
+    != (micros <= job.max_gap_seconds.units * 1000
       and distance(from, to) <= job.max_gap_m.units
       and jump <= job.max_gap_m.units
       and -job.max_gap_m.units <= to.place.offset - from.place.offset <= job.max_gap_m.units
-      and (jump < 1000 or jump <= 5 * distance(from, to)))
+      and (jump < 1000 or jump <= 5 * distance(from, to))
+      and if machine is :truck and from.is_working and to.is_working {
+        (distance(from, to) * 1000 - 200_500) * 3600 <= job.max_spray_kmh.units * micros
+      })
 
   over_ground = distance(from, to)
   along = (to.place.station - from.place.station).abs()
@@ -68,10 +77,20 @@ pub fn is_gap(from: Fix, to: Fix, job: Job) -> Bool {
   to.time - from.time > job.max_gap_time()
     or max(over_ground, max(along, across)) > job.max_gap_m.units
     or (along >= patch_length and along > max_stretch * over_ground)
+    or (machine is :truck and sprays_too_fast(from, to, job))
 }
 
-pub spec fn is_painted(from: Fix, to: Fix, job: Job) -> Bool {
-  from.is_working and to.is_working and not is_gap(from, to, job)
+// Whether a step with the spray on is over 20 cm longer than the truck's top speed covers. Both
+// lengths are rounded to a millimeter, so that rounding can't make a gap of a step at the limit.
+fn sprays_too_fast(from: Fix, to: Fix, job: Job) -> Bool {
+  // A meter an hour is a millimeter in 3,600,000 microseconds.
+  covered =
+    (job.max_spray_kmh.units * (to.time - from.time).micros() + 1_800_000).floor_div(3_600_000)
+  from.is_working and to.is_working and distance(from, to) > covered + 2 * position_error
+}
+
+pub spec fn is_painted(from: Fix, to: Fix, machine: Machine, job: Job) -> Bool {
+  from.is_working and to.is_working and not is_gap(from, to, machine, job)
 }
 
 spec fn times_crossed(crossings: [Crossing], row: Int) -> Int {
@@ -163,11 +182,17 @@ pub spec fn in_row(crossings: [Crossing], row: Int) -> [Crossing] {
 }
 
 // Moves the bar in a straight line to the next report, and returns the crossings that it completes.
-pub fn Sweep.advance(edit self, to: Fix, is_too_fast: Bool, job: Job) -> List<Crossing> {
+pub fn Sweep.advance(
+  edit self,
+  to: Fix,
+  is_too_fast: Bool,
+  machine: Machine,
+  job: Job,
+) -> List<Crossing> {
   claim identical(@last, some(to))
 
   // Each row that's completed is crossed once, and no other is crossed at all.
-  claim if old @last is some(start) and is_painted(start, to, job) {
+  claim if old @last is some(start) and is_painted(start, to, machine, job) {
     every row: Int {
       times_crossed(result, row) == Int(completes(old @entry, start, to, row))
     }
@@ -183,7 +208,7 @@ pub fn Sweep.advance(edit self, to: Fix, is_too_fast: Bool, job: Job) -> List<Cr
   }
 
   // The entry is an edge that was really touched, and it's only forgotten at a gap.
-  claim if old @last is some(start) and is_painted(start, to, job) {
+  claim if old @last is some(start) and is_painted(start, to, machine, job) {
     match @entry {
       some(entry) => touches(start, to, entry.edge) or is_at(old @entry, entry.edge)
       none => old @entry is none and every edge: Int { not touches(start, to, edge) }
@@ -206,13 +231,13 @@ pub fn Sweep.advance(edit self, to: Fix, is_too_fast: Bool, job: Job) -> List<Cr
 
   // Each crossing, and the entry to the row that's under way, has the place, the time and the speed
   // that the steps over that row give it.
-  claim if old @last is some(start) and is_painted(start, to, job) {
+  claim if old @last is some(start) and is_painted(start, to, machine, job) {
     every row: Size {
       in_row(result, row) == way_out(old @entry, start, to, is_too_fast, row)
     }
   }
 
-  claim if old @last is some(start) and is_painted(start, to, job) {
+  claim if old @last is some(start) and is_painted(start, to, machine, job) {
     every row: Size {
       if is_inside(to, row) {
         identical(@entry, way_in(old @entry, start, to, is_too_fast, row))
@@ -222,7 +247,7 @@ pub fn Sweep.advance(edit self, to: Fix, is_too_fast: Bool, job: Job) -> List<Cr
 
   previous = replace(edit @last, to)
   from = previous else return []
-  if is_gap(from, to, job) or not from.is_working or not to.is_working {
+  if is_gap(from, to, machine, job) or not from.is_working or not to.is_working {
     @entry = none
     return []
   }

@@ -1,8 +1,11 @@
+import vectors { vec2 }
 import ./helpers { at, fix_at, small_job }
 
 fn rows_crossed(fixes: [Fix]) -> List<Int> {
   var sweep = Sweep.new()
-  fixes.flat_map(next => sweep.advance(next, false, small_job)).map(crossing => crossing.row)
+  fixes
+    .flat_map(next => sweep.advance(next, false, :roller, small_job))
+    .map(crossing => crossing.row)
 }
 
 // The stations are reported a second apart.
@@ -62,9 +65,9 @@ test "the spray has to be on at both ends of a step" {
 
 test "a crossing's time and offsets are interpolated" {
   var sweep = Sweep.new()
-  _ = sweep.advance(fix_at(0s, 1500), false, small_job)
+  _ = sweep.advance(fix_at(0s, 1500), false, :roller, small_job)
   time = at(1500ms)
-  expect sweep.advance(fix_at(2s, -500, offset: 400), false, small_job) == [
+  expect sweep.advance(fix_at(2s, -500, offset: 400), false, :roller, small_job) == [
     Crossing {
       row: 0,
       time,
@@ -79,8 +82,34 @@ test "a crossing's time and offsets are interpolated" {
 test "speeding over any part of a row spoils that crossing" {
   var sweep = Sweep.new(), crossings = List<Crossing>()
   for second, station in [0, 1900, 2100, 4000] {
-    crossings.extend(sweep.advance(fix_at(1s * second, station), station == 2100, small_job))
+    crossings.extend(
+      sweep.advance(fix_at(1s * second, station), station == 2100, :roller, small_job)
+    )
   }
 
   expect crossings.map(crossing => crossing.is_too_fast) == [false, true, true, false]
+}
+
+test "a spraying truck may go 20 cm beyond what its top speed covers, and no further" {
+  (time, longest) = each((1s, 8533), (100ms, 1033), (600ms, 5200), (62_500us, 721))
+  expect not is_gap(fix_at(0s, 0), fix_at(time, longest), :truck, small_job)
+  expect is_gap(fix_at(0s, 0), fix_at(time, longest + 1), :truck, small_job)
+  expect is_gap(fix_at(0s, 0), fix_at(time, 0, offset: longest + 1), :truck, small_job)
+  expect not is_gap(fix_at(0s, 0), fix_at(time, longest + 1), :roller, small_job)
+}
+
+type Micros = Int where 1 <= it <= 3_000_000
+
+test "a step at any top speed is no gap, with both ends 10 cm out the worst way" (
+  top_speed: job.Limit,
+  micros: Micros,
+) {
+  settings = Job { ..small_job, max_spray_kmh: top_speed, max_gap_m: 1000 }
+  nanometers = top_speed.units * micros * 10 / 36 + 200_000_000
+  to = Fix {
+    ..fix_at(1us * micros, nanometers / 1_000_000),
+    point: vec2(0.0, F64(nanometers) / 1e9),
+  }
+
+  expect not is_gap(fix_at(0s, 0), to, :truck, settings)
 }

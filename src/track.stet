@@ -2,9 +2,10 @@
 import ./crossing_rules { crossings_of, entry_of, one_more_step, verdict }
 import ./job { Job }
 import ./speed
-import ./sweep { Crossing, Fix, Sweep, in_row, is_gap, is_in_order, is_inside }
+import ./sweep { Crossing, Fix, Machine, Sweep, in_row, is_gap, is_in_order, is_inside }
 
 pub type Track {
+  pub readonly machine: Machine,
   pub readonly job: Job,
   pub readonly fixes: List<Fix> = [],
   pub readonly swept: Size = 0,
@@ -12,14 +13,14 @@ pub type Track {
   pub readonly gaps: Size = 0,
 } where swept <= fixes.size
   claim is_in_order(@fixes)
-  claim has_followed(@sweep, @fixes[..@swept], @job)
+  claim has_followed(@sweep, @fixes[..@swept], @machine, @job)
 
-spec fn has_followed(sweep: Sweep, log: [Fix], job: Job) -> Bool {
+spec fn has_followed(sweep: Sweep, log: [Fix], machine: Machine, job: Job) -> Bool {
   require log.size <= crossing_rules.longest_list
 
   identical(sweep.last, log.last()) and every row: Size {
     if log.last() is some(last) and is_inside(last, row) {
-      identical(sweep.entry, entry_of(log, row, job))
+      identical(sweep.entry, entry_of(log, row, machine, job))
     }
   }
 }
@@ -28,14 +29,14 @@ pub spec fn Track.swept_fixes(self) -> [Fix] { @fixes[..@swept] }
 
 // The crossings of a row that the swept reports hold.
 pub spec fn Track.crossings(self, row: Size) -> [Crossing] {
-  crossings_of(@fixes[..@swept], row, @job)
+  crossings_of(@fixes[..@swept], row, @machine, @job)
 }
 
 pub spec fn Track.is_swept_until(self, now: Moment) -> Bool {
   every index, fix in @fixes { (index < @swept) == (fix.time <= now) }
 }
 
-pub fn Track.new(job: Job) -> Track { Track { job, sweep: Sweep.new() } }
+pub fn Track.new(machine: Machine, job: Job) -> Track { Track { machine, job, sweep: Sweep.new() } }
 
 // Returns the last report that has been swept.
 pub fn Track.latest(self) -> Fix? { @fixes[..@swept].last() }
@@ -56,7 +57,7 @@ pub spec fn holds(log: [Fix], fix: Fix) -> Bool {
 // Adds reports, in any order. Of two with the same time, the first is kept. Returns true if one of
 // them belongs among those already swept, and then the track has been rewound.
 pub fn Track.add(edit self, fixes: [Fix]) -> Bool {
-  claim @job == old @job
+  claim @machine == old @machine and @job == old @job
 
   // No report is lost or made up.
   claim every fix in old @fixes { holds(@fixes, fix) }
@@ -123,7 +124,7 @@ pub fn Track.rewind(edit self) { (@swept, @sweep, @gaps) = (0, Sweep.new(), 0) }
 
 // Sweeps on through the reports that are dated up to `now`, and returns their crossings.
 pub fn Track.sweep_until(edit self, now: Moment) -> List<Crossing> {
-  claim identical(@fixes, old @fixes) and @job == old @job
+  claim identical(@fixes, old @fixes) and @machine == old @machine and @job == old @job
   claim if (old self).latest() is some(latest) and now < latest.time {
     @swept == old @swept
   } else {
@@ -149,23 +150,26 @@ pub fn Track.sweep_until(edit self, now: Moment) -> List<Crossing> {
 fn Track.sweep_next(edit self) -> List<Crossing> {
   require @swept < @fixes.size
 
-  claim identical(@fixes, old @fixes) and @job == old @job and @swept == old @swept + 1
+  claim identical(@fixes, old @fixes)
+    and @machine == old @machine
+    and @job == old @job
+    and @swept == old @swept + 1
   claim every row: Size {
     @crossings(row) == (old self).crossings(row) + in_row(result, row)
   }
 
   fix = @fixes[@swept]
-  if @latest() is some(latest) and is_gap(latest, fix, @job) { @gaps += 1 }
+  if @latest() is some(latest) and is_gap(latest, fix, @machine, @job) { @gaps += 1 }
   is_too_fast = speed.ends_too_fast(@fixes[..@swept + 1], @job)
   spec log = @fixes[..@swept + 1]
   prove every row: Size {
     if @swept > 0 {
-      crossing_rules.agrees_with_step(log, @sweep.entry, is_too_fast, row, @job)
+      crossing_rules.agrees_with_step(log, @sweep.entry, is_too_fast, row, @machine, @job)
     }
   } by {
-    one_more_step(log, @sweep.entry, is_too_fast, row, @job)
+    one_more_step(log, @sweep.entry, is_too_fast, row, @machine, @job)
   }
 
   @swept += 1
-  @sweep.advance(fix, is_too_fast, @job)
+  @sweep.advance(fix, is_too_fast, @machine, @job)
 }

@@ -1,7 +1,7 @@
 import ./helpers { at, fix_at, small_job }
 
 fn speeding(fixes: [Fix], settings: Job = small_job) -> List<Bool> {
-  var track = Track.new(settings)
+  var track = Track.new(:roller, settings)
   _ = track.add(fixes)
   track.sweep_until(at(1h)).map(crossing => crossing.is_too_fast)
 }
@@ -31,7 +31,7 @@ test "a stray position makes no slow crossing, out or back" {
 }
 
 test "a report that's dated far ahead holds up no others" {
-  var track = Track.new(small_job)
+  var track = Track.new(:roller, small_job)
   expect not track.add([fix_at(0s, 0), fix_at(9000h, 0)])
   expect track.sweep_until(at(0s)).is_empty()
   expect not track.add([fix_at(1s, 1000)])
@@ -39,11 +39,29 @@ test "a report that's dated far ahead holds up no others" {
 }
 
 test "a late report closes a gap, and a repeated one changes nothing" {
-  var track = Track.new(small_job)
+  var track = Track.new(:roller, small_job)
   _ = track.add([fix_at(0s, 0), fix_at(4s, 4000)])
   expect track.sweep_until(at(5s)).is_empty() and track.gaps == 1
   expect track.add([fix_at(2s, 2000)])
   expect track.sweep_until(at(5s)).size == 4 and track.gaps == 0
   expect not track.add([fix_at(2s, 9000)])
   expect track.sweep_until(at(5s)).is_empty()
+}
+
+fn truck_gaps(fixes: [Fix]) -> Int {
+  var track = Track.new(:truck, small_job)
+  _ = track.add(fixes)
+  _ = track.sweep_until(at(1h))
+  track.gaps
+}
+
+test "a truck's step that's both too long and too fast is one gap" {
+  expect truck_gaps([fix_at(0s, 0), fix_at(1s, 16_000)]) == 1
+}
+
+test "with the spray off at either end, a step is a gap only if it's too long" {
+  is_on_first = each(true, false)
+  from = Fix { ..fix_at(0s, 0), is_working: is_on_first }
+  expect truck_gaps([from, Fix { ..fix_at(1s, 15_000), is_working: not is_on_first }]) == 0
+  expect truck_gaps([from, Fix { ..fix_at(1s, 15_001), is_working: not is_on_first }]) == 1
 }

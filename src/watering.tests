@@ -1,6 +1,9 @@
 // What a truck's log waters, from the job's files to its saved report. Stations are in millimeters.
 import io
+import math { tau }
+import random { Rng }
 import system { FakeDisk }
+import vectors { vec2 }
 import ./app { App, Paths }
 import ./helpers { at, fix_at, roller_text, truck_text }
 import ./sweep { Fix }
@@ -45,4 +48,43 @@ test "a stray position during a run leaves the ground around it dry" {
   report = report_after(truck_text(each_second([-1500, 500, 2500, 4500, 18_500, 8500, 10_500])))
   expect_totals(report, counted: 40, truck_gaps: 2)
   expect report.contains("....11111111....  0-4 m") and report.contains("....11111111....  9-10 m")
+}
+
+test "a nearer stray is seen only if the truck couldn't have driven there" {
+  (sparse, dense) = (standing(5500, reports_a_second: 1), standing(5500, reports_a_second: 10))
+  expect_totals(report_after(dense), counted: 0, truck_gaps: 2)
+  expect_totals(report_after(sparse), counted: 32, truck_gaps: 0)
+  expect_totals(report_after(sparse, `, "max_spray_kmh": 15`), counted: 0, truck_gaps: 2)
+}
+
+fn run_at_36_kmh() -> Text { truck_text(each_second([-4500, 5500, 15_500, 25_500])) }
+
+test "a fast run waters only if the job allows its speed" {
+  expect_totals(report_after(run_at_36_kmh()), counted: 0, truck_gaps: 3)
+  report = report_after(run_at_36_kmh(), `, "max_spray_kmh": 36`)
+  expect_totals(report, counted: 160, truck_gaps: 0)
+  expect report.contains("Spray speed limit: 36 km/h")
+}
+
+test "a fast run with the spray off adds no gaps" {
+  expect_totals(report_after(run_at_36_kmh().replace(",1\n", ",0\n")), counted: 0, truck_gaps: 0)
+}
+
+// Moves a report in any direction, and as often as not by the whole 10 cm.
+fn scattered(edit rng: Rng, fix: Fix) -> Fix {
+  (bearing, meters) = (rng.float() * tau, min(rng.float() * 0.2, 0.1))
+  Fix { ..fix, point: fix.point + vec2(bearing.sin(), bearing.cos()) * meters }
+}
+
+test "a scattered run at just 30 km/h waters the whole road, at any rate" (seed: u32) {
+  run_as_written()  // This is about what the files say, and not whether they can be read.
+  var rng = random.new(seed)
+  for rate in [1, 2, 5, 10, 20] {
+    log = List.filled_by(6 * rate + 1, index => {
+      point = vec2(0.0, -10.0 + 30.0 / 3.6 * F64(index) / F64(rate))
+      scattered(edit rng, Fix { ..fix_at(1s * index / rate, 0), point })
+    })
+
+    expect_totals(report_after(truck_text(log)), counted: 160, truck_gaps: 0)
+  }
 }
