@@ -25,6 +25,11 @@ test "the station follows a bend" {
   expect place_on(road, at(-3.0, 104.0)) == (100_000, -5000)
 }
 
+test "close inside a corner, the station is eased toward the corner's" {
+  road = Road.new([at(0.0, 0.0), at(0.0, 20.0), at(20.2, 20.0)])
+  expect place_on(road, at(2.0, 17.5)) == (18_696, 2000)
+}
+
 test "all of the outside of a sharp right turn is on the left" {
   road = Road.new([at(0.0, 0.0), at(0.0, 100.0), at(10.0, 0.0)])
   expect place_on(road, at(each(-3.0, 3.0), 104.0)) == (100_000, -5000)

@@ -11,10 +11,10 @@ type Screen { app: App, session: ui.Session, now: Moment }
 
 // The first 30 m are watered. The roller has done the left of the first 10 m, and been once over
 // the next 10, with a gap in its log. Then it raced up the right.
-fn Screen.new(elapsed: Duration = 4m) -> Screen {
+fn Screen.new(elapsed: Duration = 4m, center_line: Str = road_csv) -> Screen {
   io.make_folders("job")
   io.save("job/job.json", job_json)
-  io.save("job/road.csv", road_csv)
+  io.save("job/road.csv", center_line)
   io.save("truck", truck_text(drive(0s, 0, 30)))
   left = drive(60s, 0, 12, -1000) + drive(77s, 17, 20, -1000) + drive(2m, 10, 0, -1000)
   io.save("roller", roller_text(left + [fix_at(238s, 0, 1000), fix_at(240s, 8000, 1000)]))
@@ -47,6 +47,13 @@ test "the screen says where each machine is, and follows its log" {
   expect screen.wait(1s).contains("W Water   at 50.0 m, on center · spraying · 1 gap · 1 bad line")
   io.append_lines("truck", truck_text([fix_at(242s, 50_000)]).replace(",1\n", ",0\n"))
   expect screen.wait(1s).contains("on center · spray off")
+}
+
+test "the screen gives the eased station of a roller inside a corner" {
+  (north, east) = (20.0 / 110_574.28, 20.2 / 111_319.49)
+  var screen = Screen.new(center_line: "latitude,longitude\n0,0\n{north},0\n{north},{east}\n")
+  io.append_lines("roller", roller_text([fix_at(241s, 17_500, 2000)]))
+  expect screen.wait(1s).contains("R Roller  at 18.7 m, 2.0 m right")
 }
 
 test "a log that's missing or ahead of the clock is pointed out, and the map is kept" {
