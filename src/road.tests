@@ -85,6 +85,25 @@ test "the nearest segment of a winding road is as near as a plain search finds" 
   expect road.segments.all(segment => found <= segment.foot(point).distance_squared + 1e-6)
 }
 
+// How far a spot's station is from a corner's. The spot is `along` a leg from the corner, which
+// turns right by `turn` radians. This works from the line that halves the corner, as the program
+// doesn't. On that line, the station is the corner's, and it moves off at up to 1 + 3 times the
+// ground's rate until it's the plain one.
+fn eased(along: Int, offset: Int, turn: F64) -> F64 {
+  if F64(offset) * turn <= 0.0 { return F64(along) }  // It's outside the corner.
+  (spot, half) = (vec2(F64(along), F64(offset.abs())), turn.abs() / 2.0)
+  from_line = spot.dot(vec2(half.cos(), -half.sin()))
+  up_line = spot.dot(vec2(half.sin(), half.cos()))
+  min(F64(along), from_line * (half.cos() + 3.0 * up_line / spot.length()))
+}
+
+// Picks a distance from a corner and an offset, between the line that halves it and twice as far.
+fn close_inside(edit rng: random.Rng, turn: F64) -> (Int, Int) {
+  offset = rng.below(4000) * if turn < 0.0 { -1 } else { 1 }
+  on_line = F64(offset) * 0.001 * (turn / 2.0).tan()
+  (to_millimeters(on_line * (1.0 + rng.float())) + 1, offset)
+}
+
 test "places are measured along every leg and outside every corner of a winding road" (seed: u32) {
   // Each leg is 20 m long, and heads within 45 degrees of one bearing, so the road never loops
   // back.
@@ -99,22 +118,27 @@ test "places are measured along every leg and outside every corner of a winding 
   expect road.length == 800_000
 
   for leg, heading in headings {
-    (along, offset) = (4500 + rng.below(11_000), rng.below(8000) - 4000)
-    beside = corners[leg]
-      + (
-        vec2(heading.sin(), heading.cos()) * F64(along)
-          + vec2(heading.cos(), -heading.sin()) * F64(offset)
-      ) * 0.001
-    (station, found_offset) = place_on(road, at(beside.x, beside.y))
-    expect found_offset == offset
+    // One spot is anywhere beside the leg, and one is close inside each of its corners.
+    turns = [heading - headings[max(leg - 1, 0)], headings[min(leg + 1, 39)] - heading]
+    (at_start, at_end) = (close_inside(edit rng, turns[0]), close_inside(edit rng, turns[1]))
+    anywhere = (4500 + rng.below(11_000), rng.below(8000) - 4000)
+    for (along, offset) in [anywhere, at_start, (20_000 - at_end.0, at_end.1)] {
+      beside = corners[leg]
+        + (
+          vec2(heading.sin(), heading.cos()) * F64(along)
+            + vec2(heading.cos(), -heading.sin()) * F64(offset)
+        ) * 0.001
+      (station, found_offset) = place_on(road, at(beside.x, beside.y))
+      expect found_offset == offset
 
-    // Close inside a corner, the station is eased toward the corner's.
-    (plain, corner) = (leg * 20_000 + along, leg + along / 10_000)
-    turn = headings[min(corner, 39)] - headings[max(corner - 1, 0)]
-    if F64((plain - corner * 20_000).abs()) < 2.0 * F64(offset) * (turn / 2.0).tan() {
-      expect min(plain, corner * 20_000) <= station <= max(plain, corner * 20_000)
-    } else {
-      expect station == plain
+      expected = if along < 10_000 {
+        eased(along, offset, turns[0])
+      } else {
+        20_000.0 - eased(20_000 - along, offset, turns[1])
+      }
+
+      // It's the nearest millimeter, or at a tie, either of the two.
+      expect (F64(station - leg * 20_000) - expected).abs() < 0.51
     }
 
     before = headings.get(leg - 1) else continue
