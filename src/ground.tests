@@ -133,6 +133,14 @@ test "one scattered run round a bend of up to 120 degrees rolls each row once" (
   expect passes_by_row(layer) == List.filled(layer.rows.size, 1) and layer.roller.gaps == 0
 }
 
+test "one run round the inside of a 134 degree corner rolls each row once" {
+  (corner, onward) = (vec2(0.0, 40.0), toward(134.0.to_radians()))
+  lane = alongside([vec2(0.0, -2.0), corner, corner + onward * 42.0], 2.0)
+  center_line = route([vec2(0.0, 0.0), corner, corner + onward * 40.2], each(50.0, 1.0))
+  layer = rolled(center_line, route(lane, 0.1))
+  expect passes_by_row(layer) == List.filled(80, 1) and layer.roller.gaps == 0
+}
+
 test "weaving between the legs of a road that doubles back doesn't roll its tip" {
   log = List.filled_by(5, index => vec2(if index % 2 == 0 { 0.2 } else { 0.9 }, 14.0))
   layer = rolled([vec2(0.0, 0.0), vec2(0.0, 20.0), vec2(4.0, 0.0)], log)
