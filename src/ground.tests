@@ -133,12 +133,26 @@ test "one scattered run round a bend of up to 120 degrees rolls each row once" (
   expect passes_by_row(layer) == List.filled(layer.rows.size, 1) and layer.roller.gaps == 0
 }
 
-test "one run round the inside of a 134 degree corner rolls each row once" {
-  (corner, onward) = (vec2(0.0, 40.0), toward(134.0.to_radians()))
-  lane = alongside([vec2(0.0, -2.0), corner, corner + onward * 42.0], 2.0)
-  center_line = route([vec2(0.0, 0.0), corner, corner + onward * 40.2], each(50.0, 1.0))
+fn expect_one_pass_inside_corner(degrees: F64, offset: F64, spacing: F64) {
+  (corner, onward) = (vec2(0.0, 40.0), toward(degrees.to_radians()))
+  lane = alongside([vec2(0.0, -2.0), corner, corner + onward * 42.0], offset)
+  center_line = route([vec2(0.0, 0.0), corner, corner + onward * 40.2], spacing)
   layer = rolled(center_line, route(lane, 0.1))
   expect passes_by_row(layer) == List.filled(80, 1) and layer.roller.gaps == 0
+}
+
+test "one run round the inside of a 134 degree corner rolls each row once" {
+  expect_one_pass_inside_corner(134.0, offset: 2.0, spacing: each(50.0, 1.0))
+}
+
+test "one run round the inside of any sharp corner rolls each row once" (seed: u32) {
+  var rng = random.new(seed)
+  side = one_of(edit rng, [-1.0, 1.0])
+  expect_one_pass_inside_corner(
+    side * (120.0 + rng.float() * 14.9),
+    offset: side * rng.float() * 3.0,
+    spacing: one_of(edit rng, [0.6, 1.0, 5.0, 50.0]),
+  )
 }
 
 test "weaving between the legs of a road that doubles back doesn't roll its tip" {

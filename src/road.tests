@@ -147,3 +147,19 @@ test "places are measured along every leg and outside every corner of a winding 
     expect place_on(road, at(outside.x, outside.y)) == (leg * 20_000, outward * 1000)
   }
 }
+
+test "inside a corner, the station runs at most four times as fast as the machine" (seed: u32) {
+  var rng = random.new(seed)
+  turn = (rng.float() * 268.0 - 134.0).to_radians()
+  road = Road.new([at(0.0, 0.0), at(0.0, 20.0), at(20.0 * turn.sin(), 20.0 + 20.0 * turn.cos())])
+
+  // The machine circles the corner, in steps of 10 cm or less.
+  radius = 1.0 + rng.float() * 4.0
+  stations = List.filled_by(320, step => {
+    bearing = F64(step) * 0.1 / radius
+    road.place(vec2(0.0, 20.0) + vec2(bearing.sin(), bearing.cos()) * radius).station
+  })
+
+  // Rounding moves each station by under a millimeter.
+  for step in 1..stations.size { expect (stations[step] - stations[step - 1]).abs() < 400 + 2 }
+}
