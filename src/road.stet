@@ -146,6 +146,10 @@ const easing = 3.0
 // A road that has turned by over 135 degrees runs back beside itself, and no easing can join it up.
 const doubled_back = 135.0.to_radians().cos()
 
+// How many times a point's offset the search for another leg has to reach. With this easing, a
+// corner that all but doubles back pulls from 19 offsets away, and stopping short would be a leap.
+const furthest_pull = 20.0
+
 // In meters. From further off than this, no bar reaches the road.
 const widest_reach = 50.0
 
@@ -162,12 +166,12 @@ fn pull(segments: [Segment], nearest: Size, point: Point, step: Int) -> F64 {
   while segments.get(index) is some(segment)
       and segment.direction.dot(segments[nearest].direction) > doubled_back {
     other = segment.foot(point)
-    leap = (other.station - own.station).abs()
-    if leap > 4.0 * easing * offset { break }  // This is too far along to be the same bend.
+    apart = (other.point - own.point).length()
+    if apart > furthest_pull * offset { break }
 
     // The leap is where both feet would be equally near. Outside a corner, they're the same spot.
-    apart = (other.point - own.point).length()
     if apart > 0.001 {
+      leap = (other.station - own.station).abs()
       ground_to_leap = (other.distance_squared - own.distance_squared) / (2.0 * apart)
       strongest = max(strongest, leap / 2.0 - easing * ground_to_leap)
     }
