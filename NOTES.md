@@ -1,11 +1,8 @@
 # Notes
 
 ## Open questions
-- **Should a log with one report a second, or fewer, be judged more strictly?** Each of its steps is judged by itself, as the owner asked. So a dash that shares a step with a wait or a turn can count, and so can a stray position that's no further out than the limit allows in a step.
-- **May the map run a second behind?** A step is judged only by the reports up to it, so the first meter of a sudden dash can count (README.md, "The roller's speed"). Waiting for later reports would catch more of those.
-- **Should a new layer wait for the logs?** It begins by the computer's clock. If a logger's clock is ahead, the old layer's last passes go to the new one, and if a log is delayed, they go to neither. `n` could be refused until both logs are level with the clock, but then a dead logger would hold up the crew.
-- **Do any roads meet themselves?** A position belongs to the nearest part of the center line alone. So the meter or two at the join of a closed loop can't be finished, and nor can ground that two legs share, as inside a corner of over 135 degrees. For now, split such a road into two jobs.
-- **Should the program keep its own copy of a layer's reports and settings?** A restart draws the layer from the files as they are then. So rotating a log loses its passes, and changing a limit judges the whole layer again.
+- **May stations change inside a corner whose legs have many points?** As a machine passes the middle of one, its distance along the road slips back: by 15 cm if it's 2 m inside a right angle, and 30 cm at 120 degrees. No tested run, up to 3 m from the center, gains or loses a pass by that. Smoothing it would move stations on existing jobs.
+- **Should a very long road allow for the Earth's curve?** Far from its start, lengths can be about 1% out. So there a truck has to keep that much under `max_spray_kmh` for rule 11 to hold with the worst scatter. The roller's speed uses the same lengths, so correcting them would change its verdicts too.
 
 ## Rules that must always hold
 1. A patch gains one pass each time the drum crosses it, however many reports fall on it. A parked roller gains nothing.
@@ -16,7 +13,7 @@
 6. While any damp patch is short of passes, a strip is suggested, and it takes in the one that dries first.
 7. A new layer starts bare, and only once the old layer's report is saved. No report is ever overwritten.
 8. A roller that keeps well under the speed limit gets its passes, however often its logger reports, and one that's well over it gets none. README.md gives the margin.
-9. A stray position earns no pass, and neither a wait nor turning back excuses a dash, as far as the reports can show them (see the open questions).
+9. A stray position earns no pass, and neither a wait nor turning back excuses a dash, as far as the reports can show them (README.md, "The roller's speed").
 10. Ground that the truck could only have crossed at over `max_spray_kmh`, going by each step with 20 cm to spare, isn't watered by that crossing.
 11. A truck that keeps to `max_spray_kmh`, with positions good to 10 cm, loses no watering to that limit, however often it reports.
 
@@ -25,7 +22,7 @@
 - A point of the center line that's within 0.5 m of the one before is skipped, as if it repeated it. The road still ends at the last point.
 - A road is at most 50 km long, since the ground is treated as flat. A width is 0.5 to 50 m.
 - The drum and the spray bar are taken as square to the road. One crosses a patch by going in at one end and out at the other, covering the patch's middle at both, and moving over 20 cm on the ground. So the meter in which a roller turns back gets no pass, and driving straight across the road paints nothing.
-- A position is measured from the nearest part of the center line. Close inside a corner, its distance along the road runs up to four times as fast as the machine, and doesn't leap from one leg to the other.
+- A position is measured from the nearest part of the center line. Close inside a corner, its distance along the road runs up to four times as fast as the machine, and doesn't leap from one leg to the other, but for the slip in the first open question.
 - A step is also a gap if it's over `max_gap_m` along or across the map, or if it's a meter or more along the map and that's over five times its length on the ground. That happens where a road doubles back.
 - A spraying truck's step, and what its top speed covers in that time, are each rounded to a millimeter. Exactly 20 cm beyond is allowed. A step that's a gap for several reasons is counted once.
 - A pass or a watering is timed when the bar leaves the patch. Exactly at the speed limit, the drying limit or a gap's limit is allowed.
