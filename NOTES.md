@@ -1,8 +1,7 @@
 # Notes
 
 ## Open questions
-- **May stations change inside a corner whose legs have many points?** As a machine passes the middle of one, its distance along the road slips back: by 15 cm if it's 2 m inside a right angle, and 30 cm at 120 degrees. No tested run, up to 3 m from the center, gains or loses a pass by that. Smoothing it would move stations on existing jobs.
-- **Should a very long road allow for the Earth's curve?** Far from its start, lengths can be about 1% out. So there a truck has to keep that much under `max_spray_kmh` for rule 11 to hold with the worst scatter. The roller's speed uses the same lengths, so correcting them would change its verdicts too.
+None.
 
 ## Rules that must always hold
 1. A patch gains one pass each time the drum crosses it, however many reports fall on it. A parked roller gains nothing.
@@ -10,19 +9,22 @@
 3. A gap in a log is never painted, as rolled or as watered.
 4. The map depends on what the logs say, and not on when or in what order their lines arrive.
 5. Ground that's short of passes is never shown as done, however far the map is zoomed out.
-6. While any damp patch is short of passes, a strip is suggested, and it takes in the one that dries first.
+6. While any damp patch in the selected section is short of passes, a strip is suggested. It stays inside that section, and takes in the patch there that dries first.
 7. A new layer starts bare, and only once the old layer's report is saved. No report is ever overwritten.
 8. A roller that keeps well under the speed limit gets its passes, however often its logger reports, and one that's well over it gets none. README.md gives the margin.
 9. A stray position earns no pass, and neither a wait nor turning back excuses a dash, as far as the reports can show them (README.md, "The roller's speed").
 10. Ground that the truck could only have crossed at over `max_spray_kmh`, going by each step with 20 cm to spare, isn't watered by that crossing.
 11. A truck that keeps to `max_spray_kmh`, with positions good to 10 cm, loses no watering to that limit, however often it reports.
+12. Beginning a layer in one section changes no patch in any other, then or after a restart, even with a machine partway across one.
+13. Adding, moving or removing a break never changes a patch's layer, water or passes.
+14. While a patch is drying anywhere on the road, the screen says so in words.
 
 ## Other rules
 - A patch is 1 m long and 0.25 m wide. A last piece of road that's under 1 m isn't mapped.
 - A point of the center line that's within 0.5 m of the one before is skipped, as if it repeated it. The road still ends at the last point.
 - A road is at most 50 km long, since the ground is treated as flat. A width is 0.5 to 50 m.
 - The drum and the spray bar are taken as square to the road. One crosses a patch by going in at one end and out at the other, covering the patch's middle at both, and moving over 20 cm on the ground. So the meter in which a roller turns back gets no pass, and driving straight across the road paints nothing.
-- A position is measured from the nearest part of the center line. Close inside a corner, its distance along the road runs up to four times as fast as the machine, and doesn't leap from one leg to the other, but for the slip in the first open question.
+- A position is measured from the nearest part of the center line. Close inside a corner, its distance along the road runs up to four times as fast as the machine, and doesn't leap from one leg to the other, but for the slip that README.md gives.
 - A step is also a gap if it's over `max_gap_m` along or across the map, or if it's a meter or more along the map and that's over five times its length on the ground. That happens where a road doubles back.
 - A spraying truck's step, and what its top speed covers in that time, are each rounded to a millimeter. Exactly 20 cm beyond is allowed. A step that's a gap for several reasons is counted once.
 - A pass or a watering is timed when the bar leaves the patch. Exactly at the speed limit, the drying limit or a gap's limit is allowed.
@@ -38,8 +40,13 @@
 - Drying and new layers go by the computer's clock. A report that's dated ahead of it waits for its time, with a warning if that's over 10 s away.
 - A machine whose log has gone silent isn't drawn on the map.
 - A log that's replaced or cut short loses nothing from the screen, but a restart has only what the file holds.
-- Reports from before a layer began are ignored, even if they arrive late, and so they're missing from the old layer's report too. To reopen that layer, quit and remove the last time from JOB/records/layers.json.
+- A report that's dated up to a layer's start paints nothing in that layer, so nor does a crossing that was under way then. If it arrives late, it's missing from the old layer's report too.
+- A layer that's begun in a section keeps the earlier reports, for the other sections, the machines' positions and the roller's speed. One that's begun without breaks sets them all aside, though the roller's last one still picks the section to open on.
+- A gap is counted for a section if both of its reports are dated after the start of that section's layer, wherever on the road they are.
+- To reopen a layer, quit and remove the start of the one that followed it from JOB/records/layers.json. For a layer that was begun in a section, that's the last entry in `section_starts` with those meters, and all of its meters reopen, whatever the breaks are now. For one that was begun without breaks, it's the last time in `starts`, once any later entries in `section_starts` are gone.
+- A section's layers stay with their meters if road.csv changes. Meters that are added have only the layers that were begun without breaks.
+- The line of warnings goes on to a second line if it's too long for a screen of 80 columns or more.
 - A report that is still waiting for its time when a layer begins goes to the new layer.
 - If a disk fails just as a new layer is recorded, the screen goes by what the disk then holds, and warns if a power cut may undo the layer. If it can't be read either, the screen says "No new layer", though a restart may find that it began. Trying again settles it.
-- The settings and the road are read at the start, and apply to the whole of the current layer.
+- The settings and the road are read at the start, and apply to the whole of each current layer.
 - Only one screen can have a job open at a time.
