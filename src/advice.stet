@@ -24,11 +24,13 @@ fn deadline(patch: Patch, layer: Layer) -> Moment? {
   }
 }
 
-// Returns a strip as wide as the drum, through the patch that will dry first. Of those, it's the
-// one that takes in the most patches that need rolling.
-pub fn next_strip(layer: Layer) -> Strip? {
-  // If any patch needs rolling then there's a strip, and no such patch dries before it does.
-  claim every row in layer.rows {
+// Returns a strip as wide as the drum, through the section's patch that will dry first. Of those,
+// it's the one that takes in the most patches that need rolling.
+pub fn next_strip(layer: Layer, section: Span) -> Strip? {
+  require section.to <= layer.rows.size
+
+  // If any of its patches needs rolling then there's a strip, and none dries before the strip does.
+  claim every row in layer.rows[section.from..section.to] {
     every patch in row {
       if deadline(patch, layer) is some(until) { result is some(strip) and strip.dries_at <= until }
     }
@@ -43,20 +45,22 @@ pub fn next_strip(layer: Layer) -> Strip? {
     }
   }
 
-  // It's as many whole lanes as fit under the drum, and it's on the road.
+  // It's as many whole lanes as fit under the drum, and it's inside the section.
   claim if result?.area is some(area) {
     area.lanes.size() == min(layer.job.drum_width_m.units / 250, layer.job.lane_count())
       and area.lanes.to <= layer.job.lane_count()
-      and area.rows.to <= layer.rows.size
+      and section.from <= area.rows.from
+      and area.rows.to <= section.to
   }
 
-  urgent = try most_urgent(layer)
+  urgent = try most_urgent(layer, section)
   lane_count = layer.rows[urgent.row].size
   width = min(layer.job.drum_width_m.units / patch_width, lane_count)
   leftmost = max(urgent.lane - width + 1, 0)
   rightmost = min(urgent.lane, lane_count - width)
   candidates = List.filled_by(rightmost - leftmost + 1, shift => {
-    run_through(layer, urgent.row, Span { from: leftmost + shift, to: leftmost + shift + width })
+    lanes = Span { from: leftmost + shift, to: leftmost + shift + width }
+    run_through(layer, section, urgent.row, lanes)
   })
 
   area = candidates.max_by(candidate => count_to_roll(layer, candidate))
@@ -66,22 +70,24 @@ pub fn next_strip(layer: Layer) -> Strip? {
 
 data Urgent { row: Size, lane: Size, dries_at: Moment }
 
-fn most_urgent(layer: Layer) -> Urgent? {
+fn most_urgent(layer: Layer, section: Span) -> Urgent? {
+  require section.to <= layer.rows.size
+
   claim if result is some(found) {
-    found.row < layer.rows.size
+    section.has(found.row)
       and found.lane < layer.rows[found.row].size
       and deadline(layer.rows[found.row][found.lane], layer) == found.dries_at
   }
 
-  claim every row in layer.rows {
+  claim every row in layer.rows[section.from..section.to] {
     every patch in row {
       if deadline(patch, layer) is some(until) { result is some(found) and found.dries_at <= until }
     }
   }
 
   var urgent: Urgent? = none
-  for row, patches in layer.rows {
-    for lane, patch in patches {
+  for row in section.from..section.to {
+    for lane, patch in layer.rows[row] {
       dries_at = deadline(patch, layer) else continue
       if urgent is some(best) and best.dries_at <= dries_at { continue }
       urgent = Urgent { row, lane, dries_at }
@@ -92,14 +98,15 @@ fn most_urgent(layer: Layer) -> Urgent? {
 }
 
 // Extends these lanes both ways from a row, for as long as they have something to roll.
-fn run_through(layer: Layer, row: Size, lanes: Span) -> Area {
-  require row < layer.rows.size
+fn run_through(layer: Layer, section: Span, row: Size, lanes: Span) -> Area {
+  require section.has(row)
 
-  claim result.rows.has(row) and result.rows.to <= layer.rows.size and result.lanes == lanes
+  claim result.rows.has(row) and result.lanes == lanes
+  claim section.from <= result.rows.from and result.rows.to <= section.to
 
   var from = row, to = row + 1
-  while from > 0 and count_in_row(layer, from - 1, lanes) > 0 { from -= 1 }
-  while to < layer.rows.size and count_in_row(layer, to, lanes) > 0 { to += 1 }
+  while from > section.from and count_in_row(layer, from - 1, lanes) > 0 { from -= 1 }
+  while to < section.to and count_in_row(layer, to, lanes) > 0 { to += 1 }
   Area { rows: Span { from, to }, lanes }
 }
 

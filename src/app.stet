@@ -8,7 +8,7 @@ import ./position_log { PositionLog }
 import ./records
 import ./report
 import ./road { Road }
-import ./survey { Totals }
+import ./survey { Totals, whole_road }
 
 pub data Paths { job: Path, truck_log: Path, roller_log: Path }
 
@@ -61,7 +61,7 @@ pub fn App.open(take paths: Paths, now: Moment) -> App {
     layer_starts,
     truck_log: PositionLog.new(:truck),
     roller_log: PositionLog.new(:roller),
-    totals: Totals.new(layer),
+    totals: Totals.new(layer, whole_road(layer)),
     layer,
     camera: Camera.new(),
   }
@@ -74,19 +74,24 @@ pub fn App.open(take paths: Paths, now: Moment) -> App {
 pub fn App.refresh(edit self, now: Moment) {
   // Neither the totals nor the suggestion lags behind the map.
   claim @layer.now == now
-  claim @totals == Totals.new(@layer) and @next_strip == advice.next_strip(@layer)
+  claim @totals == Totals.new(@layer, whole_road(@layer))
+    and @next_strip == advice.next_strip(@layer, whole_road(@layer))
 
   truck_fixes = @truck_log.poll(@paths.truck_log, @road)
   roller_fixes = @roller_log.poll(@paths.roller_log, @road)
   @layer.update(truck_fixes, roller_fixes, now)
-  @totals = Totals.new(@layer)
-  @next_strip = advice.next_strip(@layer)
+  @totals = Totals.new(@layer, whole_road(@layer))
+  @next_strip = advice.next_strip(@layer, whole_road(@layer))
 }
 
 // Saves a report of the logs as they are now, and returns its file's name.
 pub fn App.save_report(edit self, now: Moment) -> Text {
   @refresh(now)
-  records.save_report(@paths.job, @layer.number, report.compose(@layer, @truck_log, @roller_log))
+  records.save_report(
+    @paths.job,
+    @layer.number,
+    report.compose(@layer, whole_road(@layer), @truck_log, @roller_log),
+  )
 }
 
 pub data ClockIsBehind {}

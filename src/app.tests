@@ -22,7 +22,9 @@ fn restarted(now: Moment) -> App {
   open_job("copy", now)
 }
 
-fn App.report_text(self) -> Text { report.compose(@layer, @truck_log, @roller_log) }
+fn App.report_text(self) -> Text {
+  report.compose(@layer, whole_road(@layer), @truck_log, @roller_log)
+}
 
 test "reports that are ahead of the clock when a layer begins go to the new layer" {
   io.save("truck", truck_text(drive(61s, 0, 5)))

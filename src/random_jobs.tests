@@ -3,6 +3,7 @@
 import random { Rng }
 import ./helpers { at, drive, fix_at }
 import ./job { Job, Measure }
+import ./survey { Span }
 import ./sweep { Fix }
 
 pub fn one_of<T: Copy>(edit rng: Rng, choices: [T]) -> T { choices[rng.below(choices.size)] }
@@ -47,6 +48,13 @@ pub fn random_log(edit rng: Rng, meters: Int, reports: Size, has_spray: Bool) ->
     station += direction * millimeters_a_second * interval.ms() / 1000
     Fix { ..fix_at(elapsed, station + stray, offset), is_working }
   })
+}
+
+// Half of the time, this is the whole road.
+pub fn random_stretch(edit rng: Rng, meters: Size) -> Span {
+  if rng.below(2) == 0 { return Span { from: 0, to: meters } }
+  from = rng.below(meters)
+  Span { from, to: from + 1 + rng.below(meters - from) }
 }
 
 pub data Work { job: Job, meters: Size, truck: List<Fix>, roller: List<Fix>, now: Moment }

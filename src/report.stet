@@ -1,4 +1,4 @@
-// Writes a layer's coverage report, as plain text.
+// Writes the coverage report for a section's layer, as plain text.
 import time
 import ./job { Job }
 import ./layer { Layer }
@@ -8,18 +8,24 @@ import ./survey { Condition, Span, Totals }
 import ./track { Track }
 import ./wording
 
-pub fn compose(layer: Layer, truck_log: PositionLog, roller_log: PositionLog) -> Text {
+pub fn compose(
+  layer: Layer,
+  section: Span,
+  truck_log: PositionLog,
+  roller_log: PositionLog,
+) -> Text {
   start = layer.start.map(moment => timestamp(moment)) else "the start of the logs"
-  sections: List<List<Text>> = [
-    ["Coverage report for layer {layer.number}", "From {start} to {timestamp(layer.now)}"],
+  extent: Text = if section.size() < layer.rows.size { ", {wording.stretch(section)}" } else { "" }
+  parts: List<List<Text>> = [
+    ["Coverage report for layer {layer.number}{extent}", "From {start} to {timestamp(layer.now)}"],
     settings(layer.job),
-    coverage(layer),
+    coverage(layer, section),
     ["Logs", log_summary(roller_log, layer.roller), log_summary(truck_log, layer.truck)],
-    short_stretches(layer),
-    pass_map(layer),
+    short_stretches(layer, section),
+    pass_map(layer, section),
   ]
 
-  sections.map(lines => lines.join("\n  ")).join("\n\n") + "\n"
+  parts.map(lines => lines.join("\n  ")).join("\n\n") + "\n"
 }
 
 fn timestamp(moment: Moment) -> Text { "{time.Timestamp.of(moment.round_down(1s))}" }
@@ -39,15 +45,15 @@ fn settings(job: Job) -> List<Text> {
   ]
 }
 
-fn coverage(layer: Layer) -> List<Text> {
-  totals = Totals.new(layer)
-  var lines: List<Text> = ["Coverage of {layer.rows.size} m: {totals.percent_done()}% done"]
+fn coverage(layer: Layer, section: Span) -> List<Text> {
+  totals = Totals.new(layer, section)
+  var lines: List<Text> = ["Coverage of {section.size()} m: {totals.percent_done()}% done"]
   for condition in Condition.all {
     lines.push("{condition.label}: {totals.square_meters(condition)} m²")
   }
 
   var all = 0, counted = 0, too_fast = 0
-  for row in layer.rows {
+  for row in layer.rows[section.from..section.to] {
     for patch in row {
       all += patch.passes.size
       counted += patch.counted
@@ -71,25 +77,29 @@ fn log_summary(log: PositionLog, track: Track) -> Text {
   "{log.machine.name}: {parts.join(", ")}"
 }
 
-fn short_stretches(layer: Layer) -> List<Text> {
-  is_short = layer.rows.map(row => row.any(patch => patch.counted < layer.job.target_passes))
+fn short_stretches(layer: Layer, section: Span) -> List<Text> {
+  is_short = layer.rows[section.from..section.to].map(
+    row => row.any(patch => patch.counted < layer.job.target_passes)
+  )
   var lines: List<Text> = ["Stretches with a patch that's short of passes"]
-  for rows in equal_runs(is_short) {
-    if is_short[rows.from] { lines.push(wording.stretch(rows)) }
+  for rows in equal_runs(is_short, section.from) {
+    if is_short[rows.from - section.from] { lines.push(wording.stretch(rows)) }
   }
 
   if lines.size == 1 { lines.push("none") }
   lines
 }
 
-fn pass_map(layer: Layer) -> List<Text> {
-  pictures = layer.rows.map(row => row.map(symbol).join(""))
+fn pass_map(layer: Layer, section: Span) -> List<Text> {
+  pictures = layer.rows[section.from..section.to].map(row => row.map(symbol).join(""))
   var lines: List<Text> = [
     "Counted passes, for each 0.25 m from the left edge to the right",
     "(. is not rolled, x is rolled but not counted, and + is over 9)",
   ]
 
-  for rows in equal_runs(pictures) { lines.push("{pictures[rows.from]}  {wording.stretch(rows)}") }
+  for rows in equal_runs(pictures, section.from) {
+    lines.push("{pictures[rows.from - section.from]}  {wording.stretch(rows)}")
+  }
 
   lines
 }
@@ -98,12 +108,12 @@ fn symbol(patch: Patch) -> Text {
   if patch.passes.is_empty() { "." } else { wording.pass_symbol(patch.counted) }
 }
 
-// Splits a list wherever one item differs from the next.
-fn equal_runs<T: Equal>(items: [T]) -> List<Span> {
+// Splits a list wherever one item differs from the next. The items are numbered from `first`.
+fn equal_runs<T: Equal>(items: [T], first: Size) -> List<Span> {
   var runs = List<Span>(), from: Size = 0
   for to in 1..=items.size {
     if to < items.size and items[to] == items[from] { continue }
-    runs.push(Span { from, to })
+    runs.push(Span { from: first + from, to: first + to })
     from = to
   }
 

@@ -1,7 +1,7 @@
 import random
 import ./helpers { at, drive, fix_at, small_job }
 import ./plain_survey
-import ./random_jobs { random_work }
+import ./random_jobs { random_stretch, random_work }
 
 test "a report gives the settings, the totals and every patch" {
   done = [-1000, -1000, 1000, 1000]
@@ -10,46 +10,47 @@ test "a report gives the settings, the totals and every patch" {
   var layer = Layer.new(small_job, 10_000)
   layer.update(drive(0s, 0, 6), roller, at(12m))
 
-  expect compose(layer, PositionLog.new(:truck), PositionLog.new(:roller)) == """
-    Coverage report for layer 1
-      From the start of the logs to 1970-01-01T00:12:00Z
+  expect compose(layer, Span { from: 0, to: 10 }, PositionLog.new(:truck), PositionLog.new(:roller))
+    == """
+      Coverage report for layer 1
+        From the start of the logs to 1970-01-01T00:12:00Z
 
-    Settings
-      Road width: 4 m
-      Drum width: 2 m
-      Spray width: 4 m
-      Target: 2 passes
-      Speed limit: 5 km/h
-      Spray speed limit: 30 km/h
-      Drying limit: 30 min
-      Gap: reports over 3 s or 15 m apart
+      Settings
+        Road width: 4 m
+        Drum width: 2 m
+        Spray width: 4 m
+        Target: 2 passes
+        Speed limit: 5 km/h
+        Spray speed limit: 30 km/h
+        Drying limit: 30 min
+        Gap: reports over 3 s or 15 m apart
 
-    Coverage of 10 m: 20% done
-      done: 8 m²
-      not watered: 16 m²
-      damp: 16 m²
-      dried out: 0 m²
-      drying: 0 m²
-      Patch crossings: 88 counted, 8 too fast, 16 on dry gravel
+      Coverage of 10 m: 20% done
+        done: 8 m²
+        not watered: 16 m²
+        damp: 16 m²
+        dried out: 0 m²
+        drying: 0 m²
+        Patch crossings: 88 counted, 8 too fast, 16 on dry gravel
 
-    Logs
-      roller: read up to 1970-01-01T00:11:01Z, 5 gaps, 0 bad lines
-      truck: read up to 1970-01-01T00:00:06Z, 0 gaps, 0 bad lines
+      Logs
+        roller: read up to 1970-01-01T00:11:01Z, 5 gaps, 0 bad lines
+        truck: read up to 1970-01-01T00:00:06Z, 0 gaps, 0 bad lines
 
-    Stretches with a patch that's short of passes
-      0-1 m
-      3-10 m
+      Stretches with a patch that's short of passes
+        0-1 m
+        3-10 m
 
-    Counted passes, for each 0.25 m from the left edge to the right
-      (. is not rolled, x is rolled but not counted, and + is over 9)
-      ................  0-1 m
-      2222222222222222  1-3 m
-      ....11111111xxxx  3-5 m
-      ....11111111....  5-6 m
-      ....xxxxxxxx....  6-8 m
-      ................  8-10 m
+      Counted passes, for each 0.25 m from the left edge to the right
+        (. is not rolled, x is rolled but not counted, and + is over 9)
+        ................  0-1 m
+        2222222222222222  1-3 m
+        ....11111111xxxx  3-5 m
+        ....11111111....  5-6 m
+        ....xxxxxxxx....  6-8 m
+        ................  8-10 m
 
-    """
+      """
 }
 
 // Returns the lines under a heading.
@@ -65,12 +66,13 @@ fn rows_in(stretch: Str) -> List<Int> {
   List.filled_by(to - from, index => from + index)
 }
 
-test "any layer's report reads back as its patches" (seed: u32) {
+test "any section's report reads back as its patches" (seed: u32) {
   var rng = random.new(seed)
   work = random_work(edit rng)
   var layer = Layer.new(work.job, work.meters * 1000)
   layer.update(work.truck, work.roller, work.now)
-  text = compose(layer, PositionLog.new(:truck), PositionLog.new(:roller))
+  reported = random_stretch(edit rng, work.meters)
+  text = compose(layer, reported, PositionLog.new(:truck), PositionLog.new(:roller))
 
   var mapped = List<Int>()
   for line in section(text, "Counted passes")[1..] {
@@ -85,7 +87,7 @@ test "any layer's report reads back as its patches" (seed: u32) {
     }
   }
 
-  expect mapped == List.filled_by(work.meters, row => row)
+  expect mapped == List.filled_by(reported.size(), index => reported.from + index)
   short = mapped.filter(row => layer.rows[row].any(patch => patch.counted < work.job.target_passes))
   stretches = section(text, "Stretches")
   expect if short.is_empty() {
@@ -94,10 +96,10 @@ test "any layer's report reads back as its patches" (seed: u32) {
     stretches.flat_map(line => rows_in(line)) == short
   }
 
-  patches = layer.rows.flatten()
+  patches = layer.rows[reported.from..reported.to].flatten()
   conditions = patches.map(patch => plain_survey.condition(patch, layer))
   percent = conditions.count(condition => condition is :done) * 100 / patches.size
-  totals = section(text, "Coverage of {work.meters} m: {percent}% done")
+  totals = section(text, "Coverage of {reported.size()} m: {percent}% done")
   for condition in Condition.all {
     expect totals.has(
       "{condition.label}: {F64(conditions.count(other => other == condition)) / 4.0} m²"

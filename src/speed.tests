@@ -9,6 +9,7 @@ import ./position_log { PositionLog }
 import ./random_jobs { random_job, random_log }
 import ./report
 import ./road { Place, Point }
+import ./survey { whole_road }
 import ./track { Track }
 
 // A negative speed is backward, and 0 is a wait.
@@ -117,7 +118,7 @@ test "no stray position earns a pass" (station: Station, speed: WellUnder, size:
 fn reported(log: [Fix]) -> Text {
   var layer = Layer.new(Job { ..small_job, target_passes: 1 }, 20_200)
   layer.update(drive(0s, 0, 21), log, at(5m))
-  text = report.compose(layer, PositionLog.new(:truck), PositionLog.new(:roller))
+  text = report.compose(layer, whole_road(layer), PositionLog.new(:truck), PositionLog.new(:roller))
   counts = text.cut_text("Patch crossings: ").1 else panic("the report counts the crossings")
   counts.cut_text(", 0 on dry gravel").0
 }

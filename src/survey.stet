@@ -1,4 +1,4 @@
-// What state the gravel is in: for a patch, for an area, and for a whole layer.
+// What state the gravel is in: for a patch, for an area, and for a stretch of road.
 import ./job { Job, patch_length, patch_width }
 import ./layer { Layer }
 import ./patch { Patch }
@@ -40,6 +40,8 @@ pub fn Span.overlaps(self, other: Span) -> Bool { @from < other.to and other.fro
 pub fn middle_offset(job: Job, lanes: Span) -> Int {
   (job.lane_offset(lanes.from) + job.lane_offset(lanes.to - 1)) / 2
 }
+
+pub fn whole_road(layer: Layer) -> Span { Span { from: 0, to: layer.rows.size } }
 
 pub data Area { rows: Span, lanes: Span }
 
@@ -122,27 +124,32 @@ spec fn count_in(rows: [List<Patch>], condition: Condition, layer: Layer) -> Int
   rows.sum(row => row.count(patch => condition_of(patch, layer.job, layer.now) == condition))
 }
 
-pub fn Totals.new(layer: Layer) -> Totals {
-  // Every patch is counted once, under its own condition.
+pub fn Totals.new(layer: Layer, stretch: Span) -> Totals {
+  require stretch.to <= layer.rows.size
+
+  spec rows = layer.rows[stretch.from..stretch.to]
+
+  // Every patch of the stretch is counted once, under its own condition.
   claim every condition: Condition {
-    result.patches[Int(condition)] == count_in(layer.rows, condition, layer)
+    result.patches[Int(condition)] == count_in(rows, condition, layer)
   }
 
   // Each row is rated by its most urgent patch.
-  claim result.worst_by_row.size == layer.rows.size and every index, worst in result.worst_by_row {
-    is_none_worse(layer.rows[index], worst, layer)
-      and (worst is :done or is_any_in(layer.rows[index], worst, layer))
+  claim result.worst_by_row.size == rows.size and every index, worst in result.worst_by_row {
+    is_none_worse(rows[index], worst, layer)
+      and (worst is :done or is_any_in(rows[index], worst, layer))
   }
 
   var totals = Totals {}
-  for index, row in layer.rows {
+  for index, row in layer.rows[stretch.from..stretch.to] {
+    meter = stretch.from + index
     var worst = Condition.done
     for patch in row {
       condition = condition_of(patch, layer.job, layer.now)
       worst = worst.or_worse(condition)
       totals.patches[Int(condition)] += 1
       if condition is :dried {
-        totals.dried_rows = Span { from: totals.dried_rows?.from else index, to: index + 1 }
+        totals.dried_rows = Span { from: totals.dried_rows?.from else meter, to: meter + 1 }
       }
     }
 

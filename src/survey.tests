@@ -29,10 +29,17 @@ test "an area reads as its worst patch" {
 }
 
 test "the totals cover the whole road, and what's done stays done when it dries" {
-  totals = Totals.new(layer_at(1h))
+  totals = Totals.new(layer_at(1h), Span { from: 0, to: 4 })
   expect Condition.all.map(condition => totals.square_meters(condition))
     == [4.0, 4.0, 0.0, 8.0, 0.0]
   expect totals.percent_done() == 25 and totals.dried_rows == Span { from: 0, to: 3 }
   expect totals.worst_by_row == [:dried, :dried, :dried, :unwatered]
-  expect Totals.new(layer_at(3m)).dried_rows is none
+  expect Totals.new(layer_at(3m), Span { from: 0, to: 4 }).dried_rows is none
+}
+
+test "a stretch's totals are its own, with distances from the start of the road" {
+  totals = Totals.new(layer_at(1h), Span { from: 1, to: 3 })
+  expect Condition.all.map(condition => totals.square_meters(condition))
+    == [2.0, 0.0, 0.0, 6.0, 0.0]
+  expect totals.dried_rows == Span { from: 1, to: 3 } and totals.worst_by_row == [:dried, :dried]
 }
