@@ -2,8 +2,9 @@
 import io
 import ./advice { Strip }
 import ./camera { Camera }
+import ./history { History, LayerId, has_begun }
 import ./job { Job }
-import ./layer { Layer }
+import ./layer { Layer, is_bare }
 import ./position_log { PositionLog }
 import ./records
 import ./report
@@ -18,7 +19,6 @@ pub type App {
   paths: Paths,
   lock: io.Lock,
   road: Road,
-  layer_starts: List<Moment>,
   pub readonly truck_log: PositionLog,
   pub readonly roller_log: PositionLog,
   pub readonly layer: Layer,
@@ -53,12 +53,11 @@ pub fn App.open(take paths: Paths, now: Moment) -> App {
     fail CannotStart { message: "can't use records/layers.json: {e}" }
   }
 
-  layer = Layer.new(settings, center_line.length, layer_starts)
+  layer = Layer.new(settings, center_line.length, History { starts: layer_starts })
   var app = App {
     paths,
     lock,
     road: center_line,
-    layer_starts,
     truck_log: PositionLog.new(:truck),
     roller_log: PositionLog.new(:roller),
     totals: Totals.new(layer, whole_road(layer)),
@@ -69,6 +68,8 @@ pub fn App.open(take paths: Paths, now: Moment) -> App {
   app.refresh(now)
   app
 }
+
+pub fn App.layer_id(self) -> LayerId { @layer.ids[0] }
 
 // Reads what's new in the logs, and brings the map up to date.
 pub fn App.refresh(edit self, now: Moment) {
@@ -89,7 +90,7 @@ pub fn App.save_report(edit self, now: Moment) -> Text {
   @refresh(now)
   records.save_report(
     @paths.job,
-    @layer.number,
+    @layer_id().number,
     report.compose(@layer, whole_road(@layer), @truck_log, @roller_log),
   )
 }
@@ -109,19 +110,16 @@ pub fn App.begin_layer(edit self, now: Moment) -> NewLayer {
   claim before Layer.new(_, _, _) { records.save_layer_starts returned _ }
 
   // The new layer has no water and no passes, whatever the logs hold.
-  claim if succeeds { @layer.start == now and @layer.is_bare() }
-  claim if fails {
-    @layer.start == old @layer.start and @layer.number == old @layer.number
-  }
+  claim if succeeds { @layer_id().start == now and is_bare(@layer.rows) }
+  claim if fails { @layer.ids == old @layer.ids }
 
   // An earlier start would hand this layer's passes to the next.
-  if not @layer.has_begun(now) { fail ClockIsBehind {} }
+  if not has_begun(@layer_id().start, now) { fail ClockIsBehind {} }
 
   report_name = @save_report(now)
-  starts = @layer_starts + [now]
+  starts = @layer.history.starts + [now]
   saved = records.save_layer_starts(@paths.job, starts)
-  finished = replace(edit @layer, Layer.new(@layer.job, @road.length, starts))
-  @layer_starts = starts
+  finished = replace(edit @layer, Layer.new(@layer.job, @road.length, History { starts }))
 
   // Reports that are dated ahead of the clock belong to the new layer, and won't be read again.
   @layer.update(finished.truck.waiting(), finished.roller.waiting(), now)

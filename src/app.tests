@@ -99,7 +99,7 @@ test "a job that's followed live is the same as after a restart" (day: Day) {
     expect live.report_text() == fresh.report_text()
     expect live.layer == fresh.layer
     expect live.totals == fresh.totals and live.next_strip == fresh.next_strip
-    expect live.layer.number == starts.size + 1 and live.layer.start == starts.last()
+    expect live.layer_id().number == starts.size + 1 and live.layer_id().start == starts.last()
   }
 
   for (name, text) in reports { expect io.read_text("job/records/{name}") == text }
@@ -127,7 +127,7 @@ test "whatever the disk does, a layer is left only once its report is saved" {
     _ = live.begin_layer(at(1m))
   }
 
-  expect live.layer.number == 2 and restarted(at(1m)).layer == live.layer
+  expect live.layer_id().number == 2 and restarted(at(1m)).layer == live.layer
 }
 
 test "if the last sync fails as a layer begins, the screen and a restart agree" {
@@ -135,7 +135,8 @@ test "if the last sync fails as a layer begins, the screen and a restart agree" 
   Fs.syncs_before_failure = 4
   _ = live.begin_layer(at(1m)) catch _ {}
   Fs.syncs_before_failure = none
-  expect Fs.has_met_fault and (live.layer.number, restarted(at(1m)).layer.number) == (2, 2)
+  expect Fs.has_met_fault
+    and (live.layer_id().number, restarted(at(1m)).layer_id().number) == (2, 2)
 }
 
 test "wherever the disk fails, the screen has the layer that a restart finds" {

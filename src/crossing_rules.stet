@@ -34,6 +34,7 @@ pub spec fn final_crossing(log: [Fix], row: Size, machine: Machine, job: Job) ->
     Crossing {
       row,
       time: time_at(log[end - 1], log[end], exit),
+      first_report: log[start].time,
       entry_offset: offset_at(log[start], log[start + 1], entry),
       exit_offset: offset_at(log[end - 1], log[end], exit),
       travel: distance(log[start], log[end]),
@@ -107,4 +108,14 @@ pub proof fn one_more_step(
   }
 
   claim agrees_with_step(log, entry, is_too_fast, row, machine, job)
+}
+
+pub proof fn crossings_began_by(log: [Fix], now: Moment, row: Size, machine: Machine, job: Job) {
+  require log.size <= longest_list and log.all(fix => fix.time <= now)
+
+  claim crossings_of(log, row, machine, job).all(crossing => crossing.first_report <= now)
+
+  if log.size > 0 {
+    crossings_began_by(log[..log.size - 1], now, row, machine, job)
+  }
 }

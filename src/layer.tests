@@ -152,10 +152,12 @@ fn model_log(arrived: [Fix], start: Moment?, now: Moment) -> List<Fix> {
   by_time.values().sorted_by(fix => fix.time)
 }
 
-// Follows one machine past one row, and returns each lane's crossings.
+// Follows one machine past one row, and returns each lane's crossings. Reports up to `start` only
+// serve to judge its speed.
 fn model_row(
   log: [Fix],
   row: Int,
+  start: Moment?,
   bar_width: Width,
   job: Job,
   is_gap: fn(Fix, Fix, Job) -> Bool,
@@ -165,6 +167,7 @@ fn model_row(
   too_fast = speeding(log, job)
   for index in 1..log.size {
     (from, to) = (log[index - 1], log[index])
+    if start is some(begun) and from.time <= begun { continue }
     if is_gap(from, to, job) or not from.is_working or not to.is_working {
       touched = none
       continue
@@ -201,13 +204,13 @@ fn model_gaps(log: [Fix], job: Job, is_gap: fn(Fix, Fix, Job) -> Bool) -> Int {
   gaps
 }
 
-fn expect_map_of(layer: Layer, truck: [Fix], roller: [Fix], job: Job) {
+fn expect_map_of(layer: Layer, truck: [Fix], roller: [Fix], starts: [Moment?], job: Job) {
   expect layer.truck.gaps == model_gaps(truck, job, is_truck_break)
   expect layer.roller.gaps == model_gaps(roller, job, is_break)
   damp_for = 1m * job.drying_minutes
   for row, patches in layer.rows {
-    waterings = model_row(truck, row, job.spray_width_m, job, is_truck_break)
-    passes = model_row(roller, row, job.drum_width_m, job, is_break)
+    waterings = model_row(truck, row, starts[row], job.spray_width_m, job, is_truck_break)
+    passes = model_row(roller, row, starts[row], job.drum_width_m, job, is_break)
     expect patches.map(patch => patch.passes) == passes
     for lane, patch in patches {
       times = waterings[lane].map(watering => watering.time)
@@ -245,7 +248,8 @@ test "any job's map matches a plain model after each poll, wherever the clock go
   starts: List<Moment> = if rng.below(3) == 0 { [roller[rng.below(20)].time] } else { [] }
   (truck_polls, roller_polls) = (deliveries(edit rng, truck), deliveries(edit rng, roller))
 
-  var layer = Layer.new(settings, 3000, starts)
+  var layer = Layer.new(settings, 3000, History { starts })
+  var row_starts: List<Moment?> = List.filled(3, starts.last())
   for poll in 0..polls {
     // The clock is near the roller's latest report, or else anywhere.
     latest = (poll + 1) * roller.size / polls - 1
@@ -253,10 +257,19 @@ test "any job's map matches a plain model after each poll, wherever the clock go
       if rng.below(4) == 0 { rng.below(roller.size) } else { latest - rng.below(10) }
     ].time + one_of(edit rng, [-1ms, 0s, 2s])
     layer.update(truck_polls[poll], roller_polls[poll], now)
+
+    // Now and then a section begins a layer, wherever the machines are. Row 0 is left as it is.
+    if rng.below(4) == 0 {
+      (from_m, to_m) = one_of(edit rng, [(1, 2), (1, 3), (2, 3)])
+      layer.begin_section(SectionStart { from_m, to_m, time: now })
+      for edit start in row_starts[from_m..to_m] { start = max(start else now, now) }
+    }
+
     expect_map_of(
       layer,
       model_log(truck_polls[..=poll].flatten(), starts.last(), now),
       model_log(roller_polls[..=poll].flatten(), starts.last(), now),
+      row_starts,
       settings,
     )
   }

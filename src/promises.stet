@@ -3,20 +3,23 @@
 import ./crossing_rules {
   crossings_of, final_crossing, has_sped, is_unbroken, last_outside, longest_list, verdict,
 }
+import ./history { has_begun }
 import ./job { Job }
 import ./layer { Layer, spells_of }
 import ./sweep { Fix, Machine, distance }
 import ./track { Track, holds }
 
-// Whether a log goes from one side of a row to the other, with no gap and with the spray on.
-pub spec fn spans(log: [Fix], row: Size, machine: Machine, job: Job) -> Bool {
+// Whether a log goes from one side of a row to the other, with no gap and with the spray on, in
+// reports that are all dated after `start`.
+pub spec fn spans(log: [Fix], start: Moment?, row: Size, machine: Machine, job: Job) -> Bool {
   any to in 0..log.size {
-    any from in 0..to { goes_across(log, from, to, row, machine, job) }
+    any from in 0..to { goes_across(log, start, from, to, row, machine, job) }
   }
 }
 
 spec fn goes_across(
   log: [Fix],
+  start: Moment?,
   from: Size,
   to: Size,
   row: Size,
@@ -26,7 +29,9 @@ spec fn goes_across(
   require from < to < log.size
 
   straddle(log[from], log[to], row)
-    and (every index in from..to + 1 { log[index].is_working })
+    and (every index in from..to + 1 {
+      log[index].is_working and if start is some(time) { time < log[index].time }
+    })
     and every index in from + 1..to + 1 {
       not sweep.is_gap(log[index - 1], log[index], machine, job)
     }
@@ -37,28 +42,55 @@ spec fn straddle(from: Fix, to: Fix, row: Size) -> Bool {
   min(first, last) <= row * 1000 and max(first, last) >= row * 1000 + 1000
 }
 
-// A gap paints nothing, and nor does a truck with its spray off.
+// A gap paints nothing. Nor does a truck with its spray off, or a report from an earlier layer.
 pub proof fn only_driven_ground_is_painted(layer: Layer, row: Size, lane: Size) {
   require row < layer.rows.size and lane < layer.rows[row].size
 
   spec patch = layer.rows[row][lane]
-  claim patch.spells.is_empty() or spans(layer.truck.swept_fixes(), row, :truck, layer.job)
-  claim patch.passes.is_empty() or spans(layer.roller.swept_fixes(), row, :roller, layer.job)
+  spec start = layer.ids[row].start
+  claim patch.spells.is_empty() or spans(layer.truck.swept_fixes(), start, row, :truck, layer.job)
+  claim patch.passes.is_empty() or spans(layer.roller.swept_fixes(), start, row, :roller, layer.job)
 
-  crossed_row_is_spanned(layer.truck.swept_fixes(), layer.truck.swept, row, :truck, layer.job)
-  crossed_row_is_spanned(layer.roller.swept_fixes(), layer.roller.swept, row, :roller, layer.job)
+  crossed_row_is_spanned(
+    layer.truck.swept_fixes(),
+    start,
+    layer.truck.swept,
+    row,
+    :truck,
+    layer.job,
+  )
+  crossed_row_is_spanned(
+    layer.roller.swept_fixes(),
+    start,
+    layer.roller.swept,
+    row,
+    :roller,
+    layer.job,
+  )
 }
 
-proof fn crossed_row_is_spanned(log: [Fix], size: Size, row: Size, machine: Machine, job: Job) {
-  require size <= log.size <= longest_list
+proof fn crossed_row_is_spanned(
+  log: [Fix],
+  start: Moment?,
+  size: Size,
+  row: Size,
+  machine: Machine,
+  job: Job,
+) {
+  require size <= log.size <= longest_list and sweep.is_in_order(log)
 
-  claim crossings_of(log[..size], row, machine, job).is_empty() or spans(log, row, machine, job)
+  claim every crossing in crossings_of(log[..size], row, machine, job) {
+    if has_begun(start, crossing.first_report) { spans(log, start, row, machine, job) }
+  }
 
   if size > 0 {
-    crossed_row_is_spanned(log, size - 1, row, machine, job)
+    crossed_row_is_spanned(log, start, size - 1, row, machine, job)
     if last_outside(log[..size - 1], row) is some(from) {
-      prove final_crossing(log[..size], row, machine, job).is_empty()
-        or goes_across(log, from, size - 1, row, machine, job)
+      prove every crossing in final_crossing(log[..size], row, machine, job) {
+        if has_begun(start, crossing.first_report) {
+          goes_across(log, start, from, size - 1, row, machine, job)
+        }
+      }
     }
   }
 }
@@ -131,8 +163,12 @@ pub proof fn top_speed_loses_no_watering(layer: Layer, row: Size, lane: Size) {
 
   spec log = layer.truck.swept_fixes()
   claim if log.is_empty() or keeps_to_top_speed(log, 0, log.size - 1, layer.job) {
-    layer.rows[row][lane].spells
-      == spells_of(crossings_of(log, row, :roller, layer.job), lane, layer.job)
+    layer.rows[row][lane].spells == spells_of(
+      crossings_of(log, row, :roller, layer.job),
+      layer.ids[row].start,
+      lane,
+      layer.job,
+    )
   }
 
   top_speed_loses_no_crossing(log, row, layer.job)
@@ -203,15 +239,18 @@ spec fn is_longer_than_scatter(log: [Fix], row: Size) -> Bool {
   }
 }
 
-// One run over a patch gives it one pass, however many reports fall on it.
+// One run over a patch gives it one pass, however many reports fall on it, if a report since its
+// layer began has the roller still short of it.
 pub proof fn one_run_is_one_pass(layer: Layer, is_forward: Bool, row: Size, lane: Size) {
   require row < layer.rows.size and lane < layer.rows[row].size
 
   spec log = layer.roller.swept_fixes()
+  spec start = layer.ids[row].start
   spec low = layer.job.lane_offset(lane) - layer.job.drum_width_m.units / 2
   spec high = layer.job.lane_offset(lane) + layer.job.drum_width_m.units / 2
   claim if is_one_run(log, is_forward, row, layer.job)
       and is_past(log[log.size - 1], is_forward, row)
+      and log.any(fix => is_past(fix, not is_forward, row) and has_begun(start, fix.time))
       and is_longer_than_scatter(log, row)
       and log.all(fix => low < fix.place.offset < high) {
     layer.rows[row][lane].passes.size == 1
@@ -220,6 +259,22 @@ pub proof fn one_run_is_one_pass(layer: Layer, is_forward: Bool, row: Size, lane
   one_run_crosses_once(log, is_forward, row, layer.job)
   crossings_keep_between(log, low, high, row, layer.job)
   crossings_move(log, row, layer.job)
+  crossing_follows_approach(log, is_forward, row, layer.job)
+}
+
+proof fn crossing_follows_approach(log: [Fix], is_forward: Bool, row: Size, job: Job) {
+  require log.size <= longest_list and sweep.is_in_order(log)
+
+  claim if is_one_run(log, is_forward, row, job) {
+    every crossing in crossings_of(log, row, :roller, job) {
+      log.all(fix => fix.time <= crossing.first_report or not is_past(fix, not is_forward, row))
+    }
+  }
+
+  if log.size > 1 and is_one_run(log, is_forward, row, job) {
+    one_run_crosses_once(log[..log.size - 1], is_forward, row, job)
+    crossing_follows_approach(log[..log.size - 1], is_forward, row, job)
+  }
 }
 
 proof fn crossings_move(log: [Fix], row: Size, job: Job) {
@@ -264,12 +319,12 @@ spec fn have_same_reports(a: Track, b: Track) -> Bool {
   a.fixes.all(fix => holds(b.fixes, fix)) and b.fixes.all(fix => holds(a.fixes, fix))
 }
 
-// The same reports give the same map at the same time, however they arrived and whatever the clock
-// did in between.
+// The same reports give a row the same patches at the same time, however they arrived, whatever the
+// clock did in between and whatever layers the other rows are in.
 pub proof fn arrival_order_is_ignored(a: Layer, b: Layer, row: Size, lane: Size) {
   require a.job == b.job and a.now == b.now and a.rows.size == b.rows.size
   require have_same_reports(a.truck, b.truck) and have_same_reports(a.roller, b.roller)
-  require row < a.rows.size and lane < a.job.lane_count()
+  require row < a.rows.size and lane < a.job.lane_count() and a.ids[row].start == b.ids[row].start
 
   claim a.rows[row][lane] == b.rows[row][lane]
 

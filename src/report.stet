@@ -14,10 +14,11 @@ pub fn compose(
   truck_log: PositionLog,
   roller_log: PositionLog,
 ) -> Text {
-  start = layer.start.map(moment => timestamp(moment)) else "the start of the logs"
+  id = layer.ids[section.from]
+  start = id.start.map(moment => timestamp(moment)) else "the start of the logs"
   extent: Text = if section.size() < layer.rows.size { ", {wording.stretch(section)}" } else { "" }
   parts: List<List<Text>> = [
-    ["Coverage report for layer {layer.number}{extent}", "From {start} to {timestamp(layer.now)}"],
+    ["Coverage report for layer {id.number}{extent}", "From {start} to {timestamp(layer.now)}"],
     settings(layer.job),
     coverage(layer, section),
     ["Logs", log_summary(roller_log, layer.roller), log_summary(truck_log, layer.truck)],

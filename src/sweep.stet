@@ -30,10 +30,11 @@ pub spec fn is_in_order(fixes: [Fix]) -> Bool {
 }
 
 // `time` is when the bar came out of the row. `travel` is the distance over the ground between the
-// reports on either side of the row.
+// reports on either side of the row, and `first_report` is the time of the earlier one.
 pub data Crossing {
   row: Int,
   time: Moment,
+  first_report: Moment,
   entry_offset: Int,
   exit_offset: Int,
   travel: Millimeters,
@@ -169,6 +170,7 @@ pub spec fn way_out(entry: Entry?, from: Fix, to: Fix, is_too_fast: Bool, row: S
     Crossing {
       row,
       time,
+      first_report: came.from.time,
       entry_offset: came.offset,
       exit_offset,
       travel: distance(came.from, to),
@@ -290,6 +292,7 @@ pub fn Sweep.advance(
       crossings.push(Crossing {
         row: min(entry.edge, edge),
         time,
+        first_report: entry.from.time,
         entry_offset: entry.offset,
         exit_offset: offset,
         travel: distance(entry.from, to),

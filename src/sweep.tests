@@ -71,6 +71,7 @@ test "a crossing's time and offsets are interpolated" {
     Crossing {
       row: 0,
       time,
+      first_report: at(0s),
       entry_offset: 100,
       exit_offset: 300,
       travel: 2040,

@@ -54,7 +54,7 @@ pub fn show(edit app: App, now: Moment) {
 }
 
 fn confirm_layer(edit app: App, now: Moment) {
-  number = app.layer.number
+  number = app.layer_id().number
   ui.dialog("layer", "Begin layer {number + 1}?", gap: 1, () => {
     ui.text(
       "Layer {number} is {app.totals.percent_done()}% done. This saves its report and clears the map."
@@ -74,7 +74,7 @@ fn confirm_layer(edit app: App, now: Moment) {
 
 fn begin_layer(edit app: App, now: Moment) -> Notice {
   begun = app.begin_layer(now) catch e { return :failure("No new layer: {e}") }
-  number = app.layer.number
+  number = app.layer_id().number
   match begun.start {
     :synced => :success("Began layer {number}, and saved records/{begun.report_name}")
     :unsynced => :failure("Began layer {number}, but the disk failed, so a power cut may undo it")
@@ -105,7 +105,7 @@ fn heading(app: App) {
   target = app.layer.job.target_passes.with_noun("pass", "passes")
   ui.row(gap: 1, () => {
     ui.label(
-      "Layer {app.layer.number} · {app.totals.percent_done()}% has {target}",
+      "Layer {app.layer_id().number} · {app.totals.percent_done()}% has {target}",
       style: Style { bold: true },
       width: :fill,
     )
@@ -118,7 +118,7 @@ fn suggestion(app: App) {
     side = wording.side(survey.middle_offset(app.layer.job, strip.area.lanes))
     time_left = wording.period(strip.dries_at - app.layer.now)
     "Roll next: {wording.stretch(strip.area.rows)}, {side}. It starts to dry out in {time_left}."
-  } else if app.layer.start is some(start) and start > app.layer.now {
+  } else if app.layer_id().start is some(start) and start > app.layer.now {
     "Check this computer's clock: the layer doesn't begin for {wording.period(start - app.layer.now)}."
   } else if app.totals.percent_done() == 100 {
     "This layer is done."

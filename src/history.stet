@@ -1,0 +1,62 @@
+// The layers that have been begun, and which one each meter of the road is in. This goes by meters,
+// and knows nothing of the breaks, so they can change between runs.
+
+// The first layer has no start, and takes the logs from their beginning.
+pub data LayerId { number: Int, start: Moment? }
+
+pub fn has_begun(start: Moment?, time: Moment) -> Bool {
+  if start is some(moment) { moment < time } else { true }
+}
+
+pub data SectionStart { from_m: Size, to_m: Size, time: Moment } where from_m < to_m
+
+pub fn SectionStart.has(self, row: Int) -> Bool { @from_m <= row < @to_m }
+
+// When each layer after the first began. `starts` has those of the whole road, however long it is.
+pub data History { starts: List<Moment> = [], section_starts: List<SectionStart> = [] }
+
+// Whether a layer's number counts all that were begun on a row, and its start is the latest of
+// them.
+pub spec fn History.puts_in(self, row: Int, id: LayerId) -> Bool {
+  id.number == 1 + @starts.size + @section_starts.count(start => start.has(row))
+    and id.start == latest_start(@starts.last(), @section_starts, row)
+}
+
+spec fn latest_start(road_start: Moment?, starts: [SectionStart], row: Int) -> Moment? {
+  last = starts.last() else return road_start
+  earlier = latest_start(road_start, starts[..starts.size - 1], row)
+  if last.has(row) { max(earlier else last.time, last.time) } else { earlier }
+}
+
+pub fn History.layer_ids(self, row_count: Size) -> List<LayerId> {
+  claim result.size == row_count and every row, id in result { @puts_in(row, id) }
+
+  var ids = List.filled(row_count, LayerId { number: @starts.size + 1, start: @starts.last() })
+  for done, start in @section_starts {
+    invariant ids.size == row_count and every row, id in ids {
+      id.number == 1 + @starts.size + @section_starts[..done].count(begun => begun.has(row))
+        and id.start == latest_start(@starts.last(), @section_starts[..done], row)
+    }
+
+    add_layer(edit ids, start)
+  }
+
+  ids
+}
+
+pub fn add_layer(edit ids: List<LayerId>, start: SectionStart) {
+  claim ids.size == old ids.size and every row, id in ids {
+    before = (old ids)[row]
+    if start.has(row) {
+      id.number == before.number + 1 and id.start == max(before.start else start.time, start.time)
+    } else {
+      id == before
+    }
+  }
+
+  // The road may have been shortened since, and the whole of it may have had a later layer.
+  for row in start.from_m..min(start.to_m, ids.size) {
+    ids[row].number += 1
+    if has_begun(ids[row].start, start.time) { ids[row].start = start.time }
+  }
+}
