@@ -130,7 +130,7 @@ test "one scattered run round a bend of up to 120 degrees rolls each row once" (
   lane[count + 1] += toward(bearing) * 2.0
   log = scattered(edit rng, route(lane, one_of(edit rng, [0.03, 0.1, 1.0])))
   layer = rolled(route(corners, one_of(edit rng, [1.0, 20.0])), log)
-  expect passes_by_row(layer) == List.filled(layer.rows.size, 1) and layer.roller.gaps == 0
+  expect passes_by_row(layer) == List.filled(layer.rows.size, 1) and layer.roller.gaps() == 0
 }
 
 fn expect_one_pass_inside_corner(degrees: F64, offset: F64, spacing: F64) {
@@ -138,7 +138,7 @@ fn expect_one_pass_inside_corner(degrees: F64, offset: F64, spacing: F64) {
   lane = alongside([vec2(0.0, -2.0), corner, corner + onward * 42.0], offset)
   center_line = route([vec2(0.0, 0.0), corner, corner + onward * 40.2], spacing)
   layer = rolled(center_line, route(lane, 0.1))
-  expect passes_by_row(layer) == List.filled(80, 1) and layer.roller.gaps == 0
+  expect passes_by_row(layer) == List.filled(80, 1) and layer.roller.gaps() == 0
 }
 
 test "one run round the inside of a 134 degree corner rolls each row once" {
@@ -158,5 +158,5 @@ test "one run round the inside of any sharp corner rolls each row once" (seed: u
 test "weaving between the legs of a road that doubles back doesn't roll its tip" {
   log = List.filled_by(5, index => vec2(if index % 2 == 0 { 0.2 } else { 0.9 }, 14.0))
   layer = rolled([vec2(0.0, 0.0), vec2(0.0, 20.0), vec2(4.0, 0.0)], log)
-  expect passes_by_row(layer).sum() == 0 and layer.roller.gaps == 4
+  expect passes_by_row(layer).sum() == 0 and layer.roller.gaps() == 4
 }

@@ -205,12 +205,15 @@ fn model_gaps(log: [Fix], job: Job, is_gap: fn(Fix, Fix, Job) -> Bool) -> Int {
 }
 
 fn expect_map_of(layer: Layer, truck: [Fix], roller: [Fix], starts: [Moment?], job: Job) {
-  expect layer.truck.gaps == model_gaps(truck, job, is_truck_break)
-  expect layer.roller.gaps == model_gaps(roller, job, is_break)
   damp_for = 1m * job.drying_minutes
   for row, patches in layer.rows {
-    waterings = model_row(truck, row, starts[row], job.spray_width_m, job, is_truck_break)
-    passes = model_row(roller, row, starts[row], job.drum_width_m, job, is_break)
+    start = starts[row]
+    expect layer.truck.gaps(start)
+      == model_gaps(model_log(truck, start, layer.now), job, is_truck_break)
+    expect layer.roller.gaps(start)
+      == model_gaps(model_log(roller, start, layer.now), job, is_break)
+    waterings = model_row(truck, row, start, job.spray_width_m, job, is_truck_break)
+    passes = model_row(roller, row, start, job.drum_width_m, job, is_break)
     expect patches.map(patch => patch.passes) == passes
     for lane, patch in patches {
       times = waterings[lane].map(watering => watering.time)

@@ -21,7 +21,11 @@ pub fn compose(
     ["Coverage report for layer {id.number}{extent}", "From {start} to {timestamp(layer.now)}"],
     settings(layer.job),
     coverage(layer, section),
-    ["Logs", log_summary(roller_log, layer.roller), log_summary(truck_log, layer.truck)],
+    [
+      "Logs",
+      log_summary(roller_log, layer.roller, id.start),
+      log_summary(truck_log, layer.truck, id.start),
+    ],
     short_stretches(layer, section),
     pass_map(layer, section),
   ]
@@ -67,10 +71,10 @@ fn coverage(layer: Layer, section: Span) -> List<Text> {
   lines
 }
 
-fn log_summary(log: PositionLog, track: Track) -> Text {
+fn log_summary(log: PositionLog, track: Track, start: Moment?) -> Text {
   var parts: List<Text> = [
     if track.latest() is some(fix) { "read up to {timestamp(fix.time)}" } else { "no reports" },
-    track.gaps.with_noun("gap", "gaps"),
+    track.gaps(since: start).with_noun("gap", "gaps"),
     log.unreadable_lines.with_noun("bad line", "bad lines"),
   ]
 

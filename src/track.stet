@@ -1,5 +1,6 @@
 // One machine's reports in order of time, and how far through them the map has got.
 import ./crossing_rules { crossings_of, entry_of, one_more_step, verdict }
+import ./history { has_begun }
 import ./job { Job }
 import ./speed
 import ./sweep { Crossing, Fix, Machine, Sweep, in_row, is_gap, is_in_order, is_inside }
@@ -10,7 +11,8 @@ pub type Track {
   pub readonly fixes: List<Fix> = [],
   pub readonly swept: Size = 0,
   sweep: Sweep,
-  pub readonly gaps: Size = 0,
+  // The time of the report before each gap that has been swept.
+  gap_starts: List<Moment> = [],
 } where swept <= fixes.size
   claim is_in_order(@fixes)
   claim has_followed(@sweep, @fixes[..@swept], @machine, @job)
@@ -43,6 +45,11 @@ pub fn Track.latest(self) -> Fix? { @fixes[..@swept].last() }
 
 // Returns the reports whose time hasn't come yet.
 pub fn Track.waiting(self) -> [Fix] { @fixes[@swept..] }
+
+// Counts the gaps between the swept reports that are dated after `since`.
+pub fn Track.gaps(self, since: Moment? = none) -> Size {
+  @gap_starts.size - @gap_starts.partition_point(time => not has_begun(since, time))
+}
 
 fn Track.has_time(self, time: Moment) -> Bool {
   claim result == @fixes.any(fix => fix.time == time)
@@ -120,7 +127,7 @@ fn merge(edit fixes: List<Fix>, take fresh: List<Fix>) {
 }
 
 // Goes back to the first report, so that every crossing is returned again.
-pub fn Track.rewind(edit self) { (@swept, @sweep, @gaps) = (0, Sweep.new(), 0) }
+pub fn Track.rewind(edit self) { (@swept, @sweep, @gap_starts) = (0, Sweep.new(), []) }
 
 // Sweeps on through the reports that are dated up to `now`, and returns their crossings.
 pub fn Track.sweep_until(edit self, now: Moment) -> List<Crossing> {
@@ -159,7 +166,10 @@ fn Track.sweep_next(edit self) -> List<Crossing> {
   }
 
   fix = @fixes[@swept]
-  if @latest() is some(latest) and is_gap(latest, fix, @machine, @job) { @gaps += 1 }
+  if @latest() is some(latest) and is_gap(latest, fix, @machine, @job) {
+    @gap_starts.push(latest.time)
+  }
+
   is_too_fast = speed.ends_too_fast(@fixes[..@swept + 1], @job)
   spec log = @fixes[..@swept + 1]
   prove every row: Size {

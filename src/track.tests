@@ -41,9 +41,9 @@ test "a report that's dated far ahead holds up no others" {
 test "a late report closes a gap, and a repeated one changes nothing" {
   var track = Track.new(:roller, small_job)
   _ = track.add([fix_at(0s, 0), fix_at(4s, 4000)])
-  expect track.sweep_until(at(5s)).is_empty() and track.gaps == 1
+  expect track.sweep_until(at(5s)).is_empty() and track.gaps() == 1
   expect track.add([fix_at(2s, 2000)])
-  expect track.sweep_until(at(5s)).size == 4 and track.gaps == 0
+  expect track.sweep_until(at(5s)).size == 4 and track.gaps() == 0
   expect not track.add([fix_at(2s, 9000)])
   expect track.sweep_until(at(5s)).is_empty()
 }
@@ -52,7 +52,7 @@ fn truck_gaps(fixes: [Fix]) -> Int {
   var track = Track.new(:truck, small_job)
   _ = track.add(fixes)
   _ = track.sweep_until(at(1h))
-  track.gaps
+  track.gaps()
 }
 
 test "a truck's step that's both too long and too fast is one gap" {

@@ -4,7 +4,6 @@ import extra/term_ui as ui
 import extra/tui { Run, Style }
 import ./app { App, Notice }
 import ./job { patch_length }
-import ./layer { Layer }
 import ./position_log { PositionLog }
 import ./strip_map
 import ./survey
@@ -43,8 +42,8 @@ pub fn show(edit app: App, now: Moment) {
     height: :fixed(1),
     (edit frame) => strip_map.draw_overview(edit frame, app.totals.worst_by_row),
   )
-  machine_status("R Roller", app.roller_log, app.layer.roller, app.layer)
-  machine_status("W Water ", app.truck_log, app.layer.truck, app.layer)
+  machine_status("R Roller", app.roller_log, app.layer.roller, app)
+  machine_status("W Water ", app.truck_log, app.layer.truck, app)
 
   if ui.is_pressed(:char('q')) { ui.quit() }
   if ui.is_pressed(:char('s')) { app.notice = save_report(edit app, now) }
@@ -169,11 +168,12 @@ fn key_help() {
 }
 
 // Says where a machine is, and whatever is wrong with its log.
-fn machine_status(name: Str, log: PositionLog, track: Track, layer: Layer) {
+fn machine_status(name: Str, log: PositionLog, track: Track, app: App) {
   if log.problem is some(problem) {
     return ui.label("{name}  can't read {problem}", style: warning)
   }
 
+  layer = app.layer
   var parts = List<Text>(), is_live = false
   if track.latest() is some(fix) {
     silence = layer.now - fix.time
@@ -192,7 +192,8 @@ fn machine_status(name: Str, log: PositionLog, track: Track, layer: Layer) {
     is_live = false
   }
 
-  if track.gaps > 0 { parts.push(track.gaps.with_noun("gap", "gaps")) }
+  gaps = track.gaps(since: app.layer_id().start)
+  if gaps > 0 { parts.push(gaps.with_noun("gap", "gaps")) }
   if log.unreadable_lines > 0 {
     parts.push(log.unreadable_lines.with_noun("bad line", "bad lines"))
   }
