@@ -49,11 +49,11 @@ pub fn App.open(take paths: Paths, now: Moment) -> App {
     fail CannotStart { message: "can't keep records: {e}" }
   }
 
-  layer_starts = records.load_layer_starts(paths.job) catch e {
+  history = records.load_layer_starts(paths.job) catch e {
     fail CannotStart { message: "can't use records/layers.json: {e}" }
   }
 
-  layer = Layer.new(settings, center_line.length, History { starts: layer_starts })
+  layer = Layer.new(settings, center_line.length, history)
   var app = App {
     paths,
     lock,
@@ -117,9 +117,9 @@ pub fn App.begin_layer(edit self, now: Moment) -> NewLayer {
   if not has_begun(@layer_id().start, now) { fail ClockIsBehind {} }
 
   report_name = @save_report(now)
-  starts = @layer.history.starts + [now]
-  saved = records.save_layer_starts(@paths.job, starts)
-  finished = replace(edit @layer, Layer.new(@layer.job, @road.length, History { starts }))
+  history = History { ..@layer.history, starts: @layer.history.starts + [now] }
+  saved = records.save_layer_starts(@paths.job, history)
+  finished = replace(edit @layer, Layer.new(@layer.job, @road.length, history))
 
   // Reports that are dated ahead of the clock belong to the new layer, and won't be read again.
   @layer.update(finished.truck.waiting(), finished.roller.waiting(), now)

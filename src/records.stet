@@ -1,6 +1,7 @@
 // What the program saves, in the folder JOB/records.
 import io
 import json { Json }
+import ./history { History, SectionStart }
 
 // Keeps a second screen off the job, since it wouldn't know when this one began a layer.
 pub fn lock(job_folder: Path) -> io.Lock {
@@ -11,28 +12,37 @@ pub fn lock(job_folder: Path) -> io.Lock {
 }
 
 // When each layer after the first began. All else about a layer is worked out from the logs.
-data Layers { starts: List<Moment> }
+data Layers {
+  starts: List<Moment>,
+  // This is left out while there are none, since a version without sections refuses a file that has
+  // it.
+  section_starts: List<SectionStart>? = none,
+}
+
 Layers is Json { is_saved = true }
 
-pub fn load_layer_starts(job_folder: Path) -> List<Moment> {
+pub fn load_layer_starts(job_folder: Path) -> History {
   saved = io.read("{job_folder}/records/layers.json") catch io.Error { reason: :missing, .. } {
-    return []
+    return History {}
   }
 
-  json.decode_saved<Layers>(saved).starts
+  layers = json.decode_saved<Layers>(saved)
+  History { starts: layers.starts, section_starts: layers.section_starts else [] }
 }
 
 // What's `unsynced` would be found by a restart, but may not outlast a power cut.
 pub type Saved = synced | unsynced
 
-pub fn save_layer_starts(job_folder: Path, starts: [Moment]) -> Saved {
+pub fn save_layer_starts(job_folder: Path, history: History) -> Saved {
   claim if succeeds and result is :synced { io.save returned _ }
   claim never uses files except [files.read, io.save]
 
-  io.save("{job_folder}/records/layers.json", json.encode(Layers { starts })) catch e {
+  var layers = Layers { starts: history.starts }
+  if not history.section_starts.is_empty() { layers.section_starts = history.section_starts }
+  io.save("{job_folder}/records/layers.json", json.encode(layers)) catch e {
     // A save that fails at its last sync has still replaced the file.
     found = load_layer_starts(job_folder) catch _ { fail e }
-    if found != starts { fail e }
+    if found != history { fail e }
     return :unsynced
   }
 

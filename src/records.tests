@@ -1,9 +1,9 @@
-// This runs the real main on a simulated machine.
+import system { FakeDisk }
 import extra/tui
 import server/scenarios {
   HostProcess, becomes_true, power_loss, read_file, run_command, start_command,
 }
-import ./helpers { job_json, road_csv }
+import ./helpers { at, job_json, road_csv }
 import ./main
 
 fn shows(process: HostProcess, text: Str) -> Bool {
@@ -14,6 +14,7 @@ fn shows(process: HostProcess, text: Str) -> Bool {
   })
 }
 
+// This runs the real main on a simulated machine.
 test "one screen has the job at a time, and its layer survives a power loss" with scenarios {
   files = [("job/job.json", job_json.bytes), ("job/road.csv", road_csv.bytes)]
   scenarios.run(main.main, autostart: false, files: files, () => {
@@ -31,4 +32,17 @@ test "one screen has the job at a time, and its layer survives a power loss" wit
     restarted.type_text("q")
     expect restarted.wait_for_exit(1s) == 0
   })
+}
+
+test "the layers read back, and are saved as before unless a section has one"
+    with Fs, Disk, FileInfo, FileControl = FakeDisk.new() {
+  io.make_folders("job/records")
+  var history = History { starts: [at(1m)] }
+  _ = save_layer_starts("job", history)
+  expect io.read_text("job/records/layers.json") == `{"starts":["1970-01-01T00:01:00.000Z"]}`
+  expect load_layer_starts("job") == history
+
+  history.section_starts.push(SectionStart { from_m: 20, to_m: 40, time: at(2m + 1us) })
+  _ = save_layer_starts("job", history)
+  expect load_layer_starts("job") == history
 }
