@@ -1,15 +1,16 @@
 // A job that's open: its files, and the map that's been drawn from them.
 import io
-import ./advice { Strip }
+import ./advice
 import ./camera { Camera }
-import ./history { History, LayerId, has_begun }
-import ./job { Job }
+import ./history { LayerId, SectionStart, has_begun }
+import ./job { Settings }
 import ./layer { Layer, is_bare }
 import ./position_log { PositionLog }
 import ./records
 import ./report
 import ./road { Road }
-import ./survey { Totals, whole_road }
+import ./section { Section, divide, nearest }
+import ./survey { Totals }
 
 pub data Paths { job: Path, truck_log: Path, roller_log: Path }
 
@@ -22,8 +23,9 @@ pub type App {
   pub readonly truck_log: PositionLog,
   pub readonly roller_log: PositionLog,
   pub readonly layer: Layer,
-  pub readonly totals: Totals,
-  pub readonly next_strip: Strip? = none,
+  pub readonly sections: List<Section>,
+  // An index into `sections`. The screen numbers them from 1.
+  pub readonly selected: Size,
   pub camera: Camera,
   // What came of the last thing that the user asked for.
   pub notice: Notice? = none,
@@ -33,7 +35,7 @@ pub type App {
 pub data CannotStart { message: LogLine }
 
 pub fn App.open(take paths: Paths, now: Moment) -> App {
-  settings = Job.parse(io.read("{paths.job}/job.json")) catch e {
+  settings = Settings.parse(io.read("{paths.job}/job.json")) catch e {
     fail CannotStart { message: "can't use job.json: {e}" }
   }
 
@@ -53,46 +55,60 @@ pub fn App.open(take paths: Paths, now: Moment) -> App {
     fail CannotStart { message: "can't use records/layers.json: {e}" }
   }
 
-  layer = Layer.new(settings, center_line.length, history)
-  var app = App {
+  var layer = Layer.new(settings.job.value, center_line.length, history)
+  spans = divide(settings.section_breaks_m, layer.ids) catch e {
+    fail CannotStart { message: "can't use job.json: {e}" }
+  }
+
+  var truck_log = PositionLog.new(:truck), roller_log = PositionLog.new(:roller)
+  truck_fixes = truck_log.poll(paths.truck_log, center_line)
+  roller_fixes = roller_log.poll(paths.roller_log, center_line)
+  layer.update(truck_fixes, roller_fixes, now)
+
+  // The map doesn't keep this report if the whole road has begun a layer since.
+  latest = roller_fixes.max_by(fix => (fix.time <= now, fix.time))
+  station = if latest is some(fix) and fix.time <= now { fix.place.station } else { 0 }
+  App {
     paths,
     lock,
     road: center_line,
-    truck_log: PositionLog.new(:truck),
-    roller_log: PositionLog.new(:roller),
-    totals: Totals.new(layer, whole_road(layer)),
+    truck_log,
+    roller_log,
+    sections: spans.map(rows => Section.new(layer, rows)),
+    selected: nearest(spans, station),
     layer,
     camera: Camera.new(),
   }
-
-  app.refresh(now)
-  app
 }
 
-pub fn App.layer_id(self) -> LayerId { @layer.ids[0] }
+pub fn App.has_breaks(self) -> Bool { @sections.size > 1 }
+
+// These return the selected section, and the layer that it's in.
+pub fn App.section(self) -> read Section { @sections[@selected] }
+pub fn App.layer_id(self) -> LayerId { @layer.ids[@section().rows.from] }
 
 // Reads what's new in the logs, and brings the map up to date.
 pub fn App.refresh(edit self, now: Moment) {
   // Neither the totals nor the suggestion lags behind the map.
   claim @layer.now == now
-  claim @totals == Totals.new(@layer, whole_road(@layer))
-    and @next_strip == advice.next_strip(@layer, whole_road(@layer))
+  claim every section in @sections {
+    section.totals == Totals.new(@layer, section.rows)
+      and section.next_strip == advice.next_strip(@layer, section.rows)
+  }
 
   truck_fixes = @truck_log.poll(@paths.truck_log, @road)
   roller_fixes = @roller_log.poll(@paths.roller_log, @road)
   @layer.update(truck_fixes, roller_fixes, now)
-  @totals = Totals.new(@layer, whole_road(@layer))
-  @next_strip = advice.next_strip(@layer, whole_road(@layer))
+  @sections = @sections.map(section => Section.new(@layer, section.rows))
 }
 
-// Saves a report of the logs as they are now, and returns its file's name.
+// Saves the selected section's report, from the logs as they are now, and returns its file's name.
 pub fn App.save_report(edit self, now: Moment) -> Text {
   @refresh(now)
-  records.save_report(
-    @paths.job,
-    @layer_id().number,
-    report.compose(@layer, whole_road(@layer), @truck_log, @roller_log),
-  )
+  rows = @section().rows
+  prefix: Text = if @has_breaks() { "{rows.from}-{rows.to}m-" } else { "" }
+  text = report.compose(@layer, rows, @truck_log, @roller_log)
+  records.save_report(@paths.job, "{prefix}layer-{@layer_id().number}", text)
 }
 
 pub data ClockIsBehind {}
@@ -103,26 +119,45 @@ pub ClockIsBehind is Shown {
 
 pub data NewLayer { report_name: Text, start: records.Saved }
 
-// Saves this layer's report and begins the next.
+// Saves the selected section's report, and begins its next layer.
 pub fn App.begin_layer(edit self, now: Moment) -> NewLayer {
   // A layer is never left behind, on the disk or on the screen, until its report is saved.
   claim before records.save_layer_starts(_, _) { io.save_new returned _ }
   claim before Layer.new(_, _, _) { records.save_layer_starts returned _ }
+  claim before Layer.begin_section(_, _) { records.save_layer_starts returned _ }
 
   // The new layer has no water and no passes, whatever the logs hold.
-  claim if succeeds { @layer_id().start == now and is_bare(@layer.rows) }
+  spec section = old @section().rows
+  claim if succeeds {
+    @layer_id().start == now and is_bare(@layer.rows[section.from..section.to])
+  }
+
+  claim if succeeds and not @has_breaks() { is_bare(@layer.rows) }
   claim if fails { @layer.ids == old @layer.ids }
+
+  // Every other section stays in its layer.
+  claim if @has_breaks() {
+    every row, id in old @layer.ids { section.has(row) or @layer.ids[row] == id }
+  }
 
   // An earlier start would hand this layer's passes to the next.
   if not has_begun(@layer_id().start, now) { fail ClockIsBehind {} }
 
   report_name = @save_report(now)
-  history = History { ..@layer.history, starts: @layer.history.starts + [now] }
+  start = SectionStart { from_m: @section().rows.from, to_m: @section().rows.to, time: now }
+  var history = copy @layer.history
+  if @has_breaks() { history.section_starts.push(start) } else { history.starts.push(now) }
   saved = records.save_layer_starts(@paths.job, history)
-  finished = replace(edit @layer, Layer.new(@layer.job, @road.length, history))
 
-  // Reports that are dated ahead of the clock belong to the new layer, and won't be read again.
-  @layer.update(finished.truck.waiting(), finished.roller.waiting(), now)
+  if @has_breaks() {
+    @layer.begin_section(start)
+  } else {
+    finished = replace(edit @layer, Layer.new(@layer.job, @road.length, history))
+
+    // Reports that are dated ahead of the clock belong to the new layer, and won't be read again.
+    @layer.update(finished.truck.waiting(), finished.roller.waiting(), now)
+  }
+
   @refresh(now)
   NewLayer { report_name, start: saved }
 }

@@ -23,7 +23,7 @@ fn restarted(now: Moment) -> App {
 }
 
 fn App.report_text(self) -> Text {
-  report.compose(@layer, whole_road(@layer), @truck_log, @roller_log)
+  report.compose(@layer, @section().rows, @truck_log, @roller_log)
 }
 
 test "reports that are ahead of the clock when a layer begins go to the new layer" {
@@ -98,7 +98,7 @@ test "a job that's followed live is the same as after a restart" (day: Day) {
     fresh = restarted(now)
     expect live.report_text() == fresh.report_text()
     expect live.layer == fresh.layer
-    expect live.totals == fresh.totals and live.next_strip == fresh.next_strip
+    expect live.sections == fresh.sections
     expect live.layer_id().number == starts.size + 1 and live.layer_id().start == starts.last()
   }
 

@@ -1,4 +1,5 @@
 // A job's settings, as job.json gives them, and the patches that they divide the road into.
+import format
 import json { Json }
 
 // In millimeters. A row of patches runs across the road, and a lane of them runs along it.
@@ -29,8 +30,12 @@ pub data Job {
 
 Job is Json
 
+// The breaks are kept out of Job, so that they can't affect how the map is painted.
+pub data Settings { job: format.Flat<Job>, section_breaks_m: List<Int> = [] }
+Settings is Json
+
 // An unknown name is refused, or a misspelled limit would quietly take its default.
-pub fn Job.parse(text: [u8]) -> Job { json.decode_strict<Job>(text) }
+pub fn Settings.parse(text: [u8]) -> Settings { json.decode_strict<Settings>(text) }
 
 pub fn Job.drying_time(self) -> Duration { 1m * @drying_minutes }
 pub fn Job.warning_time(self) -> Duration { 1m * @warning_minutes }

@@ -1,5 +1,7 @@
 fn parse_with(extra: Str) -> Job {
-  Job.parse("\{\"road_width_m\": 6, \"drum_width_m\": 2.13, \"spray_width_m\": 3{extra}}")
+  Settings.parse(
+    "\{\"road_width_m\": 6, \"drum_width_m\": 2.13, \"spray_width_m\": 3{extra}}"
+  ).job.value
 }
 
 test "only the widths are required" {
@@ -8,7 +10,7 @@ test "only the widths are required" {
   expect job.drying_time() == 30m and job.max_gap_time() == 3s
   expect job.max_spray_kmh == 30 and parse_with(`, "max_spray_kmh": 1000`).max_spray_kmh == 1000
   expect parse_with(`, "max_gap_seconds": 1.5`).max_gap_time() == 1500ms
-  expect Job.parse(`{"road_width_m": 6}`) fails json.Error { .. }
+  expect Settings.parse(`{"road_width_m": 6}`) fails json.Error { .. }
 }
 
 test "a setting that's misspelled or out of range is refused" {

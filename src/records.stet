@@ -50,7 +50,7 @@ pub fn save_layer_starts(job_folder: Path, history: History) -> Saved {
 }
 
 // Saves a report under the first name that's free, and returns that name.
-pub fn save_report(job_folder: Path, layer_number: Int, text: Str) -> Text {
+pub fn save_report(job_folder: Path, layer_name: Str, text: Str) -> Text {
   claim if succeeds { io.save_new(_, text.bytes) returned _ }
   claim never uses files except [io.make_folders, io.save_new]
 
@@ -58,7 +58,7 @@ pub fn save_report(job_folder: Path, layer_number: Int, text: Str) -> Text {
   var number = 0
   loop {
     number += 1
-    name = "layer-{layer_number}-report-{number}.txt"
+    name = "{layer_name}-report-{number}.txt"
     io.save_new("{job_folder}/records/{name}", text) catch io.Error { reason: :exists, .. } {
       continue
     }

@@ -135,7 +135,7 @@ test "each cell of the map and the overview shows its worst patch, at any size a
 
     roller_row = (app.layer.roller.latest()?.place.station else 0) / 1000
     window = app.camera.window(work.meters, columns - 6, roller_row)
-    expect_map(screen[3..lines - 5], window, app.layer, app.next_strip?.area)
+    expect_map(screen[3..lines - 5], window, app.layer, app.section().next_strip?.area)
     expect_overview(screen[lines - 4], app.layer)
   }
 }

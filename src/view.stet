@@ -35,12 +35,15 @@ pub fn show(edit app: App, now: Moment) {
 
   heading(app)
   suggestion(app)
-  attention(app.totals)
+  attention(app.section().totals)
   map(edit app)
   ui.styled_text(strip_map.legend(), wraps: false)
   ui.canvas(
     height: :fixed(1),
-    (edit frame) => strip_map.draw_overview(edit frame, app.totals.worst_by_row),
+    (edit frame) => strip_map.draw_overview(
+      edit frame,
+      app.sections.flat_map(section => section.totals.worst_by_row),
+    ),
   )
   machine_status("R Roller", app.roller_log, app.layer.roller, app)
   machine_status("W Water ", app.truck_log, app.layer.truck, app)
@@ -54,9 +57,11 @@ pub fn show(edit app: App, now: Moment) {
 
 fn confirm_layer(edit app: App, now: Moment) {
   number = app.layer_id().number
-  ui.dialog("layer", "Begin layer {number + 1}?", gap: 1, () => {
+  place: Text = if app.has_breaks() { " in section {app.selected + 1}" } else { "" }
+  cleared: Text = if app.has_breaks() { wording.stretch(app.section().rows) } else { "the map" }
+  ui.dialog("layer", "Begin layer {number + 1}{place}?", gap: 1, () => {
     ui.text(
-      "Layer {number} is {app.totals.percent_done()}% done. This saves its report and clears the map."
+      "Layer {number} is {app.section().totals.percent_done()}% done. This saves its report and clears {cleared}."
     )
     if ui.is_pressed(:char('y'), help: "begin") {
       app.is_confirming_layer = false
@@ -101,10 +106,16 @@ fn bottom_line(edit app: App) {
 }
 
 fn heading(app: App) {
+  section: Text = if app.has_breaks() {
+    "Section {app.selected + 1} ({wording.stretch(app.section().rows)}) · "
+  } else {
+    ""
+  }
+
   target = app.layer.job.target_passes.with_noun("pass", "passes")
   ui.row(gap: 1, () => {
     ui.label(
-      "Layer {app.layer_id().number} · {app.totals.percent_done()}% has {target}",
+      "{section}Layer {app.layer_id().number} · {app.section().totals.percent_done()}% has {target}",
       style: Style { bold: true },
       width: :fill,
     )
@@ -113,13 +124,13 @@ fn heading(app: App) {
 }
 
 fn suggestion(app: App) {
-  text: Text = if app.next_strip is some(strip) {
+  text: Text = if app.section().next_strip is some(strip) {
     side = wording.side(survey.middle_offset(app.layer.job, strip.area.lanes))
     time_left = wording.period(strip.dries_at - app.layer.now)
     "Roll next: {wording.stretch(strip.area.rows)}, {side}. It starts to dry out in {time_left}."
   } else if app.layer_id().start is some(start) and start > app.layer.now {
     "Check this computer's clock: the layer doesn't begin for {wording.period(start - app.layer.now)}."
-  } else if app.totals.percent_done() == 100 {
+  } else if app.section().totals.percent_done() == 100 {
     "This layer is done."
   } else {
     "Nothing to roll until the truck has watered."
@@ -145,14 +156,16 @@ fn map(edit app: App) {
     row_count = app.layer.rows.size
     roller_row = (app.layer.roller.latest()?.place.station else 0) / patch_length
     window = app.camera.window(row_count, columns - strip_map.gutter, roller_row)
-    ui.canvas((edit frame) => strip_map.draw(edit frame, app.layer, window, app.next_strip?.area))
+    ui.canvas(
+      (edit frame) => strip_map.draw(edit frame, app.layer, window, app.section().next_strip?.area)
+    )
 
     if ui.is_pressed(:left) { app.camera.scroll(window, -1) }
     if ui.is_pressed(:right) { app.camera.scroll(window, 1) }
     if ui.is_pressed(:char('+')) or ui.is_pressed(:char('=')) { app.camera.zoom_in() }
     if ui.is_pressed(:char('-')) { app.camera.zoom_out(window, row_count) }
     if ui.is_pressed(:char('f')) { app.camera.center = none }
-    if ui.is_pressed(:char('g')) and app.next_strip?.area.rows is some(rows) {
+    if ui.is_pressed(:char('g')) and app.section().next_strip?.area.rows is some(rows) {
       app.camera.center = rows.from + min(rows.size(), window.rows.size()) / 2
     }
   })

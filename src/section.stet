@@ -1,0 +1,74 @@
+// The sections that a job's breaks divide the road into. A job with no breaks has just one.
+import ./advice { Strip }
+import ./history { LayerId }
+import ./job { patch_length }
+import ./layer { Layer }
+import ./survey { Span, Totals }
+
+pub data Section { rows: Span, totals: Totals, next_strip: Strip? }
+
+pub fn Section.new(layer: Layer, rows: Span) -> Section {
+  Section { rows, totals: Totals.new(layer, rows), next_strip: advice.next_strip(layer, rows) }
+}
+
+pub type BadBreaks = misplaced(row_count: Size) | missing(meter: Size)
+
+pub BadBreaks is Shown {
+  fn text(self) -> LogLine {
+    match self {
+      :misplaced(row_count) =>
+        "\"section_breaks_m\": must be strictly rising, over 0 and under {row_count}"
+      :missing(meter) =>
+        "\"section_breaks_m\": needs a break at {meter} m, where the current layer changes"
+    }
+  }
+}
+
+// `ids` has each row's layer.
+pub fn divide(breaks: [Int], ids: [LayerId]) -> List<Span> {
+  require ids.size > 0
+
+  // The sections run from break to break, and from one end of the road to the other.
+  claim if succeeds {
+    result.size == breaks.size + 1 and every index, rows in result {
+      rows.from == (breaks.get(index - 1) else 0) and rows.to == (breaks.get(index) else ids.size)
+    }
+  }
+
+  // No section holds two layers.
+  claim if succeeds {
+    every rows in result {
+      rows.to <= ids.size and every row in rows.from + 1..rows.to { ids[row] == ids[row - 1] }
+    }
+  }
+
+  // Breaks that rise along the road are only refused if the layer changes somewhere else.
+  claim succeeds
+    == (rise_within(breaks, ids.size)
+      and every row in 1..ids.size { ids[row] == ids[row - 1] or breaks.has(row) })
+
+  var sections = List<Span>(), from: Size = 0
+  for to in breaks {
+    if not from < to < ids.size { fail BadBreaks.misplaced(ids.size) }
+    sections.push(Span { from, to })
+    from = to
+  }
+
+  sections.push(Span { from, to: ids.size })
+  for row in 1..ids.size {
+    if ids[row] != ids[row - 1] and not breaks.has(row) { fail BadBreaks.missing(row) }
+  }
+
+  sections
+}
+
+spec fn rise_within(breaks: [Int], row_count: Int) -> Bool {
+  every later, meter in breaks {
+    0 < meter < row_count and every earlier in 0..later { breaks[earlier] < meter }
+  }
+}
+
+// Returns the index of the section that's nearest to a station, or of the later one on a break.
+pub fn nearest(sections: [Span], station: Int) -> Size {
+  sections[1..].count(rows => rows.from * patch_length <= station)
+}

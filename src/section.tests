@@ -1,0 +1,121 @@
+// A crew works the road a section at a time, from the job's files to the screen and the reports.
+import io
+import system { FakeDisk }
+import extra/term_ui as ui
+import ./app { App, Paths }
+import ./helpers { at, fix_at, roller_text, truck_text }
+import ./sweep { Fix }
+import ./view
+
+with Fs, Disk, FileInfo, FileControl = FakeDisk.new()
+
+fn save_settings(breaks: Str?, drum_width: Int = 2) {
+  var settings = "\"road_width_m\": 4, \"drum_width_m\": {drum_width}, \"spray_width_m\": 4"
+  if breaks is some(list) { settings.add(", \"section_breaks_m\": {list}") }
+  io.save("job/job.json", "\{{settings}, \"target_passes\": 1}")
+}
+
+// Runs along the center from -3 m to a station, with a report every half meter.
+fn run_to(station: Int, start: Duration, kmh: Int) -> List<Fix> {
+  List.filled_by(station / 500 + 7, step => fix_at(start + 1800ms * step / kmh, 500 * step - 3000))
+}
+
+fn roller_run(start: Duration) -> Text { roller_text(run_to(30_500, start, kmh: 4)) }
+
+// The road is 60.2 m long, with breaks at 20 and 40 m. The job will be opened at 1 h.
+fn save_job(watered_ago: Duration = 10m) {
+  io.make_folders("job/records")
+  save_settings("[20, 40]")
+  io.save("job/road.csv", "latitude,longitude\n0,0\n{60.2 / 110_574.28},0\n")
+  io.save("truck", truck_text(run_to(43_500, 1h - watered_ago, kmh: 8)))
+  io.save("roller", roller_run(51m))
+}
+
+fn open_job(now: Moment) -> App {
+  App.open(Paths { job: "job", truck_log: "truck", roller_log: "roller" }, now)
+}
+
+fn refusal() -> Text {
+  _ = open_job(at(2h)) catch e { return "{e.message}" }
+  "it opened"
+}
+
+type Screen { app: App, session: ui.Session, now: Moment }
+
+fn Screen.new(elapsed: Duration = 1h) -> Screen {
+  Screen { app: open_job(at(elapsed)), session: ui.Session.new((80, 24)), now: at(elapsed) }
+}
+
+fn Screen.press(edit self, keys: Str) -> Text {
+  @session.send_keys(keys)
+  @session
+    .render((edit provider) => with ui.View = edit provider { view.show(edit @app, @now) })
+    .text()
+}
+
+fn Screen.expect_after(edit self, keys: Str, phrases: [Str]) {
+  text = @press(keys)
+  for phrase in phrases { expect text.contains(phrase) }
+}
+
+fn expect_on_opening(keys: Str, phrases: [Str], elapsed: Duration = 1h) {
+  var screen = Screen.new(elapsed)
+  screen.expect_after(keys, phrases)
+}
+
+fn expect_report(name: Str, phrases: [Str]) {
+  text = io.read_text("job/records/{name}")
+  for phrase in phrases { expect text.contains(phrase) }
+}
+
+test "it opens on the section that's nearest to the roller" {
+  save_job()
+  (station, number) = each((-3000, 1), (19_999, 1), (20_000, 2), (40_000, 3), (70_000, 3))
+  io.append_lines("roller", roller_text([fix_at(59m, station), fix_at(1m, 0), fix_at(2h, 30_000)]))
+  expect_on_opening("", ["Section {number} ("])
+}
+
+test "s saves the selected section's report" {
+  save_job()
+  expect_on_opening("s", ["Saved records/20-40m-layer-1-report-1.txt"])
+  expect_report("20-40m-layer-1-report-1.txt", [
+    "Coverage report for layer 1, 20-40 m\n",
+    "Coverage of 20 m: 25% done\n  done: 20 m²",
+    "damp: 60 m²",
+    ": 80 counted",
+    "short of passes\n  20-40 m\n\n",
+  ])
+  expect io.read_text("job/records/20-40m-layer-1-report-1.txt")
+    .ends_with("over 9)\n  ....11111111....  20-30 m\n  ................  30-40 m\n")
+}
+
+test "a layer that was begun without breaks belongs to the whole road" {
+  save_job()
+  io.save("job/records/layers.json", `{"starts":["1970-01-01T00:20:00Z","1970-01-01T00:55:00Z"]}`)
+  expect open_job(at(1h)).layer.ids == List.filled(60, LayerId { number: 3, start: at(55m) })
+  expect_on_opening("", ["Section 2 (20-40 m) · Layer 3 · 0%"])
+
+  save_settings("[]")
+  var screen = Screen.new()
+  expect screen.press("s").starts_with("Layer 3 · ")
+  expect_report("layer-3-report-1.txt", ["for layer 3\n  From 1970-01-01T00:55:00Z"])
+}
+
+test "breaks are whole meters that rise along the road" {
+  save_job()
+  for breaks in ["[0]", "[60]", "[40, 20]", "[20, 20]", "[20.5]", "[-1]", "20", "null", `["20"]`] {
+    save_settings(breaks)
+    expect refusal().starts_with(`can't use job.json: "section_breaks_m`)
+  }
+
+  save_settings("[59]")
+  expect open_job(at(1h)).sections[1].rows == Span { from: 59, to: 60 }
+}
+
+test "a layer that's begun in a section needs a break at each end" {
+  save_job()
+  expect_on_opening("ny", ["Section 2 (20-40 m) · Layer 2 · 0%"])
+  (breaks, needed) = each(("[]", 20), ("[20]", 40), ("[19, 21, 40]", 20))
+  save_settings(breaks)
+  expect refusal().contains("\"section_breaks_m\": needs a break at {needed} m")
+}
