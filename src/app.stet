@@ -87,6 +87,12 @@ pub fn App.has_breaks(self) -> Bool { @sections.size > 1 }
 pub fn App.section(self) -> read Section { @sections[@selected] }
 pub fn App.layer_id(self) -> LayerId { @layer.ids[@section().rows.from] }
 
+// Selects the next section or the previous one, and shows its start. `direction` is 1 or -1.
+pub fn App.step_selection(edit self, direction: Int) {
+  @selected = (@selected + direction).clamp(0, @sections.size - 1)
+  @camera.center = @section().rows.from
+}
+
 // Reads what's new in the logs, and brings the map up to date.
 pub fn App.refresh(edit self, now: Moment) {
   // Neither the totals nor the suggestion lags behind the map.

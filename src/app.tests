@@ -5,25 +5,25 @@ import ./sweep { Machine }
 with Fs, Disk, FileInfo, FileControl = FakeDisk.new()
 
 // Opens a job on a road of 5 m. Every folder's job reads the same two logs.
-fn open_job(folder: Path, now: Moment) -> App {
+fn open_job(folder: Path, now: Moment, breaks: [Int] = []) -> App {
   io.make_folders(folder)
-  io.save("{folder}/job.json", job_json)
+  io.save("{folder}/job.json", job_json.replace("}", ", \"section_breaks_m\": {breaks}}"))
   io.save("{folder}/road.csv", "latitude,longitude\n0,0\n0.00005,0\n")
   App.open(Paths { job: folder, truck_log: "truck", roller_log: "roller" }, now)
 }
 
 // Returns what a restart would find. It opens a copy, since the live job holds the lock.
-fn restarted(now: Moment) -> App {
+fn restarted(now: Moment, breaks: [Int] = []) -> App {
   io.make_folders("copy/records")
   if io.exists("job/records/layers.json") {
     io.copy_file("job/records/layers.json", "copy/records/layers.json")
   }
 
-  open_job("copy", now)
+  open_job("copy", now, breaks)
 }
 
-fn App.report_text(self) -> Text {
-  report.compose(@layer, @section().rows, @truck_log, @roller_log)
+fn App.report_text(self, index: Size = 0) -> Text {
+  report.compose(@layer, @sections[index].rows, @truck_log, @roller_log)
 }
 
 test "reports that are ahead of the clock when a layer begins go to the new layer" {
@@ -53,7 +53,7 @@ type HeldBytes = Int where 0 <= it <= 60
 // until it next writes.
 data Run { machine: Machine, lead: Seconds, from: Meter, to: Meter, held: HeldBytes }
 
-type Event = log(Run) | bad_line(Machine) | idle | save_report | begin_layer
+type Event = log(Run) | bad_line(Machine) | idle | save_report | begin_layer | select(is_next: Bool)
 
 // Before each event, the clock moves by some seconds, forward or back.
 type Day = List<(Seconds, Event)> where it.size <= 16
@@ -66,11 +66,12 @@ fn Logger.write(edit self, lines: Str, held: Size) {
   io.open_to_write(@path).add(text[..text.size - @unwritten.size])
 }
 
-test "a job that's followed live is the same as after a restart" (day: Day) {
+fn expect_same_after_restart(day: Day, breaks: [Int]) {
   run_as_written()  // A log that can't be read would rightly differ between the two.
   var loggers = [Logger { path: "truck" }, Logger { path: "roller" }]
-  var elapsed = 1h, live = open_job("job", at(elapsed))
-  var starts = List<Moment>(), reports = List<(Text, Text)>()
+  var elapsed = 1h, live = open_job("job", at(elapsed), breaks)
+  var starts = List.filled(breaks.size + 1, List<Moment>()), selected = 0
+  var reports = List<(Text, Text)>()
   for (seconds, event) in day + [(12, :idle), (12, :idle)] {
     elapsed += 1s * seconds
     now = at(elapsed)
@@ -82,42 +83,66 @@ test "a job that's followed live is the same as after a restart" (day: Day) {
       }
       :bad_line(machine) => loggers[Int(machine)].write("static\n", 0)
       :idle => {}
-      :save_report => reports.push((live.save_report(now), restarted(now).report_text()))
-      :begin_layer => if starts.any(start => now <= start) {
+      :select(is_next) => {
+        live.step_selection(if is_next { 1 } else { -1 })
+        selected = if is_next { min(selected + 1, breaks.size) } else { max(selected - 1, 0) }
+      }
+      :save_report =>
+        reports.push((live.save_report(now), restarted(now, breaks).report_text(selected)))
+      :begin_layer => if starts[selected].any(start => now <= start) {
         expect live.begin_layer(now) fails ClockIsBehind {}
       } else {
-        last_report = restarted(now).report_text()
+        last_report = restarted(now, breaks).report_text(selected)
+        before = copy restarted(now, breaks).layer.rows
         reports.push((live.begin_layer(now).report_name, last_report))
-        starts.push(now)
-        expect live.report_text().contains("not watered: 20 m²")
-        expect live.report_text().contains("................  0-5 m")
+        starts[selected].push(now)
+        (from, to) = (breaks.get(selected - 1) else 0, breaks.get(selected) else 5)
+        expect live.report_text(selected).contains("not watered: {4 * (to - from)} m²")
+        expect live.report_text(selected).contains("................  {from}-{to} m")
+        expect live.layer.rows[..from] == before[..from] and live.layer.rows[to..] == before[to..]
       }
     }
 
     live.refresh(now)
-    fresh = restarted(now)
-    expect live.report_text() == fresh.report_text()
+    fresh = restarted(now, breaks)
+    expect live.report_text(selected) == fresh.report_text(selected)
     expect live.layer == fresh.layer
     expect live.sections == fresh.sections
-    expect live.layer_id().number == starts.size + 1 and live.layer_id().start == starts.last()
+    expect live.layer_id().number == starts[selected].size + 1
+    expect live.selected == selected and live.layer_id().start == starts[selected].last()
   }
 
   for (name, text) in reports { expect io.read_text("job/records/{name}") == text }
+  expect restarted(at(elapsed), [1, 2, 3, 4]).layer == live.layer
+}
+
+test "a job that's followed live is the same as after a restart" (day: Day) {
+  expect_same_after_restart(day, [])
+}
+
+test "so is one in sections, and a new layer changes no other section" (day: Day) {
+  expect_same_after_restart(day, [2, 3])
+}
+
+fn with_and_without_breaks() -> List<Int> {
+  if each(false, true) { [2] } else { [] }
 }
 
 test "whatever the disk does, a layer is left only once its report is saved" {
   io.save("truck", truck_text(drive(0s, 0, 5)))
   io.save("roller", roller_text(drive(10s, 0, 5)))
-  var live = open_job("job", at(1m))
-  (old_layer, old_report) = (copy live.layer, live.report_text())
+  breaks = with_and_without_breaks()
+  var live = open_job("job", at(1m), breaks)
+  (old_layer, old_report) = (copy live.layer, live.report_text(live.selected))
   has_begun = simulate(() => {
     _ = live.begin_layer(at(1m)) catch _ { return false }
     true
   })
 
-  if restarted(at(1m)).layer != old_layer {
+  if restarted(at(1m), breaks).layer != old_layer {
     // If the fault hit the reading of a log, the report says so too.
-    saved = io.read_text("job/records/layer-1-report-1.txt")
+    prefix = if breaks.is_empty() { "" } else { "2-5m-" }
+    saved = io.read_text("job/records/{prefix}layer-1-report-1.txt")
     expect saved.lines().map(line => line.cut_text(", can't read").0) == old_report.lines()
   }
 
@@ -127,20 +152,22 @@ test "whatever the disk does, a layer is left only once its report is saved" {
     _ = live.begin_layer(at(1m))
   }
 
-  expect live.layer_id().number == 2 and restarted(at(1m)).layer == live.layer
+  expect live.layer_id().number == 2 and restarted(at(1m), breaks).layer == live.layer
 }
 
 test "if the last sync fails as a layer begins, the screen and a restart agree" {
-  var live = open_job("job", at(1m))
+  breaks = with_and_without_breaks()
+  var live = open_job("job", at(1m), breaks)
   Fs.syncs_before_failure = 4
   _ = live.begin_layer(at(1m)) catch _ {}
   Fs.syncs_before_failure = none
   expect Fs.has_met_fault
-    and (live.layer_id().number, restarted(at(1m)).layer_id().number) == (2, 2)
+    and (live.layer_id().number, restarted(at(1m), breaks).layer_id().number) == (2, 2)
 }
 
 test "wherever the disk fails, the screen has the layer that a restart finds" {
-  var live = open_job("job", at(1m))
+  breaks = with_and_without_breaks()
+  var live = open_job("job", at(1m), breaks)
   if each(false, true) { _ = live.begin_layer(at(1m)) }
   if each(false, true) {
     Fs.failing_calls = [each(0..60)]
@@ -150,5 +177,5 @@ test "wherever the disk fails, the screen has the layer that a restart finds" {
 
   _ = live.begin_layer(at(2m)) catch _ {}
   (Fs.failing_calls, Fs.syncs_before_failure) = ([], none)
-  expect restarted(at(2m)).layer == live.layer
+  expect restarted(at(2m), breaks).layer == live.layer
 }

@@ -277,3 +277,12 @@ test "any job's map matches a plain model after each poll, wherever the clock go
     )
   }
 }
+
+test "a crossing that's under way is lost only if its own section begins a layer" {
+  var layer = Layer.new(small_job, 3000)
+  layer.update([], List.filled_by(7, step => fix_at(500ms * step, 500 * step)), at(1500ms))
+  (from_m, to_m, expected) = each((0, 1, [0, 1, 1]), (1, 3, [1, 0, 1]), (2, 3, [1, 1, 1]))
+  layer.begin_section(SectionStart { from_m, to_m, time: at(1500ms) })
+  layer.update([], [], at(1m))
+  expect layer.rows.map(row => row[8].passes.size) == expected
+}

@@ -119,3 +119,117 @@ test "a layer that's begun in a section needs a break at each end" {
   save_settings(breaks)
   expect refusal().contains("\"section_breaks_m\": needs a break at {needed} m")
 }
+
+test "[ and ] select a section, and stop at the ends" {
+  save_job()
+  var screen = Screen.new()
+  screen.expect_after("", [
+    "Section 2 (20-40 m) · Layer 1 · 25% has 1 pass",
+    "Roll next: 20-40 m, 1.0 m left",
+  ])
+  screen.expect_after(each("[", "[["), [
+    "Section 1 (0-20 m) · Layer 1 · 50%",
+    "Roll next: 0-20 m, 1.0 m left",
+  ])
+  screen.expect_after("]]]", [
+    "Section 3 (40-60 m) · Layer 1 · 0%",
+    "Roll next: 40-43 m, 1.0 m left",
+  ])
+  expect screen.press("").lines()[23].trim()
+    == "q quit  n new layer  s save  [] section  ←→ scroll  +- zoom  f follow  g strip"
+}
+
+test "selecting a section shows its start, and a job with no breaks ignores the keys" {
+  save_job()
+  has_breaks = each(true, false)
+  if not has_breaks { save_settings(none) }
+  var screen = Screen.new()
+  screen.session.resize((21, 24))
+  expect screen.press("[").contains("╷0 m") == has_breaks
+  expect screen.press("]]").contains("╷40 m") == has_breaks
+  expect not screen.press("f").contains("╷40 m")
+  expect screen.press("]").contains("╷40 m") == has_breaks
+}
+
+test "a section can be done while the next is being rolled" {
+  save_job()
+  save_settings("[20, 40]", drum_width: 4)
+  expect_on_opening("", ["Layer 1 · 50%", "Roll next: 30-40 m, on center"])
+  expect_on_opening("[", ["Layer 1 · 100%", "This layer is done."])
+}
+
+// This starts with section 1 selected.
+fn Screen.expect_second_run(edit self, report: Int) {
+  expect not @press("s").contains("gap")
+  expect_report("0-20m-layer-2-report-{report}.txt", [
+    "for layer 2, 0-20 m\n  From 1970-01-01T01:00:00Z",
+    ": 0 counted, 0 too fast, 160 on dry gravel",
+    "roller: read up to 1970-01-01T01:01:30Z, 0 gaps",
+  ])
+  @expect_after("]s", ["on center · 1 gap"])
+  expect_report("20-40m-layer-1-report-{report}.txt", [
+    "From the start of the logs",
+    ": 160 counted",
+    "roller: read up to 1970-01-01T01:01:30Z, 1 gap",
+  ])
+}
+
+fn begin_first_section_and_roll_again() {
+  var screen = Screen.new()
+  untouched = copy screen.app.layer.rows[20..]
+  screen.expect_after("[n]", ["Begin layer 2 in section 1?", "0-20 m."])
+  screen.expect_after("]y", ["Section 1 (0-20 m) · Layer 2 · 0%", "Nothing to roll"])
+  expect_report("0-20m-layer-1-report-1.txt", [": 160 counted"])
+  expect screen.app.section().totals.square_meters(:unwatered) == 80.0
+  expect screen.app.layer.rows[20..] == untouched
+
+  io.append_lines("roller", roller_run(61m))
+  screen.now = at(62m)
+  screen.expect_second_run(report: 1)
+}
+
+test "a layer begins in the selected section alone, and a restart gives the same" {
+  save_job()
+  begin_first_section_and_roll_again()
+  var restarted = Screen.new(62m)
+  _ = restarted.press("[")
+  restarted.expect_second_run(report: 2)
+}
+
+test "the breaks can change, and each meter keeps its layer and its patches" {
+  save_job()
+  begin_first_section_and_roll_again()
+  before = copy open_job(at(62m)).layer
+  (breaks, numbers) = each(("[10, 20, 40]", "[2, 2, 1, 1]"), ("[20]", "[2, 1]"))
+  save_settings(breaks)
+  reopened = open_job(at(62m))
+  expect "{reopened.sections.map(section => reopened.layer.ids[section.rows.from].number)}"
+    == numbers
+  expect reopened.layer == before
+}
+
+test "a break can't be taken from between two layers" {
+  save_job()
+  expect_on_opening("[n]y", ["Section 1 (0-20 m) · Layer 2"])
+  save_settings(each(some("[40]"), some("[]"), none))
+  before = copy Fs.files
+  expect refusal().contains(`"section_breaks_m": needs a break at 20 m`) and Fs.files == before
+}
+
+test "layers with the same number can only be joined if they have the same start" {
+  save_job()
+  delay = each(0s, 1ms)
+  expect_on_opening("[ny", ["Layer 2"])
+  expect_on_opening("ny", ["Layer 2"], elapsed: 1h + delay)
+  save_settings("[40]")
+  expect refusal().contains(if delay == 0s { "it opened" } else { "needs a break at 20 m" })
+}
+
+test "a clock that's behind a section's layer holds up that section alone" {
+  save_job()
+  expect_on_opening("ny", ["Layer 2"], elapsed: 65m)
+  var screen = Screen.new()
+  screen.expect_after("ny", ["doesn't begin for 5 min", "clock is behind", "Layer 2"])
+  screen.expect_after("[", ["Roll next: 0-20 m"])
+  screen.expect_after("ny", ["Section 1 (0-20 m) · Layer 2"])
+}

@@ -26,6 +26,18 @@ const keys: [(Str, Str)] = [
   ("g", "strip"),
 ]
 
+// The words for `s` are shorter, to fit 80 columns.
+const keys_with_sections: [(Str, Str)] = [
+  ("q", "quit"),
+  ("n", "new layer"),
+  ("s", "save"),
+  ("[]", "section"),
+  ("←→", "scroll"),
+  ("+-", "zoom"),
+  ("f", "follow"),
+  ("g", "strip"),
+]
+
 const warning = Style { color: :yellow, bold: true }
 
 // This runs again after every key or timer, so change the state only inside a handler, such as
@@ -51,6 +63,8 @@ pub fn show(edit app: App, now: Moment) {
   if ui.is_pressed(:char('q')) { ui.quit() }
   if ui.is_pressed(:char('s')) { app.notice = save_report(edit app, now) }
   if ui.is_pressed(:char('n')) { app.is_confirming_layer = true }
+  if app.has_breaks() and ui.is_pressed(:char('[')) { app.step_selection(-1) }
+  if app.has_breaks() and ui.is_pressed(:char(']')) { app.step_selection(1) }
   bottom_line(edit app)
   if app.is_confirming_layer { confirm_layer(edit app, now) }
 }
@@ -93,7 +107,7 @@ fn save_report(edit app: App, now: Moment) -> Notice {
 // A failure stays until it's dismissed, since the user may have looked away.
 fn bottom_line(edit app: App) {
   match app.notice {
-    none => key_help()
+    none => key_help(if app.has_breaks() { keys_with_sections } else { keys })
     some(:success(text)) => {
       ui.label(text, style: Style { color: :green, bold: true })
       if ui.after(text, notice_time) { app.notice = none }
@@ -172,8 +186,8 @@ fn map(edit app: App) {
 }
 
 // The library's line of help lists each key by itself, which wouldn't fit in 80 columns.
-fn key_help() {
-  runs = keys.flat_map(((key, action)) => [
+fn key_help(listed: [(Str, Str)]) {
+  runs = listed.flat_map(((key, action)) => [
     Run { text: key, style: Style { bold: true } },
     Run { text: " {action}  ", style: Style { dim: true } },
   ])
