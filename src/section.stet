@@ -11,6 +11,36 @@ pub fn Section.new(layer: Layer, rows: Span) -> Section {
   Section { rows, totals: Totals.new(layer, rows), next_strip: advice.next_strip(layer, rows) }
 }
 
+// Returns when its first patch dries out, if any patch is drying.
+pub fn Section.dries_at(self) -> Moment? {
+  if @totals.worst_by_row.has(:drying) { @next_strip?.dries_at } else { none }
+}
+
+// Returns the index of the section to warn about, of those that aren't selected.
+pub fn drying_elsewhere(sections: [Section], selected: Size) -> Size? {
+  claim if result is some(found) {
+    found != selected and found < sections.size and sections[found].dries_at() is not none
+  }
+
+  // If any is drying then one is named: the first to dry, or on a tie the lowest.
+  claim every index, section in sections {
+    if index != selected and section.dries_at() is some(time) {
+      result is some(found)
+        and sections[found].dries_at() is some(first)
+        and (first < time or (first == time and found <= index))
+    }
+  }
+
+  var urgent: (Size, Moment)? = none
+  for index, section in sections {
+    time = section.dries_at() else continue
+    if index == selected or (urgent is some((_, first)) and first <= time) { continue }
+    urgent = (index, time)
+  }
+
+  urgent?.0
+}
+
 pub type BadBreaks = misplaced(row_count: Size) | missing(meter: Size)
 
 pub BadBreaks is Shown {

@@ -5,6 +5,7 @@ import extra/tui { Run, Style }
 import ./app { App, Notice }
 import ./job { patch_length }
 import ./position_log { PositionLog }
+import ./section { drying_elsewhere }
 import ./strip_map
 import ./survey
 import ./track { Track }
@@ -47,7 +48,7 @@ pub fn show(edit app: App, now: Moment) {
 
   heading(app)
   suggestion(app)
-  attention(app.section().totals)
+  attention(app)
   map(edit app)
   ui.styled_text(strip_map.legend(), wraps: false)
   ui.canvas(
@@ -77,6 +78,10 @@ fn confirm_layer(edit app: App, now: Moment) {
     ui.text(
       "Layer {number} is {app.section().totals.percent_done()}% done. This saves its report and clears {cleared}."
     )
+
+    // On a short screen, the dialog covers the line that says this.
+    if other_section_warning(app) is some(text) { ui.label(text, style: warning) }
+
     if ui.is_pressed(:char('y'), help: "begin") {
       app.is_confirming_layer = false
       app.notice = begin_layer(edit app, now)
@@ -153,15 +158,30 @@ fn suggestion(app: App) {
   ui.label(text, style: strip_map.suggestion_style)
 }
 
-fn attention(totals: survey.Totals) {
+fn other_section_warning(app: App) -> Text? {
+  index = try drying_elsewhere(app.sections, app.selected)
+  "Section {index + 1} is drying."
+}
+
+fn attention(app: App) {
   var parts = List<Text>()
+  if other_section_warning(app) is some(text) { parts.push(text) }
+  totals = app.section().totals
   drying = totals.square_meters(:drying)
   if drying > 0.0 { parts.push("Drying soon: {drying} m².") }
   if totals.dried_rows is some(rows) {
     parts.push("Water again: {totals.square_meters(:dried)} m² within {wording.stretch(rows)}.")
   }
 
-  ui.label(parts.join(" "), style: warning)
+  // Any two of these fit in 80 columns, but a third may need a line of its own.
+  ui.with_size(height: :fit, (columns, _) => {
+    if parts.size == 3 and parts.join(" ").char_count() > columns {
+      ui.label(parts[..2].join(" "), style: warning)
+      ui.label(parts[2], style: warning)
+    } else {
+      ui.label(parts.join(" "), style: warning)
+    }
+  })
 }
 
 fn map(edit app: App) {
