@@ -45,6 +45,7 @@ None.
 - A gap is counted for a section if both of its reports are dated after the start of that section's layer, wherever on the road they are.
 - To reopen a layer, quit and remove the start of the one that followed it from JOB/records/layers.json. For a layer that was begun in a section, that's the last entry in `section_starts` with those meters, and all of its meters reopen, whatever the breaks are now. For one that was begun without breaks, it's the last time in `starts`, once any later entries in `section_starts` are gone.
 - A section's layers stay with their meters if road.csv changes. Meters that are added have only the layers that were begun without breaks.
+- With breaks, the map and the overview each have a line of marks, so the map needs a screen that's two lines taller. A break is marked over the cell that has the meter after it.
 - If all three warnings don't fit on their line, "Water again" goes on a second one. The question about a new layer repeats that another section is drying.
 - A report that is still waiting for its time when a layer begins goes to the new layer.
 - If a disk fails just as a new layer is recorded, the screen goes by what the disk then holds, and warns if a power cut may undo the layer. If it can't be read either, the screen says "No new layer", though a restart may find that it began. Trying again settles it.

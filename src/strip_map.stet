@@ -51,9 +51,26 @@ fn pieces(whole: Span, size: Size) -> List<Span> {
   })
 }
 
-// Draws a ruler and the map. The suggested strip is marked to the left of it and below it.
-pub fn draw(edit frame: Frame, layer: Layer, window: Window, suggested: Area?) {
-  height = frame.rows - 2
+pub data SectionMarks { breaks: List<Size>, selected: Span }
+
+table section_symbol(has_break: Bool, is_selected: Bool) -> Str {
+  true  | true  => "╪"
+  true  | false => "│"
+  false | true  => "═"
+  false | false => " "
+}
+
+// Draws a ruler, a line for any sections, and the map. The suggested strip is marked to the left of
+// the map and below it.
+pub fn draw(
+  edit frame: Frame,
+  layer: Layer,
+  window: Window,
+  suggested: Area?,
+  sections: SectionMarks?,
+) {
+  top = if sections is none { 1 } else { 2 }
+  height = frame.rows - top - 1
   if height < 1 { return }
   lane_count = layer.job.lane_count()
   lines = pieces(Span { from: 0, to: lane_count }, lane_count.ceil_div(height))
@@ -65,23 +82,31 @@ pub fn draw(edit frame: Frame, layer: Layer, window: Window, suggested: Area?) {
         and gutter + x + tick.char_count() <= frame.columns {
       frame.put(gutter + x, 0, tick, Style {})
     }
+
+    if sections is some(marks) {
+      symbol =
+        section_symbol(marks.breaks.any(meter => rows.has(meter)), rows.overlaps(marks.selected))
+      frame.put(gutter + x, 1, symbol, Style {})
+    }
   }
 
   for y, lanes in lines {
-    frame.put(0, 1 + y, offset_label(middle_offset(layer.job, lanes)), Style { dim: true })
+    frame.put(0, top + y, offset_label(middle_offset(layer.job, lanes)), Style { dim: true })
     for x, rows in columns {
       run = cell(layer, Area { rows, lanes })
-      frame.put(gutter + x, 1 + y, run.text, run.style)
+      frame.put(gutter + x, top + y, run.text, run.style)
     }
   }
 
   strip = suggested else return
   for y, lanes in lines {
-    if lanes.overlaps(strip.lanes) { frame.put(gutter - 1, 1 + y, ">", suggestion_style) }
+    if lanes.overlaps(strip.lanes) { frame.put(gutter - 1, top + y, ">", suggestion_style) }
   }
 
   for x, rows in columns {
-    if rows.overlaps(strip.rows) { frame.put(gutter + x, 1 + lines.size, "^", suggestion_style) }
+    if rows.overlaps(strip.rows) {
+      frame.put(gutter + x, top + lines.size, "^", suggestion_style)
+    }
   }
 }
 
@@ -114,8 +139,9 @@ fn is_over(track: Track, bar_width: Width, layer: Layer, area: Area) -> Bool {
     and (middle_offset(layer.job, area.lanes) - fix.place.offset).abs() <= reach
 }
 
-// Draws the whole road on one line, so that trouble outside the window still shows.
-pub fn draw_overview(edit frame: Frame, rows: [Condition]) {
+// Draws the whole road on one line, so that trouble outside the window still shows. Any selected
+// section is marked on a second line.
+pub fn draw_overview(edit frame: Frame, rows: [Condition], selected: Span?) {
   length = " {rows.size} m"
   width = frame.columns - gutter - length.size
   frame.put(0, 0, " Road", Style { dim: true })
@@ -124,6 +150,14 @@ pub fn draw_overview(edit frame: Frame, rows: [Condition]) {
     to = max((x + 1) * rows.size / width, from + 1)
     condition = rows[from..to].max_by(row => row.urgency) else panic("a column has a row")
     frame.put(gutter + x, 0, symbol_of(condition), style_of(condition))
+    if selected is some(section) {
+      frame.put(
+        gutter + x,
+        1,
+        section_symbol(has_break: false, is_selected: section.overlaps(Span { from, to })),
+        Style {},
+      )
+    }
   }
 
   frame.put(gutter + width, 0, length, Style { dim: true })

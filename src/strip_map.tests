@@ -1,4 +1,5 @@
 // Reads the whole screen back, cell by cell, and compares it with the patches.
+import format
 import io
 import json
 import random
@@ -6,7 +7,7 @@ import system { FakeDisk }
 import extra/term_ui as ui
 import ./app { App, Paths }
 import ./helpers { at, fix_at, small_job, roller_text, truck_text }
-import ./job { Job }
+import ./job { Job, Settings }
 import ./patch { Patch }
 import ./plain_survey { most_urgent }
 import ./random_jobs { Work, one_of, random_work }
@@ -14,9 +15,13 @@ import ./view
 
 with Fs, Disk, FileInfo, FileControl = FakeDisk.new()
 
-fn open_job(work: Work) -> App {
+fn open_job(work: Work, breaks: [Int] = []) -> App {
   io.make_folders("job")
-  io.save("job/job.json", json.encode(work.job))
+  io.save("job/job.json", json.encode(Settings {
+    job: format.Flat(work.job),
+    section_breaks_m: breaks,
+  }))
+
   io.save("job/road.csv", "latitude,longitude\n0,0\n{(F64(work.meters) + 0.5) / 110_574.28},0\n")
   io.save("truck", truck_text(work.truck))
   io.save("roller", roller_text(work.roller))
@@ -138,6 +143,98 @@ test "each cell of the map and the overview shows its worst patch, at any size a
     expect_map(screen[3..lines - 5], window, app.layer, app.section().next_strip?.area)
     expect_overview(screen[lines - 4], app.layer)
   }
+}
+
+// Returns the meters at which sections meet or the road ends.
+fn random_ends(edit rng: random.Rng, meters: Size) -> List<Int> {
+  List
+    .filled_by(meters + 1, meter => meter)
+    .filter(meter => meter % meters == 0 or rng.below(6) == 0)
+}
+
+fn expect_section_line(line: [Run], window: Window, breaks: [Int], selected: Span) {
+  for x, shown in line[6..] {
+    from = window.rows.from + x * window.scale
+    expect ["╪", "│"].has(shown.text) == breaks.any(meter => from <= meter < from + window.scale)
+    expect ["╪", "═"].has(shown.text)
+      == (max(from, selected.from) < min(from + window.scale, selected.to))
+  }
+}
+
+fn expect_overview_mark(line: [Run], meters: Size, selected: Span) {
+  cells = line[6..line.size - " {meters} m".size]
+  ends = List.filled_by(selected.size(), index => selected.from + index + 1)
+  for x, shown in cells {
+    is_marked = selected.has(x * meters / cells.size)
+      or ends.any(end => x * meters < end * cells.size <= (x + 1) * meters)
+    expect shown.text == if is_marked { "═" } else { " " }
+  }
+}
+
+test "sections are marked without hiding a cell, at any size and zoom" (seed: u32) {
+  run_as_written()
+  var rng = random.new(seed)
+  work = random_work(edit rng)
+  ends = random_ends(edit rng, work.meters)
+  breaks = ends[1..ends.size - 1]
+  if breaks.is_empty() { return }
+
+  (columns, lines) = (12 + rng.below(40), 14 + rng.below(12))
+  var app = open_job(work, breaks), session = ui.Session.new((columns, lines))
+  for _ in 0..6 {
+    key = one_of(edit rng, ["[", "]", "]", "-", "+", "f", "\x1b[C"])
+    session.send_keys(key)
+    screen = cells_of(session.render((edit provider) => with ui.View = edit provider {
+      view.show(edit app, work.now)
+    }))
+
+    roller_row = (app.layer.roller.latest()?.place.station else 0) / 1000
+    window = app.camera.window(work.meters, columns - 6, roller_row)
+    selected = Span { from: ends[app.selected], to: ends[app.selected + 1] }
+    if key is "[" | "]" { expect window.rows.has(selected.from) }
+
+    ruler = if text_of(screen[3]).starts_with("Water") { 4 } else { 3 }
+    expect_section_line(screen[ruler + 1], window, breaks, selected)
+    expect_map(
+      screen[ruler..=ruler] + screen[ruler + 2..lines - 6],
+      window,
+      app.layer,
+      app.section().next_strip?.area,
+    )
+    expect_overview(screen[lines - 5], app.layer)
+    expect_overview_mark(screen[lines - 4], work.meters, selected)
+  }
+}
+
+test "whichever section is selected, the screen says what's drying" (seed: u32) {
+  run_as_written()
+  var rng = random.new(seed)
+  work = random_work(edit rng)
+  ends = random_ends(edit rng, work.meters)
+  var app = open_job(work, ends[1..ends.size - 1]), session = ui.Session.new((80, 24))
+  session.send_keys(one_of(edit rng, ["", "[", "]", "[[", "]]"]))
+  frame = session.render((edit provider) => with ui.View = edit provider {
+    view.show(edit app, work.now)
+  })
+
+  // When each drying patch dries out, and its section's number.
+  var drying = List<(Moment, Int)>()
+  for row, patches in app.layer.rows {
+    for patch in patches {
+      if plain_survey.condition(patch, app.layer) is not :drying { continue }
+      until = patch.spells.map(spell => spell.until).max() else panic("it was watered")
+      drying.push((until, ends.count(end => end <= row)))
+    }
+  }
+
+  var expected = ""
+  if drying.filter(patch => patch.1 != app.selected + 1).min() is some((_, number)) {
+    expected.add("Section {number} is drying. ")
+  }
+
+  own = drying.count(patch => patch.1 == app.selected + 1)
+  if own > 0 { expected.add("Drying soon: {F64(own) / 4.0} m².") }
+  expect frame.text().lines()[2].cut_text("Water again").0.trim() == expected.trim()
 }
 
 test "the lines above the map add up any layer's patches" (seed: u32) {

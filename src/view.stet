@@ -6,7 +6,7 @@ import ./app { App, Notice }
 import ./job { patch_length }
 import ./position_log { PositionLog }
 import ./section { drying_elsewhere }
-import ./strip_map
+import ./strip_map { SectionMarks }
 import ./survey
 import ./track { Track }
 import ./wording
@@ -51,13 +51,7 @@ pub fn show(edit app: App, now: Moment) {
   attention(app)
   map(edit app)
   ui.styled_text(strip_map.legend(), wraps: false)
-  ui.canvas(
-    height: :fixed(1),
-    (edit frame) => strip_map.draw_overview(
-      edit frame,
-      app.sections.flat_map(section => section.totals.worst_by_row),
-    ),
-  )
+  overview(app)
   machine_status("R Roller", app.roller_log, app.layer.roller, app)
   machine_status("W Water ", app.truck_log, app.layer.truck, app)
 
@@ -184,6 +178,22 @@ fn attention(app: App) {
   })
 }
 
+fn section_marks(app: App) -> SectionMarks? {
+  if not app.has_breaks() { return none }
+  SectionMarks {
+    breaks: app.sections[1..].map(section => section.rows.from),
+    selected: app.section().rows,
+  }
+}
+
+fn overview(app: App) {
+  rows = app.sections.flat_map(section => section.totals.worst_by_row)
+  ui.canvas(
+    height: :fixed(if app.has_breaks() { 2 } else { 1 }),
+    (edit frame) => strip_map.draw_overview(edit frame, rows, section_marks(app)?.selected),
+  )
+}
+
 fn map(edit app: App) {
   ui.with_size((columns, _) => {
     if columns <= strip_map.gutter { return }
@@ -191,7 +201,13 @@ fn map(edit app: App) {
     roller_row = (app.layer.roller.latest()?.place.station else 0) / patch_length
     window = app.camera.window(row_count, columns - strip_map.gutter, roller_row)
     ui.canvas(
-      (edit frame) => strip_map.draw(edit frame, app.layer, window, app.section().next_strip?.area)
+      (edit frame) => strip_map.draw(
+        edit frame,
+        app.layer,
+        window,
+        app.section().next_strip?.area,
+        section_marks(app),
+      )
     )
 
     if ui.is_pressed(:left) { app.camera.scroll(window, -1) }
