@@ -1,7 +1,8 @@
 #!/usr/bin/env python3
 # Opens the longest and widest road, with a point every 10 m and ten hours of ten reports a second
-# from each machine, and checks the report that the built program saves.
-import datetime, fcntl, os, pty, select, struct, subprocess, termios, time
+# from each machine, and checks the report that the built program saves. Then it does the same with
+# a break every 100 m, and a layer begun at a different time in each section.
+import datetime, fcntl, json, os, pty, select, struct, subprocess, termios, time
 
 METERS_PER_DEGREE = 111_319.4908
 START = datetime.datetime(2020, 6, 1, 6)
@@ -19,7 +20,7 @@ def write_log(path, delay, ending):
             log.write(f"{moment.isoformat()}Z,{position(tick / 10 - 0.5)}{ending}\n")
 
 
-def wait_for(text):
+def wait_for(terminal, text):
     began, output = time.monotonic(), b""
     while text not in output:
         assert time.monotonic() - began < 120, f"it didn't show {text}"
@@ -28,27 +29,55 @@ def wait_for(text):
     print(f"{text.decode()} after {time.monotonic() - began:.2f} s")
 
 
+# Each step is some keys to type, and the text that they should bring up.
+def run(steps):
+    terminal, child_end = pty.openpty()
+    fcntl.ioctl(terminal, termios.TIOCSWINSZ, struct.pack("HHHH", 24, 80, 0, 0))
+    child = subprocess.Popen([os.environ["PROGRAM"], "job"], stdin=child_end, stdout=child_end)
+    try:
+        wait_for(terminal, b"quit")
+        for keys, text in steps:
+            os.write(terminal, keys + b"\x0c")  # Ctrl-L draws the cells that haven't changed too.
+            wait_for(terminal, text)
+        os.write(terminal, b"q")
+        assert child.wait(60) == 0
+    finally:
+        child.kill()
+
+
+def check_report(name, *phrases):
+    with open(f"job/records/{name}", encoding="utf-8") as saved:
+        report = saved.read()
+    assert all(phrase in report for phrase in phrases), report
+
+
+def save_json(path, value):
+    with open(path, "w") as file:
+        json.dump(value, file)
+
+
 os.mkdir("job")
-with open("job/job.json", "w") as job:
-    job.write('{"road_width_m": 50, "drum_width_m": 2, "spray_width_m": 3, "target_passes": 1}')
+settings = {"road_width_m": 50, "drum_width_m": 2, "spray_width_m": 3, "target_passes": 1}
+save_json("job/job.json", settings)
 with open("job/road.csv", "w") as road:
     road.write("latitude,longitude\n")
     road.writelines(f"{position(min(point * 10, 49_999.9))}\n" for point in range(5001))
 write_log("job/truck.csv", 0, ",1")
 write_log("job/roller.csv", 60, "")
 
-terminal, child_end = pty.openpty()
-fcntl.ioctl(terminal, termios.TIOCSWINSZ, struct.pack("HHHH", 24, 80, 0, 0))
-child = subprocess.Popen([os.environ["PROGRAM"], "job"], stdin=child_end, stdout=child_end)
-try:
-    wait_for(b"quit")
-    os.write(terminal, b"s")
-    wait_for(b"layer-1-report-1.txt")
-    os.write(terminal, b"q")
-    assert child.wait(60) == 0
-finally:
-    child.kill()
+run([(b"s", b"layer-1-report-1.txt")])
+check_report("layer-1-report-1.txt", "done: 72000 m²", "dried out: 36000 m²")
 
-with open("job/records/layer-1-report-1.txt", encoding="utf-8") as saved:
-    report = saved.read()
-assert "done: 72000 m²" in report and "dried out: 36000 m²" in report, report
+# Each layer begins when the truck is 24.5 m into its section.
+starts = [
+    {
+        "from_m": meter,
+        "to_m": min(meter + 100, 49_999),
+        "time": f"{(START + datetime.timedelta(seconds=meter + 25)).isoformat()}Z",
+    }
+    for meter in range(0, 50_000, 100)
+]
+save_json("job/records/layers.json", {"starts": [], "section_starts": starts})
+save_json("job/job.json", {**settings, "section_breaks_m": list(range(100, 50_000, 100))})
+run([(b"[", b"Section 360 "), (b"s", b"report-1.txt"), (b"ny", b"Began layer 3")])
+check_report("35900-36000m-layer-2-report-2.txt", "done: 150 m²", "dried out: 75 m²")
