@@ -4,7 +4,7 @@ import ./advice
 import ./camera { Camera }
 import ./history { LayerId, SectionStart, has_begun }
 import ./job { Settings }
-import ./layer { Layer, is_bare }
+import ./layer { Layer, is_bare, starts_bare }
 import ./position_log { PositionLog }
 import ./records
 import ./report
@@ -30,6 +30,15 @@ pub type App {
   // What came of the last thing that the user asked for.
   pub notice: Notice? = none,
   pub is_confirming_layer: Bool = false,
+}
+  claim @selected < @sections.size
+    and @sections[0].rows.from == 0
+    and @sections[@sections.size - 1].rows.to == @layer.rows.size
+  claim @layer.rows.size == @road.length / 1000
+
+spec fn have_same_rows(sections: [Section], others: [Section]) -> Bool {
+  sections.size == others.size
+    and every index, section in sections { section.rows == others[index].rows }
 }
 
 pub data CannotStart { message: LogLine }
@@ -102,6 +111,9 @@ pub fn App.refresh(edit self, now: Moment) {
       and section.next_strip == advice.next_strip(@layer, section.rows)
   }
 
+  claim have_same_rows(@sections, old @sections) and @selected == old @selected
+  claim @layer.ids == old @layer.ids
+
   truck_fixes = @truck_log.poll(@paths.truck_log, @road)
   roller_fixes = @roller_log.poll(@paths.roller_log, @road)
   @layer.update(truck_fixes, roller_fixes, now)
@@ -164,6 +176,9 @@ pub fn App.begin_layer(edit self, now: Moment) -> NewLayer {
     @layer.update(finished.truck.waiting(), finished.roller.waiting(), now)
   }
 
+  prove @layer.ids[section.from].start == now
+  prove every row in section.from..section.to { not has_begun(@layer.ids[row].start, now) }
   @refresh(now)
+  proof starts_bare(@layer)
   NewLayer { report_name, start: saved }
 }

@@ -23,6 +23,12 @@ pub spec fn History.puts_in(self, row: Int, id: LayerId) -> Bool {
 }
 
 spec fn latest_start(road_start: Moment?, starts: [SectionStart], row: Int) -> Moment? {
+  claim result == road_start or starts.any(start => start.has(row) and result == start.time)
+  claim if road_start is some(time) { result is some(latest) and time <= latest }
+  claim every start in starts {
+    if start.has(row) { result is some(latest) and start.time <= latest }
+  }
+
   last = starts.last() else return road_start
   earlier = latest_start(road_start, starts[..starts.size - 1], row)
   if last.has(row) { max(earlier else last.time, last.time) } else { earlier }

@@ -90,6 +90,17 @@ pub spec fn is_bare(rows: [List<Patch>]) -> Bool {
   rows.all(row => row.all(patch => patch.passes.is_empty() and patch.spells.is_empty()))
 }
 
+pub proof fn starts_bare(layer: Layer) {
+  claim every row, patches in layer.rows {
+    if not has_begun(layer.ids[row].start, layer.now) {
+      patches.all(patch => patch.passes.is_empty() and patch.spells.is_empty())
+    }
+  } by {
+    crossings_began_by(layer.truck.swept_fixes(), layer.now, row, :truck, layer.job)
+    crossings_began_by(layer.roller.swept_fixes(), layer.now, row, :roller, layer.job)
+  }
+}
+
 // Begins a new layer in one section, at the time that the map has reached.
 pub fn Layer.begin_section(edit self, start: SectionStart) {
   require start.time == @now and start.to_m <= @rows.size
@@ -97,6 +108,10 @@ pub fn Layer.begin_section(edit self, start: SectionStart) {
   claim is_bare(@rows[start.from_m..start.to_m])
   claim @history.starts == old @history.starts
     and @history.section_starts == old @history.section_starts + [start]
+
+  claim every row in start.from_m..start.to_m {
+    @ids[row].start == max((old @ids)[row].start else @now, @now)
+  }
 
   // No other row changes, and nor does a crossing that's under way.
   claim @rows.size == old @rows.size and every row in 0..@rows.size {

@@ -3,11 +3,24 @@ import ./advice { Strip }
 import ./history { LayerId }
 import ./job { patch_length }
 import ./layer { Layer }
-import ./survey { Span, Totals }
+import ./survey { Span, Totals, condition_of }
 
 pub data Section { rows: Span, totals: Totals, next_strip: Strip? }
 
 pub fn Section.new(layer: Layer, rows: Span) -> Section {
+  claim result.rows == rows
+  claim result.totals == Totals.new(layer, rows)
+    and result.next_strip == advice.next_strip(layer, rows)
+
+  // No drying patch goes unnoticed.
+  claim every index, patches in layer.rows[rows.from..rows.to] {
+    every patch in patches {
+      if condition_of(patch, layer.job, layer.now) is :drying {
+        result.totals.worst_by_row[index] is :drying and result.dries_at() is not none
+      }
+    }
+  }
+
   Section { rows, totals: Totals.new(layer, rows), next_strip: advice.next_strip(layer, rows) }
 }
 
@@ -33,6 +46,10 @@ pub fn drying_elsewhere(sections: [Section], selected: Size) -> Size? {
 
   var urgent: (Size, Moment)? = none
   for index, section in sections {
+    invariant if urgent is some((found, first)) {
+      found < index and found != selected and sections[found].dries_at() == first
+    }
+
     time = section.dries_at() else continue
     if index == selected or (urgent is some((_, first)) and first <= time) { continue }
     urgent = (index, time)
@@ -78,7 +95,12 @@ pub fn divide(breaks: [Int], ids: [LayerId]) -> List<Span> {
       and every row in 1..ids.size { ids[row] == ids[row - 1] or breaks.has(row) })
 
   var sections = List<Span>(), from: Size = 0
-  for to in breaks {
+  for done, to in breaks {
+    invariant from < ids.size and breaks[..done].all(meter => meter <= from)
+    invariant every rows in sections {
+      rows.to <= from and breaks[..done].all(meter => meter <= rows.from or rows.to <= meter)
+    }
+
     if not from < to < ids.size { fail BadBreaks.misplaced(ids.size) }
     sections.push(Span { from, to })
     from = to
