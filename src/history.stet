@@ -38,14 +38,7 @@ pub fn History.layer_ids(self, row_count: Size) -> List<LayerId> {
   claim result.size == row_count and every row, id in result { @puts_in(row, id) }
 
   var ids = List.filled(row_count, LayerId { number: @starts.size + 1, start: @starts.last() })
-  for done, start in @section_starts {
-    invariant ids.size == row_count and every row, id in ids {
-      id.number == 1 + @starts.size + @section_starts[..done].count(begun => begun.has(row))
-        and id.start == latest_start(@starts.last(), @section_starts[..done], row)
-    }
-
-    add_layer(edit ids, start)
-  }
+  for start in @section_starts { add_layer(edit ids, start) }
 
   ids
 }

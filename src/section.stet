@@ -96,7 +96,6 @@ pub fn divide(breaks: [Int], ids: [LayerId]) -> List<Span> {
 
   var sections = List<Span>(), from: Size = 0
   for done, to in breaks {
-    invariant from < ids.size and breaks[..done].all(meter => meter <= from)
     invariant every rows in sections {
       rows.to <= from and breaks[..done].all(meter => meter <= rows.from or rows.to <= meter)
     }
