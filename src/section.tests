@@ -177,7 +177,7 @@ fn Screen.expect_second_run(edit self, report: Int) {
 fn begin_first_section_and_roll_again() {
   var screen = Screen.new()
   untouched = copy screen.app.layer.rows[20..]
-  screen.expect_after("[n]", ["Begin layer 2 in section 1?", "0-20 m."])
+  screen.expect_after("[n]", ["Section 1 (0-20 m) · Begin layer 2?", "clears this section."])
   screen.expect_after("]y", ["Section 1 (0-20 m) · Layer 2 · 0%", "Nothing to roll"])
   expect_report("0-20m-layer-1-report-1.txt", [": 160 counted"])
   expect screen.app.section().totals.square_meters(:unwatered) == 80.0
@@ -271,5 +271,5 @@ test "the question about a new layer doesn't hide that a section is drying" {
   var screen = Screen.new()
   screen.session.resize((80, each(8..25)))
   screen.expect_after("]", ["Section 1 is drying."])
-  screen.expect_after("n", ["Begin layer 2 in section 3?", "Section 1 is drying."])
+  screen.expect_after("n", ["Section 3 (50-60 m) · Begin layer 2?", "Section 1 is drying."])
 }

@@ -66,9 +66,8 @@ pub fn show(edit app: App, now: Moment) {
 
 fn confirm_layer(edit app: App, now: Moment) {
   number = app.layer_id().number
-  place: Text = if app.has_breaks() { " in section {app.selected + 1}" } else { "" }
-  cleared: Text = if app.has_breaks() { wording.stretch(app.section().rows) } else { "the map" }
-  ui.dialog("layer", "Begin layer {number + 1}{place}?", gap: 1, () => {
+  cleared = if app.has_breaks() { "this section" } else { "the map" }
+  ui.dialog("layer", "{section_prefix(app)}Begin layer {number + 1}?", gap: 1, () => {
     ui.text(
       "Layer {number} is {app.section().totals.percent_done()}% done. This saves its report and clears {cleared}."
     )
@@ -118,17 +117,16 @@ fn bottom_line(edit app: App) {
   }
 }
 
-fn heading(app: App) {
-  section: Text = if app.has_breaks() {
-    "Section {app.selected + 1} ({wording.stretch(app.section().rows)}) · "
-  } else {
-    ""
-  }
+fn section_prefix(app: App) -> Text {
+  if not app.has_breaks() { return "" }
+  "Section {app.selected + 1} ({wording.stretch(app.section().rows)}) · "
+}
 
+fn heading(app: App) {
   target = app.layer.job.target_passes.with_noun("pass", "passes")
   ui.row(gap: 1, () => {
     ui.label(
-      "{section}Layer {app.layer_id().number} · {app.section().totals.percent_done()}% has {target}",
+      "{section_prefix(app)}Layer {app.layer_id().number} · {app.section().totals.percent_done()}% has {target}",
       style: Style { bold: true },
       width: :fill,
     )
