@@ -1,7 +1,7 @@
 # Notes
 
 ## Open questions
-None.
+- **Should two sections be able to join again?** Once each has begun a layer, their starts differ, so the break between them can never be removed or moved, however many more layers they get. That's the ticket's rule, as built. A key that begins a layer in several sections at once would allow it.
 
 ## Rules that must always hold
 1. A patch gains one pass each time the drum crosses it, however many reports fall on it. A parked roller gains nothing.
