@@ -1,7 +1,7 @@
 # Notes
 
 ## Open questions
-- **Should two sections be able to join again?** Once each has begun a layer, their starts differ, so the break between them can never be removed or moved, however many more layers they get. That's the ticket's rule, as built. A key that begins a layer in several sections at once would allow it.
+- **Should the compact screen say when a log has a problem?** A "failure" in rule 16 is taken to be the notice that follows `s` or `n`. A log that's unreadable, silent or ahead of the clock is only named on the full screen. On the compact one, the map just stops following that machine.
 
 ## Rules that must always hold
 1. A patch gains one pass each time the drum crosses it, however many reports fall on it. A parked roller gains nothing.
@@ -17,7 +17,9 @@
 11. A truck that keeps to `max_spray_kmh`, with positions good to 10 cm, loses no watering to that limit, however often it reports.
 12. Beginning a layer in one section changes no patch in any other, then or after a restart, even with a machine partway across one.
 13. Adding, moving or removing a break never changes a patch's layer, water or passes.
-14. While a patch is drying anywhere on the road, the screen says so in words.
+14. While a patch is drying anywhere on the road, the screen says so in words, whether it's full or compact.
+15. Switching screens changes only the layout: no patch, selection, scroll, zoom, report or record.
+16. A failure shows on either screen, and switching doesn't dismiss it.
 
 ## Other rules
 - A patch is 1 m long and 0.25 m wide. A last piece of road that's under 1 m isn't mapped.
@@ -47,6 +49,8 @@
 - A section's layers stay with their meters if road.csv changes. Meters that are added have only the layers that were begun without breaks.
 - With breaks, the map and the overview each have a line of marks, so the map needs a screen that's two lines taller. A break is marked over the cell that has the meter after it.
 - If all three warnings don't fit on their line, "Water again" goes on a second one. The question about a new layer repeats that another section is drying.
+- On the compact screen, a drying warning is shortened to fit beside its line's text, as far as "Drying elsewhere." or "Drying." If even that doesn't fit, the text is cut and not the warning, for rule 14. The question about a new layer repeats both warnings there.
+- A notice covers as many of the compact screen's last lines as it needs, and the map doesn't move. Switching screens doesn't restart a notice's 5 s.
 - A report that is still waiting for its time when a layer begins goes to the new layer.
 - If a disk fails just as a new layer is recorded, the screen goes by what the disk then holds, and warns if a power cut may undo the layer. If it can't be read either, the screen says "No new layer", though a restart may find that it began. Trying again settles it.
 - The settings and the road are read at the start, and apply to the whole of each current layer.
