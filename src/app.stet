@@ -30,6 +30,7 @@ pub type App {
   // What came of the last thing that the user asked for.
   pub notice: Notice? = none,
   pub is_confirming_layer: Bool = false,
+  pub readonly is_compact: Bool = false,
 }
   claim @selected < @sections.size
     and @sections[0].rows.from == 0
@@ -101,6 +102,9 @@ pub fn App.step_selection(edit self, direction: Int) {
   @selected = (@selected + direction).clamp(0, @sections.size - 1)
   @camera.center = @section().rows.from
 }
+
+// Goes from the full screen to the compact one, or back.
+pub fn App.switch_screen(edit self) { @is_compact = not @is_compact }
 
 // Reads what's new in the logs, and brings the map up to date.
 pub fn App.refresh(edit self, now: Moment) {

@@ -39,6 +39,7 @@ const keys_with_sections: [(Str, Str)] = [
   ("g", "strip"),
 ]
 
+const heading_style = Style { bold: true }
 const warning = Style { color: :yellow, bold: true }
 
 // This runs again after every key or timer, so change the state only inside a handler, such as
@@ -46,22 +47,47 @@ const warning = Style { color: :yellow, bold: true }
 pub fn show(edit app: App, now: Moment) {
   if ui.every("refresh", refresh_interval) { app.refresh(now) }
 
-  heading(app)
-  suggestion(app)
-  attention(app)
-  map(edit app)
-  ui.styled_text(strip_map.legend(), wraps: false)
-  overview(app)
-  machine_status("R Roller", app.roller_log, app.layer.roller, app)
-  machine_status("W Water ", app.truck_log, app.layer.truck, app)
+  if app.is_compact { compact_screen(edit app) } else { full_screen(edit app) }
 
   if ui.is_pressed(:char('q')) { ui.quit() }
   if ui.is_pressed(:char('s')) { app.notice = save_report(edit app, now) }
   if ui.is_pressed(:char('n')) { app.is_confirming_layer = true }
   if app.has_breaks() and ui.is_pressed(:char('[')) { app.step_selection(-1) }
   if app.has_breaks() and ui.is_pressed(:char(']')) { app.step_selection(1) }
-  bottom_line(edit app)
+  if ui.is_pressed(:char('m')) { app.switch_screen() }
+  expire_notice(edit app)
   if app.is_confirming_layer { confirm_layer(edit app, now) }
+}
+
+fn full_screen(edit app: App) {
+  ui.row(gap: 1, () => {
+    ui.label(heading(app), style: heading_style, width: :fill)
+    ui.label("{time.time_of_day(app.layer.now.round_down(1s))} UTC")
+  })
+
+  ui.label(suggestion(app), style: strip_map.suggestion_style)
+  attention(app)
+  map(edit app)
+  ui.styled_text(strip_map.legend(), wraps: false)
+  overview(app)
+  machine_status("R Roller", app.roller_log, app.layer.roller, app)
+  machine_status("W Water ", app.truck_log, app.layer.truck, app)
+  if app.notice is some(notice) {
+    show_notice(notice)
+  } else {
+    key_help(if app.has_breaks() { keys_with_sections } else { keys })
+  }
+}
+
+fn compact_screen(edit app: App) {
+  ui.label(heading(app), style: heading_style)
+  ui.label(suggestion(app), style: strip_map.suggestion_style)
+  map(edit app)
+
+  // If a notice took a line from the map, its lanes would be regrouped for as long as that showed.
+  if app.notice is some(notice) {
+    ui.overlay(:bottom_left, width: :fill, () => show_notice(notice))
+  }
 }
 
 fn confirm_layer(edit app: App, now: Moment) {
@@ -102,18 +128,19 @@ fn save_report(edit app: App, now: Moment) -> Notice {
   :success("Saved records/{name}")
 }
 
+fn show_notice(notice: Notice) {
+  match notice {
+    :success(text) => ui.label(text, style: Style { color: :green, bold: true })
+    :failure(text) => ui.text("{text} (Esc to dismiss)", style: Style { color: :red, bold: true })
+  }
+}
+
 // A failure stays until it's dismissed, since the user may have looked away.
-fn bottom_line(edit app: App) {
+fn expire_notice(edit app: App) {
   match app.notice {
-    none => key_help(if app.has_breaks() { keys_with_sections } else { keys })
-    some(:success(text)) => {
-      ui.label(text, style: Style { color: :green, bold: true })
-      if ui.after(text, notice_time) { app.notice = none }
-    }
-    some(:failure(text)) => {
-      ui.text("{text} (Esc to dismiss)", style: Style { color: :red, bold: true })
-      if ui.is_pressed(:escape) { app.notice = none }
-    }
+    none => {}
+    some(:success(text)) => if ui.after(text, notice_time) { app.notice = none }
+    some(:failure(_)) => if ui.is_pressed(:escape) { app.notice = none }
   }
 }
 
@@ -122,20 +149,13 @@ fn section_prefix(app: App) -> Text {
   "Section {app.selected + 1} ({wording.stretch(app.section().rows)}) · "
 }
 
-fn heading(app: App) {
+fn heading(app: App) -> Text {
   target = app.layer.job.target_passes.with_noun("pass", "passes")
-  ui.row(gap: 1, () => {
-    ui.label(
-      "{section_prefix(app)}Layer {app.layer_id().number} · {app.section().totals.percent_done()}% has {target}",
-      style: Style { bold: true },
-      width: :fill,
-    )
-    ui.label("{time.time_of_day(app.layer.now.round_down(1s))} UTC")
-  })
+  "{section_prefix(app)}Layer {app.layer_id().number} · {app.section().totals.percent_done()}% has {target}"
 }
 
-fn suggestion(app: App) {
-  text: Text = if app.section().next_strip is some(strip) {
+fn suggestion(app: App) -> Text {
+  if app.section().next_strip is some(strip) {
     side = wording.side(survey.middle_offset(app.layer.job, strip.area.lanes))
     time_left = wording.period(strip.dries_at - app.layer.now)
     "Roll next: {wording.stretch(strip.area.rows)}, {side}. It starts to dry out in {time_left}."
@@ -146,8 +166,6 @@ fn suggestion(app: App) {
   } else {
     "Nothing to roll until the truck has watered."
   }
-
-  ui.label(text, style: strip_map.suggestion_style)
 }
 
 fn other_section_warning(app: App) -> Text? {

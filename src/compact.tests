@@ -1,0 +1,130 @@
+// A crew switches between the full screen and the compact one, on a small display.
+import system { FakeDisk }
+import ./sample_job { Screen, expect_report, save_job, save_settings }
+
+with Fs, Disk, FileInfo, FileControl = FakeDisk.new()
+
+const escape = "\x1b"
+
+fn small_screen(lines: Int = 13, columns: Int = 80) -> Screen {
+  var screen = Screen.new()
+  screen.session.resize((columns, lines))
+  screen
+}
+
+fn lines_after(edit screen: Screen, keys: Str) -> List<Text> {
+  screen.press(keys).lines().map(line => "{line}")
+}
+
+fn lines_on_opening(lines: Int) -> List<Text> {
+  var screen = small_screen(lines)
+  lines_after(edit screen, "")
+}
+
+fn wait(edit screen: Screen, period: Duration) -> List<Text> {
+  screen.now += period
+  screen.session.advance(period)
+  lines_after(edit screen, "")
+}
+
+test "m gives the map all but two lines, and then goes back" {
+  save_job()
+  tall = lines_on_opening(20)
+  var screen = small_screen()
+  full = lines_after(edit screen, "")
+  expect full[12].starts_with("q quit")
+
+  compact = lines_after(edit screen, "m")
+  expect compact[0] == "Section 2 (20-40 m) · Layer 1 · 25% has 1 pass"
+  expect compact[1] == "Roll next: 20-40 m, 1.0 m left. It starts to dry out in 20 min."
+  expect compact[2..] == tall[3..14]
+  expect compact[4].starts_with(" 1.8L") and compact[11].starts_with(" 1.8R")
+  expect compact[12] == " ".repeat(26) + "^".repeat(20)
+  expect lines_after(edit screen, "m") == full
+}
+
+fn switch_resize_and_quit() {
+  tall = lines_on_opening(18)
+  var screen = small_screen(12)
+  compact = lines_after(edit screen, "m")
+  expect compact[0] == "Layer 1 · 25% has 1 pass"
+  expect compact[1].starts_with("Roll next: 0-43 m, 1.0 m left.")
+  expect compact[2..] == tall[3..13]
+
+  screen.session.resize((80, 24))
+  resized = lines_after(edit screen, "")
+  expect resized[..3] == compact[..3]
+  expect resized[3].starts_with(" 1.9L") and resized[18].starts_with(" 1.9R")
+  expect resized[19] == compact[11] and resized[20..].all(line => line.is_empty())
+  _ = screen.press("q")
+  expect screen.session.has_quit()
+}
+
+test "the choice outlasts a resize, but not a restart" {
+  save_job()
+  save_settings(none)
+  full = lines_on_opening(12)
+  switch_resize_and_quit()
+  expect lines_on_opening(12) == full and full[11].starts_with("q quit")
+}
+
+test "a section that's selected on the compact screen stays selected" {
+  save_job()
+  save_settings("[20, 40]", drum_width: 4)
+  var screen = small_screen()
+  heading = "Section 1 (0-20 m) · Layer 1 · 100% has 1 pass"
+  expect screen.press("m[").starts_with("{heading}\nThis layer is done.\n")
+  screen.expect_after("m", [heading, "q quit"])
+}
+
+test "a notice covers the last line for 5 s, however often the screen is switched" {
+  save_job()
+  var screen = small_screen()
+  before = lines_after(edit screen, "m")
+  saved = lines_after(edit screen, "s")
+  expect saved[..12] == before[..12] and saved[12] == "Saved records/20-40m-layer-1-report-1.txt"
+  expect_report("20-40m-layer-1-report-1.txt", [": 80 counted"])
+
+  expect wait(edit screen, 4999ms) == saved
+  if each(false, true) {
+    screen.expect_after("m", ["R Roller", "Saved"])
+    expect lines_after(edit screen, "m") == saved
+  }
+
+  expect wait(edit screen, 1ms) == before and before[12].count("^") == 20
+}
+
+test "m does nothing while the question about a new layer is open" {
+  save_job()
+  var screen = small_screen()
+  screen.expect_after("nmn", ["q quit"])
+  before = lines_after(edit screen, "m")
+  after = lines_after(edit screen, "nmy")
+  expect after[0] == "Section 2 (20-40 m) · Layer 2 · 0% has 1 pass"
+  expect after[1] == "Nothing to roll until the truck has watered."
+  for y in 4..12 {
+    (cells, old_cells) = (after[y][6..].char_list(), before[y][6..].char_list())
+    expect cells[20..40].all(cell => cell == '·')
+    expect cells[..20] == old_cells[..20] and cells[40..] == old_cells[40..]
+  }
+}
+
+const not_saved =
+  "Not saved: \"job/records/20-40m-layer-1-report-1.txt\": the disk is full (Esc to dismiss)"
+
+fn ends_in_failure(lines: [Text]) -> Bool { lines.last_items(2).join(" ") == not_saved }
+
+test "a failure stays on either screen until it's dismissed" {
+  save_job()
+  var screen = small_screen()
+  before = lines_after(edit screen, "m")
+  Fs.free_bytes = 0
+  expect ends_in_failure(lines_after(edit screen, "s"))
+  expect ends_in_failure(wait(edit screen, 1m))
+  expect ends_in_failure(lines_after(edit screen, "m"))
+  expect ends_in_failure(lines_after(edit screen, "m"))
+
+  // The first Esc only closes the question.
+  expect ends_in_failure(lines_after(edit screen, "n{escape}"))
+  expect lines_after(edit screen, escape) == before.map(line => line.replace("20 min", "19 min"))
+}
