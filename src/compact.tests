@@ -128,3 +128,38 @@ test "a failure stays on either screen until it's dismissed" {
   expect ends_in_failure(lines_after(edit screen, "n{escape}"))
   expect lines_after(edit screen, escape) == before.map(line => line.replace("20 min", "19 min"))
 }
+
+fn top_lines(keys: Str, columns: Int) -> List<Text> {
+  var screen = small_screen(columns: columns)
+  lines_after(edit screen, keys)[..2]
+}
+
+test "the two lines say what's drying, in as many words as fit" {
+  save_job(watered_ago: 27m)
+  expect top_lines("m", 81) == [
+    "Section 2 (20-40 m) · Layer 1 · 25% has 1 pass               Section 1 is drying.",
+    "Roll next: 20-40 m, 1.0 m left. It starts to dry out in 3 min.            Drying.",
+  ]
+  expect top_lines("m", 82)[1].ends_with("in 3 min. Drying soon: 60 m².")
+  expect top_lines("m", 67)[0].ends_with("has 1 pass Section 1 is drying.")
+  expect top_lines("m", 66) == [
+    "Section 2 (20-40 m) · Layer 1 · 25% has 1 pass   Drying elsewhere.",
+    "Roll next: 20-40 m, 1.0 m left. It starts to dry out in 3… Drying.",
+  ]
+  expect top_lines("m", 40)
+    == ["Section 2 (20-40 m) ·… Drying elsewhere.", "Roll next: 20-40 m, 1.0 m left.… Drying."]
+}
+
+test "the question about a new layer doesn't hide what's drying" {
+  save_job(watered_ago: 27m)
+  (breaks, words) = each(("[]", "Drying soon: 112 m²."), ("[20, 50]", "Section 1 is drying."))
+  save_settings(breaks)
+  var screen = small_screen(each(6..14))
+  screen.expect_after("m]n", ["Begin layer 2?", words])
+}
+
+test "the question shows its keys below both warnings" {
+  save_job(watered_ago: 27m)
+  var screen = small_screen(10)
+  screen.expect_after("mn", ["│ Section 1 is drying.", "│ Drying soon: 60 m².", "y begin"])
+}

@@ -235,6 +235,22 @@ test "whichever section is selected, the screen says what's drying" (seed: u32) 
   own = drying.count(patch => patch.1 == app.selected + 1)
   if own > 0 { expected.add("Drying soon: {F64(own) / 4.0} m².") }
   expect frame.text().lines()[2].cut_text("Water again").0.trim() == expected.trim()
+
+  // The compact screen has a warning at the end of each of its two lines.
+  session.send_keys("m")
+  compact = session
+    .render((edit provider) => with ui.View = edit provider { view.show(edit app, work.now) })
+    .text()
+  (first, second) = (compact.lines()[0], compact.lines()[1])
+  elsewhere = expected.cut_text("Drying soon").0.trim()
+  expect first.ends_with(elsewhere) and first.contains("rying") == not elsewhere.is_empty()
+  expect second.starts_with(frame.text().lines()[1])
+  words = second[frame.text().lines()[1].size..].trim()
+  expect if own > 0 {
+    words == "Drying." or words == "Drying soon: {F64(own) / 4.0} m²."
+  } else {
+    words.is_empty()
+  }
 }
 
 test "the lines above the map add up any layer's patches" (seed: u32) {

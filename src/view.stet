@@ -80,14 +80,27 @@ fn full_screen(edit app: App) {
 }
 
 fn compact_screen(edit app: App) {
-  ui.label(heading(app), style: heading_style)
-  ui.label(suggestion(app), style: strip_map.suggestion_style)
+  elsewhere = other_section_warning(app)
+  label_with_warning(heading(app), heading_style, elsewhere, "Drying elsewhere.")
+  label_with_warning(suggestion(app), strip_map.suggestion_style, drying_warning(app), "Drying.")
   map(edit app)
 
   // If a notice took a line from the map, its lanes would be regrouped for as long as that showed.
   if app.notice is some(notice) {
     ui.overlay(:bottom_left, width: :fill, () => show_notice(notice))
   }
+}
+
+// The compact screen has no line for warnings, but still has to say what's drying (rule 14 in
+// NOTES.md). If there's no room even for the brief warning, it's the text that's cut.
+fn label_with_warning(text: Str, style: Style, full: Text?, brief: Str) {
+  ui.with_size(height: :fixed(1), (columns, _) => ui.row(gap: 1, () => {
+    ui.label(text, style: style, width: :fill)
+    if full is some(words) {
+      fits = text.char_count() + 1 + words.char_count() <= columns
+      ui.label(if fits { words } else { brief }, style: warning)
+    }
+  }))
 }
 
 fn confirm_layer(edit app: App, now: Moment) {
@@ -98,8 +111,9 @@ fn confirm_layer(edit app: App, now: Moment) {
       "Layer {number} is {app.section().totals.percent_done()}% done. This saves its report and clears {cleared}."
     )
 
-    // On a short screen, the dialog covers the line that says this.
+    // On a short screen, the dialog covers the lines that say these.
     if other_section_warning(app) is some(text) { ui.label(text, style: warning) }
+    if app.is_compact and drying_warning(app) is some(text) { ui.label(text, style: warning) }
 
     if ui.is_pressed(:char('y'), help: "begin") {
       app.is_confirming_layer = false
@@ -173,12 +187,16 @@ fn other_section_warning(app: App) -> Text? {
   "Section {index + 1} is drying."
 }
 
+fn drying_warning(app: App) -> Text? {
+  drying = app.section().totals.square_meters(:drying)
+  if drying > 0.0 { "Drying soon: {drying} m²." } else { none }
+}
+
 fn attention(app: App) {
   var parts = List<Text>()
   if other_section_warning(app) is some(text) { parts.push(text) }
+  if drying_warning(app) is some(text) { parts.push(text) }
   totals = app.section().totals
-  drying = totals.square_meters(:drying)
-  if drying > 0.0 { parts.push("Drying soon: {drying} m².") }
   if totals.dried_rows is some(rows) {
     parts.push("Water again: {totals.square_meters(:dried)} m² within {wording.stretch(rows)}.")
   }
