@@ -50,7 +50,8 @@
 - With breaks, the map and the overview each have a line of marks, so the map needs a screen that's two lines taller. A break is marked over the cell that has the meter after it.
 - If all three warnings don't fit on their line, "Water again" goes on a second one. The question about a new layer repeats that another section is drying.
 - On the compact screen, a drying warning is shortened to fit beside its line's text, as far as "Drying elsewhere." or "Drying." If even that doesn't fit, the text is cut and not the warning, for rule 14. The question about a new layer repeats both warnings there.
-- A notice covers as many of the compact screen's last lines as it needs, and the map doesn't move. Switching screens doesn't restart a notice's 5 s.
+- A notice covers as many of the compact screen's last lines as it needs, and the map doesn't move. A failure does the same on a full screen that's too short for all of its text. A notice is cut short rather than cover the lines that say what's drying.
+- Switching screens doesn't restart a notice's 5 s.
 - A report that is still waiting for its time when a layer begins goes to the new layer.
 - If a disk fails just as a new layer is recorded, the screen goes by what the disk then holds, and warns if a power cut may undo the layer. If it can't be read either, the screen says "No new layer", though a restart may find that it began. Trying again settles it.
 - The settings and the road are read at the start, and apply to the whole of each current layer.

@@ -163,3 +163,14 @@ test "the question shows its keys below both warnings" {
   var screen = small_screen(10)
   screen.expect_after("mn", ["│ Section 1 is drying.", "│ Drying soon: 60 m².", "y begin"])
 }
+
+test "on a tiny screen, a failure shows and leaves the drying warnings in view" {
+  save_job(watered_ago: 27m)
+  (keys, text_lines) = each(("", 3), ("m", 2))
+  var screen = small_screen(text_lines + each(1..9), columns: each(30, 80))
+  above = lines_after(edit screen, keys)[..text_lines]
+  expect above.join(" ").count("rying") == 2
+  Fs.free_bytes = 0
+  lines = lines_after(edit screen, "s")
+  expect lines[..text_lines] == above and lines.count(line => line.starts_with("Not saved")) == 1
+}

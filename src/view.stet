@@ -47,7 +47,9 @@ const warning = Style { color: :yellow, bold: true }
 pub fn show(edit app: App, now: Moment) {
   if ui.every("refresh", refresh_interval) { app.refresh(now) }
 
-  if app.is_compact { compact_screen(edit app) } else { full_screen(edit app) }
+  ui.with_size((_, lines) => {
+    if app.is_compact { compact_screen(edit app, lines) } else { full_screen(edit app, lines) }
+  })
 
   if ui.is_pressed(:char('q')) { ui.quit() }
   if ui.is_pressed(:char('s')) { app.notice = save_report(edit app, now) }
@@ -59,7 +61,7 @@ pub fn show(edit app: App, now: Moment) {
   if app.is_confirming_layer { confirm_layer(edit app, now) }
 }
 
-fn full_screen(edit app: App) {
+fn full_screen(edit app: App, lines: Size) {
   ui.row(gap: 1, () => {
     ui.label(heading(app), style: heading_style, width: :fill)
     ui.label("{time.time_of_day(app.layer.now.round_down(1s))} UTC")
@@ -74,21 +76,28 @@ fn full_screen(edit app: App) {
   machine_status("W Water ", app.truck_log, app.layer.truck, app)
   if app.notice is some(notice) {
     show_notice(notice)
+
+    // A screen that's too short for all of this loses its last lines, but a failure has to show.
+    if notice is :failure(_) { cover_bottom(notice, room: lines - 3) }
   } else {
     key_help(if app.has_breaks() { keys_with_sections } else { keys })
   }
 }
 
-fn compact_screen(edit app: App) {
+fn compact_screen(edit app: App, lines: Size) {
   elsewhere = other_section_warning(app)
   label_with_warning(heading(app), heading_style, elsewhere, "Drying elsewhere.")
   label_with_warning(suggestion(app), strip_map.suggestion_style, drying_warning(app), "Drying.")
   map(edit app)
 
   // If a notice took a line from the map, its lanes would be regrouped for as long as that showed.
-  if app.notice is some(notice) {
-    ui.overlay(:bottom_left, width: :fill, () => show_notice(notice))
-  }
+  if app.notice is some(notice) { cover_bottom(notice, room: lines - 2) }
+}
+
+// `room` counts the lines below the drying warnings, which mustn't be covered.
+fn cover_bottom(notice: Notice, room: Int) {
+  if room <= 0 { return }
+  ui.overlay(:bottom_left, width: :fill, height: :at_most(room), () => show_notice(notice))
 }
 
 // The compact screen has no line for warnings, but still has to say what's drying (rule 14 in
