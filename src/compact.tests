@@ -32,7 +32,7 @@ test "m gives the map all but two lines, and then goes back" {
   tall = lines_on_opening(20)
   var screen = small_screen()
   full = lines_after(edit screen, "")
-  expect full[12].starts_with("q quit")
+  expect full[12].starts_with("q quit") and full[12].ends_with("m map")
 
   compact = lines_after(edit screen, "m")
   expect compact[0] == "Section 2 (20-40 m) · Layer 1 · 25% has 1 pass"

@@ -84,7 +84,7 @@ test "[ and ] select a section, and stop at the ends" {
     "Roll next: 40-43 m, 1.0 m left",
   ])
   expect screen.press("").lines()[23].trim()
-    == "q quit  n new layer  s save  [] section  ←→ scroll  +- zoom  f follow  g strip"
+    == "q quit  n layer  s save  [] section  ←→ pan  +- zoom  f follow  g strip  m map"
 }
 
 test "selecting a section shows its start, and a job with no breaks ignores the keys" {

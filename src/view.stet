@@ -25,18 +25,20 @@ const keys: [(Str, Str)] = [
   ("+-", "zoom"),
   ("f", "follow"),
   ("g", "strip"),
+  ("m", "map"),
 ]
 
-// The words for `s` are shorter, to fit 80 columns.
+// Some of the words are shorter, to fit 80 columns.
 const keys_with_sections: [(Str, Str)] = [
   ("q", "quit"),
-  ("n", "new layer"),
+  ("n", "layer"),
   ("s", "save"),
   ("[]", "section"),
-  ("←→", "scroll"),
+  ("←→", "pan"),
   ("+-", "zoom"),
   ("f", "follow"),
   ("g", "strip"),
+  ("m", "map"),
 ]
 
 const heading_style = Style { bold: true }
@@ -267,10 +269,11 @@ fn map(edit app: App) {
 // The library's line of help lists each key by itself, which wouldn't fit in 80 columns.
 fn key_help(listed: [(Str, Str)]) {
   runs = listed.flat_map(((key, action)) => [
+    Run { text: "  " },
     Run { text: key, style: Style { bold: true } },
-    Run { text: " {action}  ", style: Style { dim: true } },
+    Run { text: " {action}", style: Style { dim: true } },
   ])
-  ui.styled_text(runs, wraps: false)
+  ui.styled_text(runs[1..], wraps: false)
 }
 
 // Says where a machine is, and whatever is wrong with its log.

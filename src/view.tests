@@ -122,6 +122,12 @@ test "the next strip is named and marked, until there's nothing damp to roll" {
   expect screen.wait(1m).contains("Nothing to roll until the truck has watered.")
 }
 
+test "every key is listed in 80 columns" {
+  var screen = Screen.new()
+  expect screen.press("").lines()[25]
+    == "q quit  n new layer  s save report  ←→ scroll  +- zoom  f follow  g strip  m map"
+}
+
 test "g goes to the next strip" {
   var screen = Screen.new()
   expect not screen.press(right_arrow.repeat(3)).contains("^")
