@@ -104,7 +104,12 @@ pub fn App.step_selection(edit self, direction: Int) {
 }
 
 // Goes from the full screen to the compact one, or back.
-pub fn App.switch_screen(edit self) { @is_compact = not @is_compact }
+pub fn App.switch_screen(edit self) uses nothing {
+  // Nothing else changes: no patch, selection, scroll, zoom or notice.
+  claim identical(self, App { ..old self, is_compact: not old @is_compact })
+
+  @is_compact = not @is_compact
+}
 
 // Reads what's new in the logs, and brings the map up to date.
 pub fn App.refresh(edit self, now: Moment) {

@@ -1,5 +1,9 @@
 // A crew switches between the full screen and the compact one, on a small display.
+import io
 import system { FakeDisk }
+import ./app { Notice }
+import ./camera { Camera }
+import ./layer { Layer }
 import ./sample_job { Screen, expect_report, save_job, save_settings }
 
 with Fs, Disk, FileInfo, FileControl = FakeDisk.new()
@@ -173,4 +177,72 @@ test "on a tiny screen, a failure shows and leaves the drying warnings in view" 
   Fs.free_bytes = 0
   lines = lines_after(edit screen, "s")
   expect lines[..text_lines] == above and lines.count(line => line.starts_with("Not saved")) == 1
+}
+
+table Keystroke | text: Str {
+  left          | "\x1b[D"
+  right         | "\x1b[C"
+  zoom_in       | "+"
+  zoom_out      | "-"
+  follow        | "f"
+  strip         | "g"
+  previous      | "["
+  next          | "]"
+  save          | "s"
+  ask           | "n"
+  begin         | "ny"
+  dismiss       | escape
+}
+
+type Event = press(Keystroke) | pause | fill_disk
+data Step { switches_first: Bool, event: Event }
+type Columns = Int where 0 <= it <= 90
+type Lines = Int where 0 <= it <= 20
+
+data Outcome {
+  layer: Layer,
+  selected: Size,
+  camera: Camera,
+  notice: Notice?,
+  is_confirming_layer: Bool,
+  records: List<(Text, Text)>,
+}
+
+// Works a fresh job, and returns how things stand after each step.
+fn outcomes(steps: [Step], columns: Columns, lines: Lines) -> List<Outcome> {
+  free_bytes = Fs.free_bytes
+  io.remove_tree("job")
+  save_job()
+  var screen = small_screen(lines, columns)
+  _ = screen.press("")  // The first frame starts the timer that refreshes the map.
+  found = steps.map(step => {
+    if step.switches_first { _ = screen.press("m") }
+    match step.event {
+      :press(key) => _ = screen.press(key.text)
+      :pause => _ = wait(edit screen, 3s)
+      :fill_disk => Fs.free_bytes = 0
+    }
+
+    Outcome {
+      layer: screen.app.layer,
+      selected: screen.app.selected,
+      camera: screen.app.camera,
+      notice: screen.app.notice,
+      is_confirming_layer: screen.app.is_confirming_layer,
+      records: io.list_names("job/records").map(name => (name, io.read_text("job/records/{name}"))),
+    }
+  })
+
+  Fs.free_bytes = free_bytes
+  found
+}
+
+test "a job goes the same way whether or not the screen is switched" (
+  steps: [Step; 10],
+  columns: Columns,
+  lines: Lines,
+) {
+  run_as_written()  // A fault in just one of the two runs would rightly make them differ.
+  unswitched = steps.map(step => Step { ..step, switches_first: false })
+  expect outcomes(steps, columns, lines) == outcomes(unswitched, columns, lines)
 }

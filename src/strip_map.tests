@@ -206,6 +206,32 @@ test "sections are marked without hiding a cell, at any size and zoom" (seed: u3
   }
 }
 
+test "the compact screen's map has every line but the first two, at any size and zoom" (seed: u32) {
+  run_as_written()
+  var rng = random.new(seed)
+  work = random_work(edit rng)
+  ends = random_ends(edit rng, work.meters)
+  breaks = ends[1..ends.size - 1]
+  (columns, lines) = (12 + rng.below(40), 6 + rng.below(12))
+  var app = open_job(work, breaks), session = ui.Session.new((columns, lines))
+  session.send_keys("m")
+  for _ in 0..5 {
+    session.send_keys(one_of(edit rng, ["", "[", "]"]) + one_of(edit rng, keys))
+    screen = cells_of(session.render((edit provider) => with ui.View = edit provider {
+      view.show(edit app, work.now)
+    }))
+
+    roller_row = (app.layer.roller.latest()?.place.station else 0) / 1000
+    window = app.camera.window(work.meters, columns - 6, roller_row)
+    if app.has_breaks() {
+      expect_section_line(screen[3], window, breaks, app.section().rows)
+    }
+
+    top = if app.has_breaks() { 4 } else { 3 }
+    expect_map(screen[2..3] + screen[top..], window, app.layer, app.section().next_strip?.area)
+  }
+}
+
 test "whichever section is selected, the screen says what's drying" (seed: u32) {
   run_as_written()
   var rng = random.new(seed)
