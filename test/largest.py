@@ -1,7 +1,7 @@
 #!/usr/bin/env python3
 # Opens the longest and widest road, with a point every 10 m and ten hours of ten reports a second
 # from each machine, and checks the report that the built program saves. Then it does the same with
-# a break every 100 m, and a layer begun at a different time in each section.
+# a break every 100 m, and a layer begun at a different time in each section, on both screens.
 import datetime, fcntl, json, os, pty, select, struct, subprocess, termios, time
 
 METERS_PER_DEGREE = 111_319.4908
@@ -81,3 +81,7 @@ save_json("job/records/layers.json", {"starts": [], "section_starts": starts})
 save_json("job/job.json", {**settings, "section_breaks_m": list(range(100, 50_000, 100))})
 run([(b"[", b"Section 360 "), (b"s", b"report-1.txt"), (b"ny", b"Began layer 3")])
 check_report("35900-36000m-layer-2-report-2.txt", "done: 150 m²", "dried out: 75 m²")
+
+# The compact screen has 19 lines for the 200 lanes, so the first has 11 and is 23.6 m left.
+run([(b"m", b"23.6L"), (b"[[", b"Section 359 "), (b"-" * 10, b"40960 m"), (b"ny", b"Began layer 3")])
+check_report("35800-35900m-layer-2-report-1.txt", "done: 150 m²", "dried out: 75 m²")
