@@ -4,6 +4,7 @@ import system { FakeDisk }
 import extra/term_ui as ui
 import ./app { App, Paths }
 import ./helpers { at }
+import ./records
 import ./sample_job { Screen, roller_run, save_job }
 
 with Fs, Disk, FileInfo, FileControl = FakeDisk.new()
@@ -111,4 +112,98 @@ test "a log that's replaced inside the job's folder is read" {
   var screen = open("job")
   io.save("job/roller.csv", roller_run(51m))
   screen.expect_after("s", ["50% has 1 pass", "Saved"])
+}
+
+type Move =
+  | swap_jobs
+  | swap_records
+  | take_or_return_job
+  | take_or_return_records
+  | restore_records
+  | copy_other_layers
+
+// Exchanges two names, either of which may be free.
+fn exchange(first: Path, second: Path) {
+  if io.exists(first) { io.rename(first, "between") }
+  if io.exists(second) { io.rename(second, first) }
+  if io.exists("between") { io.rename("between", second) }
+}
+
+// The test tells folders apart by a label in each, which the program knows nothing of.
+fn labels() -> List<Text> {
+  paths: List<Path> = ["job/label", "job/records/label"]
+  paths.map(path => if io.exists(path) { io.read_text(path) } else { "missing" })
+}
+
+fn make(move: Move, serial: Int) {
+  has_records = io.exists("job/records")
+  match move {
+    :swap_jobs => exchange("job", "next")
+    :swap_records => if has_records and io.exists("next") {
+      exchange("job/records", "next/records")
+    }
+    :take_or_return_job => exchange("job", "taken job")
+    :take_or_return_records => if io.exists("job") { exchange("job/records", "taken records") }
+    :restore_records => if has_records {
+      replace_records_with_copy("./original {serial}")
+      io.save("job/records/label", "copy {serial}")
+    }
+    :copy_other_layers => if has_records and io.exists("next/records/layers.json") {
+      io.copy_file("next/records/layers.json", "job/records/layers.json")
+    }
+  }
+}
+
+fn recorded_starts() -> List<Moment> {
+  records.load_layer_starts("job").section_starts.map(start => start.time)
+}
+
+// An open screen, the labels of the folders that it opened, and the starts that it knows of.
+data Leader { screen: Screen, labels: List<Text>, starts: List<Moment> }
+
+fn Leader.try_new_layer(edit self, now: Moment) {
+  @screen.now = now
+  if labels() != @labels { return expect_no_writes(edit @screen) }
+
+  (files, starts) = (copy Fs.files, recorded_starts())
+  if starts.all(start => @starts.has(start)) {
+    @screen.expect_after("ny", ["Began layer"])
+    @starts.push(now)
+    expect recorded_starts() == @starts
+  } else {
+    @screen.expect_after("ny", ["No new layer", "reopen the job"])
+    expect recorded_starts() == starts
+  }
+
+  expect files.all((name, bytes) => name.starts_with("job/records/") or Fs.files[name] == bytes)
+}
+
+data Turn { moves: [Move?; 2], is_second_screen: Bool, restarts: Bool }
+
+test "however two screens' folders are moved, a layer goes to the opened job and none is lost" (
+  turns: [Turn; 6],
+) {
+  run_as_written()  // app.tests tries a failing disk.
+  save_jobs()
+  begin_layer_in("next")
+  folders: List<Path> = ["job", "job/records", "next", "next/records"]
+  for folder in folders { io.save("{folder}/label", folder.display()) }
+
+  var leaders: [Leader?; 2] = [none, none]
+  for number, turn in turns {
+    index = Int(turn.is_second_screen)
+    if turn.restarts { leaders[index] = none }
+    is_locked = leaders[1 - index] is some(other) and other.labels[1] == labels()[1]
+    if leaders[index] is none and io.exists("job/records") and not is_locked {
+      leaders[index] = Leader { screen: open("job"), labels: labels(), starts: recorded_starts() }
+    }
+
+    for order, move in turn.moves {
+      if move is some(chosen) { make(chosen, 2 * number + order) }
+    }
+
+    for order, edit leader in leaders {
+      if edit leader is some(present) { present.try_new_layer(at(61m + 1m * number + 1s * order)) }
+    }
+  }
 }
