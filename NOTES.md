@@ -20,6 +20,7 @@
 14. While a patch is drying anywhere on the road, the screen says so in words, whether it's full or compact.
 15. Switching screens changes only the layout: no patch, selection, scroll, zoom, report or record.
 16. A failure shows on either screen, and switching doesn't dismiss it.
+17. When the screen says that a layer began, it's recorded in the job that was opened, and no other recorded layer, in any job, is lost.
 
 ## Other rules
 - A patch is 1 m long and 0.25 m wide. A last piece of road that's under 1 m isn't mapped.
@@ -55,4 +56,6 @@
 - A report that is still waiting for its time when a layer begins goes to the new layer.
 - If a disk fails just as a new layer is recorded, the screen goes by what the disk then holds, and warns if a power cut may undo the layer. If it can't be read either, the screen says "No new layer", though a restart may find that it began. Trying again settles it.
 - The settings and the road are read at the start, and apply to the whole of each current layer.
-- Only one screen can have a job open at a time.
+- Only one screen can have a job open at a time. If records/ is replaced, a second can open it, and then only that one can save.
+- If a folder moves just as a new layer is recorded, the screen says "No new layer", though a restart may find that it began.
+- If layers.json gains a layer that the screen doesn't know of, `n` saves its report, but begins no layer until the job is reopened. If it loses one, `n` puts that back.

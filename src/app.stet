@@ -4,9 +4,10 @@ import ./advice
 import ./camera { Camera }
 import ./history { LayerId, SectionStart, has_begun }
 import ./job { Settings }
+import ./job_folder { JobFolder }
 import ./layer { Layer, is_bare, starts_bare }
 import ./position_log { PositionLog }
-import ./records
+import ./records { Records, Saved, load_layer_starts }
 import ./report
 import ./road { Road }
 import ./section { Section, divide, nearest }
@@ -18,7 +19,7 @@ pub type Notice = success(Text) | failure(Text)
 
 pub type App {
   paths: Paths,
-  lock: io.Lock,
+  records: Records,
   road: Road,
   pub readonly truck_log: PositionLog,
   pub readonly roller_log: PositionLog,
@@ -45,6 +46,11 @@ spec fn have_same_rows(sections: [Section], others: [Section]) -> Bool {
 pub data CannotStart { message: LogLine }
 
 pub fn App.open(take paths: Paths, now: Moment) -> App {
+  // This comes first, so that a folder that's swapped while the rest is read counts as moved.
+  folder = JobFolder.open(paths.job) catch e {
+    fail CannotStart { message: "can't use job.json: {e}" }
+  }
+
   settings = Settings.parse(io.read("{paths.job}/job.json")) catch e {
     fail CannotStart { message: "can't use job.json: {e}" }
   }
@@ -53,7 +59,7 @@ pub fn App.open(take paths: Paths, now: Moment) -> App {
     fail CannotStart { message: "can't use road.csv: {e}" }
   }
 
-  lock = records.lock(paths.job) catch e {
+  records = Records.open(folder) catch e {
     if e.reason is :busy {
       fail CannotStart { message: "this job is open on another screen" }
     }
@@ -61,7 +67,7 @@ pub fn App.open(take paths: Paths, now: Moment) -> App {
     fail CannotStart { message: "can't keep records: {e}" }
   }
 
-  history = records.load_layer_starts(paths.job) catch e {
+  history = load_layer_starts(paths.job) catch e {
     fail CannotStart { message: "can't use records/layers.json: {e}" }
   }
 
@@ -71,8 +77,8 @@ pub fn App.open(take paths: Paths, now: Moment) -> App {
   }
 
   var truck_log = PositionLog.new(:truck), roller_log = PositionLog.new(:roller)
-  truck_fixes = truck_log.poll(paths.truck_log, center_line)
-  roller_fixes = roller_log.poll(paths.roller_log, center_line)
+  truck_fixes = truck_log.poll(paths.truck_log, records.job, center_line)
+  roller_fixes = roller_log.poll(paths.roller_log, records.job, center_line)
   layer.update(truck_fixes, roller_fixes, now)
 
   // The map doesn't keep this report if the whole road has begun a layer since.
@@ -80,7 +86,7 @@ pub fn App.open(take paths: Paths, now: Moment) -> App {
   station = if latest is some(fix) and fix.time <= now { fix.place.station } else { 0 }
   App {
     paths,
-    lock,
+    records,
     road: center_line,
     truck_log,
     roller_log,
@@ -123,8 +129,8 @@ pub fn App.refresh(edit self, now: Moment) {
   claim have_same_rows(@sections, old @sections) and @selected == old @selected
   claim @layer.ids == old @layer.ids
 
-  truck_fixes = @truck_log.poll(@paths.truck_log, @road)
-  roller_fixes = @roller_log.poll(@paths.roller_log, @road)
+  truck_fixes = @truck_log.poll(@paths.truck_log, @records.job, @road)
+  roller_fixes = @roller_log.poll(@paths.roller_log, @records.job, @road)
   @layer.update(truck_fixes, roller_fixes, now)
   @sections = @sections.map(section => Section.new(@layer, section.rows))
 }
@@ -135,7 +141,7 @@ pub fn App.save_report(edit self, now: Moment) -> Text {
   rows = @section().rows
   prefix: Text = if @has_breaks() { "{rows.from}-{rows.to}m-" } else { "" }
   text = report.compose(@layer, rows, @truck_log, @roller_log)
-  records.save_report(@paths.job, "{prefix}layer-{@layer_id().number}", text)
+  @records.save_report("{prefix}layer-{@layer_id().number}", text)
 }
 
 pub data ClockIsBehind {}
@@ -144,14 +150,14 @@ pub ClockIsBehind is Shown {
   fn text(self) -> LogLine { "this computer's clock is behind the start of the layer" }
 }
 
-pub data NewLayer { report_name: Text, start: records.Saved }
+pub data NewLayer { report_name: Text, start: Saved }
 
 // Saves the selected section's report, and begins its next layer.
 pub fn App.begin_layer(edit self, now: Moment) -> NewLayer {
   // A layer is never left behind, on the disk or on the screen, until its report is saved.
-  claim before records.save_layer_starts(_, _) { io.save_new returned _ }
-  claim before Layer.new(_, _, _) { records.save_layer_starts returned _ }
-  claim before Layer.begin_section(_, _) { records.save_layer_starts returned _ }
+  claim before Records.save_layer_starts(_, _) { io.Folder.save_new returned _ }
+  claim before Layer.new(_, _, _) { Records.save_layer_starts returned _ }
+  claim before Layer.begin_section(_, _) { Records.save_layer_starts returned _ }
 
   // The new layer has no water and no passes, whatever the logs hold.
   spec section = old @section().rows
@@ -174,7 +180,7 @@ pub fn App.begin_layer(edit self, now: Moment) -> NewLayer {
   start = SectionStart { from_m: @section().rows.from, to_m: @section().rows.to, time: now }
   var history = copy @layer.history
   if @has_breaks() { history.section_starts.push(start) } else { history.starts.push(now) }
-  saved = records.save_layer_starts(@paths.job, history)
+  saved = @records.save_layer_starts(history)
 
   if @has_breaks() {
     @layer.begin_section(start)

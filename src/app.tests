@@ -158,7 +158,7 @@ test "whatever the disk does, a layer is left only once its report is saved" {
 test "if the last sync fails as a layer begins, the screen and a restart agree" {
   breaks = with_and_without_breaks()
   var live = open_job("job", at(1m), breaks)
-  Fs.syncs_before_failure = 4
+  Fs.syncs_before_failure = 3
   _ = live.begin_layer(at(1m)) catch _ {}
   Fs.syncs_before_failure = none
   expect Fs.has_met_fault

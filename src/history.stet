@@ -15,6 +15,16 @@ pub fn SectionStart.has(self, row: Int) -> Bool { @from_m <= row < @to_m }
 // When each layer after the first began. `starts` has those of the whole road, however long it is.
 pub data History { starts: List<Moment> = [], section_starts: List<SectionStart> = [] }
 
+pub fn History.has_all(self, other: History) -> Bool {
+  other.starts.all(start => @starts.has(start))
+    and other.section_starts.all(start => @section_starts.has(start))
+}
+
+pub fn History.add_all(edit self, other: History) {
+  for start in other.starts { @starts.push_unique(start) }
+  for start in other.section_starts { @section_starts.push_unique(start) }
+}
+
 // Whether a layer's number counts all that were begun on a row, and its start is the latest of
 // them.
 pub spec fn History.puts_in(self, row: Int, id: LayerId) -> Bool {

@@ -7,15 +7,15 @@ import screen_io { ScreenIo }
 import terminal
 import extra/term_ui as ui
 import ./app { App, Paths }
-import ./records
+import ./records { Records }
 import ./view
 
 // Only these functions write, so no other code can overwrite or remove a report.
 claim never uses files except [
   files.read,
-  records.lock,
-  records.save_report,
-  records.save_layer_starts,
+  Records.open,
+  Records.save_report,
+  Records.save_layer_starts,
 ]
 
 // Maps a roller's passes over damp gravel. JOB is a folder with job.json and road.csv.

@@ -1,6 +1,7 @@
 // Someone moves a job's folders about while it's open.
 import io
 import system { FakeDisk }
+import tasks
 import extra/term_ui as ui
 import ./app { App, Paths }
 import ./helpers { at }
@@ -112,6 +113,34 @@ test "a log that's replaced inside the job's folder is read" {
   var screen = open("job")
   io.save("job/roller.csv", roller_run(51m))
   screen.expect_after("s", ["50% has 1 pass", "Saved"])
+}
+
+test "a folder that moves while a layer is being saved doesn't take the layer" {
+  save_jobs()
+  begin_layer_in("next")
+  var screen = open("job"), has_begun = false
+  _ = screen.press("[")
+  swaps_jobs = each(true, false)
+  simulate(() => {
+    _ = tasks.all(
+      () => has_begun = screen.press("ny").contains("Began layer"),
+      () => {
+        _ = tasks.sleep(0s)
+        (if swaps_jobs {
+          exchange("job", "next")
+        } else {
+          exchange("job/records", "next/records")
+        }) catch _ {}
+      },
+    )
+  })
+
+  saved = Fs.files.filter_map((name, bytes) => {
+    if name.ends_with("/layers.json") { some(bytes.utf8_lossy()) } else { none }
+  })
+
+  expect saved.any(text => text.contains(`"from_m":20`) and not text.contains(`"from_m":0`))
+  if has_begun { expect saved.any(text => text.contains(`"from_m":0`)) }
 }
 
 type Move =

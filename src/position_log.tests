@@ -6,7 +6,7 @@ fn northward() -> Road { Road.parse("latitude,longitude\n0,0\n0.001,0\n") }
 fn line_at(second: Int) -> Text { "1970-01-01T00:00:{second.zero_pad(2)}Z,0.0001,0.00001\n" }
 
 fn PositionLog.seconds(edit self) -> List<Int> {
-  @poll("log", northward()).map(fix => fix.time.seconds())
+  @poll("log", JobFolder.open("."), northward()).map(fix => fix.time.seconds())
 }
 
 test "a line gives a time, a place and whether the spray is on" {

@@ -2,13 +2,28 @@
 import io
 import json { Json }
 import ./history { History, SectionStart }
+import ./job_folder { JobFolder, check_in_place }
 
-// Keeps a second screen off the job, since it wouldn't know when this one began a layer.
-pub fn lock(job_folder: Path) -> io.Lock {
-  claim never uses files except [io.make_folders, io.lock]
+// Everything is written through the open folder, so no move can send it to another job.
+pub type Records {
+  pub readonly job: JobFolder,
+  folder: io.Folder,
+  // Keeps a second screen off the job, since it wouldn't know when this one began a layer.
+  lock: io.Lock,
+  // Every start that this screen has tried to save, since a save that failed may have landed.
+  known: History = History {},
+}
 
-  io.make_folders("{job_folder}/records")
-  io.lock("{job_folder}/records/", 0s)
+pub fn Records.open(take job: JobFolder) -> Records {
+  claim never uses files except [io.Folder.open_or_create, io.Folder.lock]
+
+  folder = io.Folder.open_or_create("{job.path}/records")
+  Records { job, lock: folder.lock(0s), folder }
+}
+
+fn Records.check(self) {
+  @job.check()
+  check_in_place(@folder, "{@job.path}/records")
 }
 
 // When each layer after the first began. All else about a layer is worked out from the logs.
@@ -33,36 +48,50 @@ pub fn load_layer_starts(job_folder: Path) -> History {
 // What's `unsynced` would be found by a restart, but may not outlast a power cut.
 pub type Saved = synced | unsynced
 
-pub fn save_layer_starts(job_folder: Path, history: History) -> Saved {
-  claim if succeeds and result is :synced { io.save returned _ }
-  claim never uses files except [files.read, io.save]
+pub data LayersChanged {}
 
-  var layers = Layers { starts: history.starts }
+pub LayersChanged is Shown {
+  fn text(self) -> LogLine {
+    "records/layers.json has other layers now, so reopen the job"
+  }
+}
+
+pub fn Records.save_layer_starts(edit self, history: History) -> Saved {
+  claim if succeeds and result is :synced { io.Folder.save returned _ }
+  claim before io.Folder.save(_, _, _) { Records.check returned _ }
+  claim never uses files except [files.read, io.Folder.save]
+
+  @check()
+  @known.add_all(history)
+  if not @known.has_all(load_layer_starts(@job.path)) { fail LayersChanged {} }
+
+  var layers = Layers { starts: history.starts }, saved = Saved.synced
   if not history.section_starts.is_empty() { layers.section_starts = history.section_starts }
-  io.save("{job_folder}/records/layers.json", json.encode(layers)) catch e {
+  @folder.save("layers.json", json.encode(layers)) catch e {
     // A save that fails at its last sync has still replaced the file.
-    found = load_layer_starts(job_folder) catch _ { fail e }
+    found = load_layer_starts(@job.path) catch _ { fail e }
     if found != history { fail e }
-    return :unsynced
+    saved = :unsynced
   }
 
-  :synced
+  // A copy that took the folder's place during the save may not have the layer. A disk that merely
+  // can't say so hasn't undone the save.
+  @check() catch io.Error(_) {}
+  saved
 }
 
 // Saves a report under the first name that's free, and returns that name.
-pub fn save_report(job_folder: Path, layer_name: Str, text: Str) -> Text {
-  claim if succeeds { io.save_new(_, text.bytes) returned _ }
-  claim never uses files except [io.make_folders, io.save_new]
+pub fn Records.save_report(self, layer_name: Str, text: Str) -> Text {
+  claim if succeeds { io.Folder.save_new(_, _, text.bytes) returned _ }
+  claim before io.Folder.save_new(_, _, _) { Records.check returned _ }
+  claim never uses files except [files.read, io.Folder.save_new]
 
-  io.make_folders("{job_folder}/records")
+  @check()
   var number = 0
   loop {
     number += 1
     name = "{layer_name}-report-{number}.txt"
-    io.save_new("{job_folder}/records/{name}", text) catch io.Error { reason: :exists, .. } {
-      continue
-    }
-
+    @folder.save_new(name, text) catch io.Error { reason: :exists, .. } { continue }
     return name
   }
 }

@@ -175,7 +175,7 @@ test "the layer carries on if its report or the new start can't be saved" {
 
 test "a new layer that may not outlast a power cut says so until it's dismissed" {
   var screen = Screen.new()
-  Fs.syncs_before_failure = 4
+  Fs.syncs_before_failure = 3
   expect screen.press("ny").contains("Layer 2 · 0%")
   expect screen.wait(1m).contains("a power cut may undo it")
   expect screen.press(escape).contains("q quit")
