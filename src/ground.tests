@@ -10,7 +10,7 @@ import ./random_jobs { one_of }
 import ./road { Point, Position, Road }
 import ./sweep { Fix }
 
-fn position_of(point: Point) -> Position {
+pub fn position_of(point: Point) -> Position {
   Position { latitude: point.y / 110_574.28, longitude: point.x / 111_319.49 }
 }
 
@@ -28,7 +28,7 @@ fn rolled(center_line: [Point], log: [Point]) -> Layer {
 }
 
 // The most passes that a patch has in each row.
-fn passes_by_row(layer: Layer) -> List<Int> {
+pub fn passes_by_row(layer: Layer) -> List<Int> {
   layer.rows.map(row => row.map(patch => patch.passes.size).max() else panic("a row has a patch"))
 }
 
@@ -56,7 +56,7 @@ test "points that were surveyed while standing still don't stop a row from being
 fn toward(bearing: F64) -> Point { vec2(bearing.sin(), bearing.cos()) }
 
 // Puts each point 10 cm out.
-fn scattered(edit rng: Rng, points: [Point]) -> List<Point> {
+pub fn scattered(edit rng: Rng, points: [Point]) -> List<Point> {
   points.map(point => point + toward(rng.float() * tau) * 0.1)
 }
 
