@@ -1,11 +1,13 @@
 // A slow run along the edge of damp gravel gives each meter just one pass, whatever the road's
 // shape. Points are meters east and north.
-import random
+import math { tau }
+import random { Rng }
 import vectors { vec2 }
-import ./ground { passes_by_row, position_of, scattered }
+import ./ground { alongside, passes_by_row, position_of, rolled, route, scattered, toward }
 import ./helpers { at }
-import ./job { Job }
+import ./job { Job, Measure, Width }
 import ./layer { Layer }
+import ./random_jobs { one_of }
 import ./road { Point, Road }
 import ./sweep { Fix }
 
@@ -13,13 +15,13 @@ const wide_job = Job { road_width_m: 8, drum_width_m: 2, spray_width_m: 10, targ
 
 fn points(pairs: [(F64, F64)]) -> List<Point> { pairs.map(((east, north)) => vec2(east, north)) }
 
-// Returns where a machine is at each report, if it covers `step` meters of a route between them.
-fn driven(route: [Point], step: F64) -> List<Point> {
+// Returns where a machine is at each report, if it covers `step` meters of a path between them.
+fn driven(path: [Point], step: F64) -> List<Point> {
   var found = List<Point>(), along = 0.0
-  for index in 1..route.size {
-    length = (route[index] - route[index - 1]).length()
+  for index in 1..path.size {
+    length = (path[index] - path[index - 1]).length()
     while along < length {
-      found.push(route[index - 1].mix(route[index], along / length))
+      found.push(path[index - 1].mix(path[index], along / length))
       along += step
     }
 
@@ -54,11 +56,11 @@ fn with_run_off(take line: List<Point>, meters: F64) -> List<Point> {
 fn expect_clean(center_line: [Point], truck: [Point], roller: [Point], meters: Int) {
   surveyed = Road.new(center_line.map(position_of))
   rate = each(1, 2, 5, 10, 20)
-  route = if each(false, true) { roller.reversed() } else { copy roller }
+  path = if each(false, true) { roller.reversed() } else { copy roller }
   var layer = Layer.new(wide_job, surveyed.length)
   layer.update(
     logged(surveyed, driven(truck, 8.0 / 3.6 / 5.0), 0s, 5),
-    logged(surveyed, driven(route, 1.0 / F64(rate)), 100s, rate),
+    logged(surveyed, driven(path, 1.0 / F64(rate)), 100s, rate),
     at(10m),
   )
 
@@ -87,4 +89,60 @@ test "a roller that's parked inside unequal corners has no crossing and no gap" 
   var layer = Layer.new(wide_job, surveyed.length)
   layer.update([], log, at(10m))
   expect layer.roller.gaps() == 0 and passes_by_row(layer).sum() == 0
+}
+
+fn expect_one_pass(edit rng: Rng, center_line: [Point], take lane: List<Point>, width: Width) {
+  if rng.below(2) == 0 { lane.reverse() }
+  var log = driven(lane, one_of(edit rng, [0.02, 0.05, 0.1, 0.2, 0.5, 1.0]))
+  if rng.below(2) == 0 { log = scattered(edit rng, log) }
+  layer = rolled(center_line, log, width)
+  expect passes_by_row(layer) == List.filled(layer.rows.size, 1) and layer.roller.gaps() == 0
+}
+
+// Returns the inner edge of a bend that turns right if `side` is 1, or left if it's -1. It has up
+// to five corners, of under 135 degrees each and 180 in all, so a road outside it can't overlap
+// itself.
+fn inner_edge(edit rng: Rng, side: F64) -> List<Point> {
+  var bearing = rng.float() * tau, degrees_left = 180.0
+  var edge: List<Point> = [vec2(0.0, 0.0), toward(bearing) * (15.0 + rng.float())]
+  count = 1 + rng.below(5)
+  for corner in 1..=count {
+    degrees = rng.float() * min(degrees_left, 134.0)
+    degrees_left -= degrees
+    bearing += side * degrees.to_radians()
+    length = if corner < count { 0.1 + rng.float() * one_of(edit rng, [0.5, 5.0]) } else { 15.0 }
+    edge.push(edge[corner] + toward(bearing) * length)
+  }
+
+  edge
+}
+
+// Cuts off some corners unevenly, leaving legs so short that the inside lane skips them.
+fn with_cut_corners(edit rng: Rng, line: [Point]) -> List<Point> {
+  var cut: List<Point> = [line[0]]
+  for index in 1..line.size - 1 {
+    most = one_of(edit rng, [0.0, 1.5])
+    for neighbor in [line[index - 1], line[index + 1]] {
+      share = min(rng.float() * most / (neighbor - line[index]).length(), 0.4)
+      cut.push(line[index].mix(neighbor, share))
+    }
+  }
+
+  cut + [line[line.size - 1]]
+}
+
+test "one run round any bend of up to 180 degrees, on a road of any width, rolls each row once" (
+  seed: u32,
+) {
+  var rng = random.new(seed)
+  (side, width) = (one_of(edit rng, [-1.0, 1.0]), one_of(edit rng, [6, 8, 8, 12, 50]))
+  edge = inner_edge(edit rng, side)
+  center_line = with_cut_corners(edit rng, alongside(edge, -side * F64(width) / 2.0))
+  from_edge = 1.0 + one_of(edit rng, [0.0, 0.0, rng.float() * F64(width - 2)])
+  expect_one_pass(
+    edit rng,
+    route(center_line, one_of(edit rng, [1.2, 200.0])),
+    with_run_off(alongside(edge, -side * from_edge), F64(width)),
+    Measure.units(1000 * width),
+  )
 }

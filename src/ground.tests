@@ -4,7 +4,7 @@ import math { tau }
 import random { Rng }
 import vectors { vec2 }
 import ./helpers { at, small_job }
-import ./job { Job }
+import ./job { Job, Width }
 import ./layer { Layer }
 import ./random_jobs { one_of }
 import ./road { Point, Position, Road }
@@ -14,15 +14,15 @@ pub fn position_of(point: Point) -> Position {
   Position { latitude: point.y / 110_574.28, longitude: point.x / 111_319.49 }
 }
 
-// Returns a road of 8 m in width, after a roller has logged these points, ten to a second.
-fn rolled(center_line: [Point], log: [Point]) -> Layer {
+// Returns a road after a roller has logged these points, ten to a second.
+pub fn rolled(center_line: [Point], log: [Point], width: Width = 8) -> Layer {
   surveyed = Road.new(center_line.map(position_of))
   fixes = List.filled_by(log.size, index => {
     point = surveyed.point(position_of(log[index]))
     Fix { time: at(100ms * index), point, place: surveyed.place(point), is_working: true }
   })
 
-  var layer = Layer.new(Job { ..small_job, road_width_m: 8 }, surveyed.length)
+  var layer = Layer.new(Job { ..small_job, road_width_m: width }, surveyed.length)
   layer.update([], fixes, at(1h))
   layer
 }
@@ -33,7 +33,7 @@ pub fn passes_by_row(layer: Layer) -> List<Int> {
 }
 
 // Joins up corners with points that are at most `spacing` apart.
-fn route(corners: [Point], spacing: F64) -> List<Point> {
+pub fn route(corners: [Point], spacing: F64) -> List<Point> {
   var points: List<Point> = [corners[0]]
   for index in 1..corners.size {
     (from, to) = (corners[index - 1], corners[index])
@@ -53,7 +53,7 @@ test "points that were surveyed while standing still don't stop a row from being
 }
 
 // One meter on a bearing, which is in radians clockwise from north.
-fn toward(bearing: F64) -> Point { vec2(bearing.sin(), bearing.cos()) }
+pub fn toward(bearing: F64) -> Point { vec2(bearing.sin(), bearing.cos()) }
 
 // Puts each point 10 cm out.
 pub fn scattered(edit rng: Rng, points: [Point]) -> List<Point> {
@@ -105,7 +105,7 @@ test "a parked roller gains no pass where its short steps add up to a row" {
 }
 
 // Follows a line at an offset to its right.
-fn alongside(line: [Point], offset: F64) -> List<Point> {
+pub fn alongside(line: [Point], offset: F64) -> List<Point> {
   List.filled_by(line.size, index => {
     (before, after) = (max(index, 1), min(index + 1, line.size - 1))
     incoming = (line[before] - line[before - 1]).normalize_or_zero()
