@@ -21,13 +21,14 @@
 15. Switching screens changes only the layout: no patch, selection, scroll, zoom, report or record.
 16. A failure shows on either screen, and switching doesn't dismiss it.
 17. When the screen says that a layer began, it's recorded in the job that was opened, and no other recorded layer, in any job, is lost.
+18. A slow, unbroken run along damp gravel gives each meter just one pass, on any road that doesn't meet or overlap itself.
 
 ## Other rules
 - A patch is 1 m long and 0.25 m wide. A last piece of road that's under 1 m isn't mapped.
 - A point of the center line that's within 0.5 m of the one before is skipped, as if it repeated it. The road still ends at the last point.
 - A road is at most 50 km long, since the ground is treated as flat. A width is 0.5 to 50 m.
 - The drum and the spray bar are taken as square to the road. One crosses a patch by going in at one end and out at the other, covering the patch's middle at both, and moving over 20 cm on the ground. So the meter in which a roller turns back gets no pass, and driving straight across the road paints nothing.
-- A position is measured from the nearest part of the center line. Close inside a corner, its distance along the road runs up to four times as fast as the machine, and doesn't leap from one leg to the other, but for the slip that README.md gives.
+- A position is measured from the nearest part of the center line. Close inside a bend, its distance along the road runs up to about four times as fast as the machine, and doesn't leap from one leg to the other, but for the slip that README.md gives.
 - A step is also a gap if it's over `max_gap_m` along or across the map, or if it's a meter or more along the map and that's over five times its length on the ground. That happens where a road doubles back.
 - A spraying truck's step, and what its top speed covers in that time, are each rounded to a millimeter. Exactly 20 cm beyond is allowed. A step that's a gap for several reasons is counted once.
 - A pass or a watering is timed when the bar leaves the patch. Exactly at the speed limit, the drying limit or a gap's limit is allowed.

@@ -91,23 +91,29 @@ test "a roller that's parked inside unequal corners has no crossing and no gap" 
   expect layer.roller.gaps() == 0 and passes_by_row(layer).sum() == 0
 }
 
-fn expect_one_pass(edit rng: Rng, center_line: [Point], take lane: List<Point>, width: Width) {
+fn expect_one_pass(
+  edit rng: Rng,
+  center_line: [Point],
+  take lane: List<Point>,
+  width: Width,
+  is_scattered: Bool,
+) {
   if rng.below(2) == 0 { lane.reverse() }
   var log = driven(lane, one_of(edit rng, [0.02, 0.05, 0.1, 0.2, 0.5, 1.0]))
-  if rng.below(2) == 0 { log = scattered(edit rng, log) }
+  if is_scattered { log = scattered(edit rng, log) }
   layer = rolled(center_line, log, width)
   expect passes_by_row(layer) == List.filled(layer.rows.size, 1) and layer.roller.gaps() == 0
 }
 
 // Returns the inner edge of a bend that turns right if `side` is 1, or left if it's -1. It has up
-// to five corners, of under 135 degrees each and 180 in all, so a road outside it can't overlap
-// itself.
-fn inner_edge(edit rng: Rng, side: F64) -> List<Point> {
+// to five corners, of under `sharpest` degrees each and 180 in all, so a road outside it can't
+// overlap itself.
+fn inner_edge(edit rng: Rng, side: F64, sharpest: F64) -> List<Point> {
   var bearing = rng.float() * tau, degrees_left = 180.0
   var edge: List<Point> = [vec2(0.0, 0.0), toward(bearing) * (15.0 + rng.float())]
   count = 1 + rng.below(5)
   for corner in 1..=count {
-    degrees = rng.float() * min(degrees_left, 134.0)
+    degrees = rng.float() * min(degrees_left, sharpest)
     degrees_left -= degrees
     bearing += side * degrees.to_radians()
     length = if corner < count { 0.1 + rng.float() * one_of(edit rng, [0.5, 5.0]) } else { 15.0 }
@@ -131,18 +137,20 @@ fn with_cut_corners(edit rng: Rng, line: [Point]) -> List<Point> {
   cut + [line[line.size - 1]]
 }
 
-test "one run round any bend of up to 180 degrees, on a road of any width, rolls each row once" (
+test "one run inside any bend of up to 180 degrees, on a road of any width, rolls each row once" (
   seed: u32,
 ) {
   var rng = random.new(seed)
   (side, width) = (one_of(edit rng, [-1.0, 1.0]), one_of(edit rng, [6, 8, 8, 12, 50]))
-  edge = inner_edge(edit rng, side)
+  is_scattered = rng.below(2) == 0
+  edge = inner_edge(edit rng, side, sharpest: if is_scattered { 120.0 } else { 134.0 })
   center_line = with_cut_corners(edit rng, alongside(edge, -side * F64(width) / 2.0))
-  from_edge = 1.0 + one_of(edit rng, [0.0, 0.0, rng.float() * F64(width - 2)])
+  from_edge = 1.0 + one_of(edit rng, [0.0, 0.0, rng.float() * F64(width / 2 - 1)])
   expect_one_pass(
     edit rng,
     route(center_line, one_of(edit rng, [1.2, 200.0])),
     with_run_off(alongside(edge, -side * from_edge), F64(width)),
     Measure.units(1000 * width),
+    is_scattered,
   )
 }

@@ -1,6 +1,7 @@
 // The road's center line, and how a latitude and longitude become a place on the road.
 import csv
 import vectors { Vec2, vec2 }
+import ./easing { Leg }
 
 pub type Latitude = F64 where -90.0 <= it <= 90.0, "must be -90 to 90"
 pub type Longitude = F64 where -180.0 <= it <= 180.0, "must be -180 to 180"
@@ -42,19 +43,27 @@ fn Projection.point(self, position: Position) -> Point {
 }
 
 // A straight piece of the center line, in meters. `direction` has a length of 1.
-data Segment { start: Point, direction: Vec2<F64>, station: F64, length: F64 }
+pub data Segment { start: Point, direction: Vec2<F64>, station: F64, length: F64 }
+
+pub fn Segment.end(self) -> Point { @start + @direction * @length }
 
 // The spot on a segment that's nearest to a point.
-data Foot { point: Point, station: F64, distance_squared: F64 }
+pub data Foot { point: Point, station: F64, distance_squared: F64 }
 
-fn Segment.foot(self, point: Point) -> Foot {
+pub fn Foot.distance(self) -> F64 { @distance_squared.sqrt() }
+
+pub fn Segment.foot(self, point: Point) -> Foot {
   along = (point - @start).dot(@direction).clamp(0.0, @length)
   spot = @start + @direction * along
   Foot { point: spot, station: @station + along, distance_squared: (point - spot).length_squared() }
 }
 
-pub type Road { projection: Projection, segments: List<Segment>, pub readonly length: Millimeters }
-  where length >= 1000
+pub type Road {
+  projection: Projection,
+  segments: List<Segment>,
+  legs: List<Leg>,
+  pub readonly length: Millimeters,
+} where length >= 1000
 
 pub type BadRoad = too_short | too_long
 
@@ -102,7 +111,7 @@ pub fn Road.new(center_line: [Position]) -> Road {
   if station > F64(max_kilometers * 1000) { fail BadRoad.too_long }
   length = to_millimeters(station)
   if length < 1000 { fail BadRoad.too_short }
-  Road { projection, segments, length }
+  Road { projection, legs: easing.legs_of(segments), segments, length }
 }
 
 // Reads CSV with the columns latitude and longitude.
@@ -117,7 +126,7 @@ pub fn Road.point(self, position: Position) -> Point { @projection.point(positio
 pub fn Road.place(self, point: Point) -> Place {
   index = find_nearest(@segments, point)
   place = place_beside(@segments, index, point)
-  shift = pull(@segments, index, point, 1) - pull(@segments, index, point, -1)
+  shift = easing.shift(@segments, @legs, index, point)
   Place { ..place, station: place.station + to_millimeters(shift) }
 }
 
@@ -137,49 +146,6 @@ fn place_beside(segments: [Segment], index: Size, point: Point) -> Place {
     station: to_millimeters(nearest.station + along),
     offset: to_millimeters(relative.cross(nearest.direction)),
   }
-}
-
-// How many meters of a leap in the station are made up over each meter of ground. With any more,
-// a parked machine's scatter could span a patch.
-const easing = 3.0
-
-// A road that has turned by over 135 degrees runs back beside itself, and no easing can join it up.
-const doubled_back = 135.0.to_radians().cos()
-
-// How many times a point's offset the search for another leg has to reach. With this easing, a
-// corner that all but doubles back pulls from 19 offsets away, and stopping short would be a leap.
-const furthest_pull = 20.0
-
-// In meters. From further off than this, no bar reaches the road.
-const widest_reach = 50.0
-
-// Inside a bend, the nearest spot on the center line leaps from one leg to the other, and scatter
-// there would cross the rows in between again and again. So a point that's close to the leap has
-// its station pulled toward the middle of it. Returns how far, in meters, toward the later segments
-// if `step` is 1, or the earlier ones if it's -1.
-fn pull(segments: [Segment], nearest: Size, point: Point, step: Int) -> F64 {
-  own = segments[nearest].foot(point)
-  offset = own.distance_squared.sqrt()
-  if offset > widest_reach { return 0.0 }
-
-  var strongest = 0.0, index = nearest + step
-  while segments.get(index) is some(segment)
-      and segment.direction.dot(segments[nearest].direction) > doubled_back {
-    other = segment.foot(point)
-    apart = (other.point - own.point).length()
-    if apart > furthest_pull * offset { break }
-
-    // The leap is where both feet would be equally near. Outside a corner, they're the same spot.
-    if apart > 0.001 {
-      leap = (other.station - own.station).abs()
-      ground_to_leap = (other.distance_squared - own.distance_squared) / (2.0 * apart)
-      strongest = max(strongest, leap / 2.0 - easing * ground_to_leap)
-    }
-
-    index += step
-  }
-
-  strongest
 }
 
 const group_size = 32

@@ -30,6 +30,14 @@ test "close inside a corner, the station is eased toward the corner's" {
   expect place_on(road, at(2.0, 17.5)) == (18_696, 2000)
 }
 
+test "where a corner's legs have many points, the station slips back, but by under a row" {
+  road = Road.new(List.filled_by(401, meter => at(F64(max(meter - 200, 0)), F64(min(meter, 200)))))
+  for (offset, slip) in [(2.0, 168), (24.0, 800)] {
+    before = road.place(vec2(offset, 200.0 - offset - 0.00001)).station
+    expect before - road.place(vec2(offset + 0.00003, 200.0 - offset)).station == slip
+  }
+}
+
 test "all of the outside of a sharp right turn is on the left" {
   road = Road.new([at(0.0, 0.0), at(0.0, 100.0), at(10.0, 0.0)])
   expect place_on(road, at(each(-3.0, 3.0), 104.0)) == (100_000, -5000)
