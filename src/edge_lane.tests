@@ -154,3 +154,19 @@ test "one run inside any bend of up to 180 degrees, on a road of any width, roll
     is_scattered,
   )
 }
+
+test "the edge of a straight road with a kink near an end" {
+  center_line: List<Point> = each(
+    points([(0.0, 0.3), (0.5, 0.0), (60.2, 0.0)]),
+    points([(0.0, 0.0), (59.5, 0.0), (60.0, 0.3)]),
+    points([(0.0, 0.1), (0.5, -0.1), (1.0, 0.0), (60.2, 0.0)]),
+  )
+  (truck, roller) = (points([(-6.0, 0.0), (66.0, 0.0)]), points([(-6.0, 3.0), (66.0, 3.0)]))
+  expect_clean(center_line, truck, roller, meters: 60)
+}
+
+test "the inside lane of a 45 degree corner that's 1 m from the start" {
+  center_line = points([(0.0, 0.0), (1.0, 0.0), (21.0, 20.0)])
+  truck = with_run_off(center_line, 4.0)
+  expect_clean(center_line, truck, alongside(truck, -3.0), meters: 29)
+}
