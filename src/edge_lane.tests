@@ -170,3 +170,35 @@ test "the inside lane of a 45 degree corner that's 1 m from the start" {
   truck = with_run_off(center_line, 4.0)
   expect_clean(center_line, truck, alongside(truck, -3.0), meters: 29)
 }
+
+test "one run along a road with any corners close to its ends rolls each row once" (seed: u32) {
+  var rng = random.new(seed), bearing = rng.float() * tau
+  var center_line: List<Point> = [vec2(0.0, 0.0)]
+  for leg in 0..3 {
+    length = if leg == 1 { 40.0 } else { 0.51 + rng.float() * one_of(edit rng, [0.5, 10.0]) }
+    center_line.push(center_line[leg] + toward(bearing) * length)
+    bearing += (rng.float() * 240.0 - 120.0).to_radians()
+  }
+
+  lane = alongside(with_run_off(center_line, 9.0), one_of(edit rng, [-3.0, 3.0]))
+  expect_one_pass(edit rng, center_line, lane, width: 14, is_scattered: seed % 2 == 0)
+}
+
+test "one run along any lane of a closely and roughly surveyed road rolls each row once" (
+  seed: u32,
+) {
+  var rng = random.new(seed)
+  center_line =
+    scattered(edit rng, route(points([(0.0, 0.0), (20.0, 0.0)]), 0.3 + rng.float() * 0.5))
+  aside = rng.float() * 24.0 - 12.0
+  lane = points([(-10.0, aside), (30.0, aside)])
+  expect_one_pass(edit rng, center_line, lane, width: 26, is_scattered: seed % 2 == 0)
+}
+
+test "the line past an end doesn't take the ground of a leg that it points at" {
+  var rng = random.new(1)
+  var center_line = points([(0.0, 0.0), (60.0, 0.0), (60.0, 30.0), (30.0, 30.0), (30.0, 8.5)])
+  if each(false, true) { center_line.reverse() }
+  lane = alongside(with_run_off(center_line, 2.0), each(-3.0, 3.0))
+  expect_one_pass(edit rng, center_line, lane, width: 8, is_scattered: false)
+}
