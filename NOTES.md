@@ -29,6 +29,7 @@
 - A road is at most 50 km long, since the ground is treated as flat. A width is 0.5 to 50 m.
 - The drum and the spray bar are taken as square to the road. One crosses a patch by going in at one end and out at the other, covering the patch's middle at both, and moving over 20 cm on the ground. So the meter in which a roller turns back gets no pass, and driving straight across the road paints nothing.
 - A position is measured from the nearest part of the center line. Close inside a bend, its distance along the road runs up to about four times as fast as the machine, and doesn't leap from one leg to the other, but for the slip that README.md gives.
+- The center line carries straight on past both ends, so a corner that's close to one is measured like any other. It doesn't take the ground of a part of the road that has doubled back.
 - A step is also a gap if it's over `max_gap_m` along or across the map, or if it's a meter or more along the map and that's over five times its length on the ground. That happens where a road doubles back.
 - A spraying truck's step, and what its top speed covers in that time, are each rounded to a millimeter. Exactly 20 cm beyond is allowed. A step that's a gap for several reasons is counted once.
 - A pass or a watering is timed when the bar leaves the patch. Exactly at the speed limit, the drying limit or a gap's limit is allowed.

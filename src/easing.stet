@@ -6,6 +6,7 @@
 // maximum. So the result moves no faster than one pair's does, however many corners are near, and
 // nothing happens to it when another leg becomes the nearest.
 import math { pi }
+import vectors { Vec2 }
 import ./road { Foot, Point, Segment }
 
 // How many meters of a leap in the station are made up over each meter of ground. With any more,
@@ -88,6 +89,40 @@ fn find_onward_legs(edit legs: [Leg]) {
 // Goes from one leg toward another, and returns the last before the road has doubled back.
 fn last_onward(legs: [Leg], from: Size, to: Size) -> Size {
   to.clamp(legs[from].first_onward, legs[from].last_onward)
+}
+
+// In meters. Inside a corner that all but doubles back, a point at the widest reach is measured
+// from less than this far along a leg.
+const longest_run_off = 3.0 * widest_reach
+
+// Carries the first and last legs straight on past the road's ends, so that a corner that's close
+// to an end is eased like any other.
+pub fn add_run_offs(edit segments: [Segment], legs: [Leg]) {
+  last = segments.size - 1
+  after_turn = legs[legs[0].last_onward].last + 1
+  before_turn = legs[legs[legs.size - 1].first_onward].first
+  at_start = run_off(segments[0].start, segments[0].direction * -1.0, segments[after_turn..])
+  at_end = run_off(segments[last].end(), segments[last].direction, segments[..before_turn])
+
+  segments[0].start -= segments[0].direction * at_start
+  segments[0].station -= at_start
+  segments[0].length += at_start
+  segments[last].length += at_end
+}
+
+// Returns how far the line can carry on from an end, and not take the ground of the segments that
+// have doubled back from it. It gets at most a tenth nearer to them, and goes at most twice as far
+// as they are.
+fn run_off(end: Point, direction: Vec2<F64>, others: [Segment]) -> F64 {
+  var room = F64.infinity()
+  for other in others { room = min(room, other.foot(end).distance()) }
+  step = min(2.0 * room, longest_run_off) / 40.0
+  for steps in 0..40 {
+    ahead = end + direction * (step * F64(steps + 1))
+    if others.any(other => other.foot(ahead).distance() < 0.9 * room) { return step * F64(steps) }
+  }
+
+  step * 40.0
 }
 
 fn widest_turn(legs: [Leg]) -> F64 {

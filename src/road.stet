@@ -42,7 +42,8 @@ fn Projection.point(self, position: Position) -> Point {
   vec2(degrees_east, position.latitude - @origin.latitude).times(@meters_per_degree)
 }
 
-// A straight piece of the center line, in meters. `direction` has a length of 1.
+// A straight piece of the center line, in meters. `direction` has a length of 1. The first and the
+// last run on past the road's ends.
 pub data Segment { start: Point, direction: Vec2<F64>, station: F64, length: F64 }
 
 pub fn Segment.end(self) -> Point { @start + @direction * @length }
@@ -111,7 +112,10 @@ pub fn Road.new(center_line: [Position]) -> Road {
   if station > F64(max_kilometers * 1000) { fail BadRoad.too_long }
   length = to_millimeters(station)
   if length < 1000 { fail BadRoad.too_short }
-  Road { projection, legs: easing.legs_of(segments), segments, length }
+
+  legs = easing.legs_of(segments)
+  easing.add_run_offs(edit segments, legs)
+  Road { projection, segments, legs, length }
 }
 
 // Reads CSV with the columns latitude and longitude.
