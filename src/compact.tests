@@ -3,6 +3,7 @@ import io
 import system { FakeDisk }
 import ./app { Notice }
 import ./camera { Camera }
+import ./helpers { fix_at, roller_text, truck_text }
 import ./layer { Layer }
 import ./sample_job { Screen, expect_report, save_job, save_settings }
 
@@ -245,4 +246,45 @@ test "a job goes the same way whether or not the screen is switched" (
   run_as_written()  // A fault in just one of the two runs would rightly make them differ.
   unswitched = steps.map(step => Step { ..step, switches_first: false })
   expect outcomes(steps, columns, lines) == outcomes(unswitched, columns, lines)
+}
+
+fn report_from_both(now: Moment) {
+  elapsed = now - Moment.epoch()
+  io.append_lines("truck", truck_text([fix_at(elapsed, 43_500)]))
+  io.append_lines("roller", roller_text([fix_at(elapsed, 30_500)]))
+}
+
+test "the first line says which log to check, and the map doesn't move" {
+  save_job()
+  save_settings(none)
+  var screen = small_screen()
+  heading = "Layer 1 · 25% has 1 pass"
+  silent = lines_after(edit screen, "m")
+  expect silent[0].starts_with(heading) and silent[0].ends_with(" Check both logs.")
+
+  report_from_both(screen.now)
+  live = wait(edit screen, 1s)
+  expect live[0] == heading
+
+  machine = each("roller", "truck")
+  if machine == "roller" {
+    io.remove("roller")
+  } else {
+    io.append_lines("truck", truck_text([fix_at(61m, 43_500)]))
+  }
+
+  broken = wait(edit screen, 1s)
+  expect broken[0].starts_with(heading) and broken[0].ends_with(" Check {machine} log.")
+  for lines in [silent, live, broken] { expect lines[2].contains("╷0 m") }
+}
+
+test "the warning about logs is shortened before the heading is cut, and gives way to drying" {
+  save_job(watered_ago: 26m)
+  heading = "Section 2 (20-40 m) · Layer 1 · 25% has 1 pass"
+  expect top_lines("m", 84)[0] == "{heading} Check both logs. Section 1 is drying."
+  expect top_lines("m", 80)[0] == "{heading}  Check logs. Section 1 is drying."
+  expect top_lines("m", 76)[0] == "{heading} Check logs. Drying elsewhere."
+  expect top_lines("m", 40)[0] == "Section 2… Check logs. Drying elsewhere."
+  expect top_lines("m", each(29, 30))[0].trim() == "Check logs. Drying elsewhere."
+  expect top_lines("m", 28)[0] == "Section 2… Drying elsewhere."
 }
