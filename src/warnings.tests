@@ -1,0 +1,73 @@
+// Whatever else is on a screen, and however small it is, the crew sees its warnings.
+import io
+import system { FakeDisk }
+import ./helpers { fix_at, roller_text, truck_text }
+import ./sample_job { Screen, save_job, save_settings }
+import ./sweep { Machine }
+
+with Fs, Disk, FileInfo, FileControl = FakeDisk.new()
+
+type Columns = Int where 30 <= it <= 90
+type Lines = Int where 6 <= it <= 16
+type Seconds = Int where -5 <= it <= 12
+
+table Breaks | json: Str {
+  unbroken   | "[]"
+  one        | "[50]"
+  two        | "[20, 40]"
+}
+
+type Log = missing | empty | bad_line | reports(from_now: [Seconds; 2])
+
+fn change_log(machine: Machine, log: Log) {
+  path: Path = "./{machine.name}"
+  match log {
+    :missing => io.remove(path)
+    :empty => io.save(path, "")
+    :bad_line => io.save(path, "static\n")
+    :reports(from_now) => {
+      fixes = from_now.map(seconds => fix_at(1h + 1s * seconds, 30_500))
+      io.append_lines(path, if machine is :truck { truck_text(fixes) } else { roller_text(fixes) })
+    }
+  }
+}
+
+fn is_called_broken(full_screen: Str, machine: Str) -> Bool {
+  full_screen.lines().any(line => {
+    line.starts_with(machine) and ["can't read", "silent", "ahead"].any(word => line.contains(word))
+  })
+}
+
+test "the compact screen warns of just the logs that the full one does" (
+  roller: Log,
+  truck: Log,
+  breaks: Breaks,
+  is_drying: Bool,
+  columns: Columns,
+  lines: Lines,
+) {
+  run_as_written()
+  save_job(watered_ago: if is_drying { 26m } else { 10m })
+  save_settings(breaks.json)
+  change_log(:roller, roller)
+  change_log(:truck, truck)
+  var screen = Screen.new()
+  full = screen.press("")
+  expected: Str? = match (is_called_broken(full, "R Roller"), is_called_broken(full, "W Water")) {
+    (true, true) => "Check both logs."
+    (true, false) => "Check roller log."
+    (false, true) => "Check truck log."
+    (false, false) => none
+  }
+
+  screen.session.resize((columns, lines))
+  compact = screen.press("m")
+  first = compact.lines()[0]
+  if expected is some(words) {
+    expect first.contains(words) or (columns < 85 and first.contains("Check logs."))
+  } else {
+    expect not compact.contains("Check")
+  }
+
+  expect first.contains("rying") == full.contains("is drying.")
+}
