@@ -1,7 +1,7 @@
 # Notes
 
 ## Open questions
-- **Should the compact screen say when a log has a problem?** A "failure" in rule 16 is taken to be the notice that follows `s` or `n`. A log that's unreadable, silent or ahead of the clock is only named on the full screen. On the compact one, the map just stops following that machine.
+- **Should the compact screen warn of a log that has no reports yet?** The full screen doesn't call that silent, so the compact one says nothing. That's so of an empty log, and of one that's been silent since before a layer was begun without breaks.
 
 ## Rules that must always hold
 1. A patch gains one pass each time the drum crosses it, however many reports fall on it. A parked roller gains nothing.
@@ -52,7 +52,7 @@
 - A section's layers stay with their meters if road.csv changes. Meters that are added have only the layers that were begun without breaks.
 - With breaks, the map and the overview each have a line of marks, so the map needs a screen that's two lines taller. A break is marked over the cell that has the meter after it.
 - If all three warnings don't fit on their line, "Water again" goes on a second one. The question about a new layer repeats that another section is drying.
-- On the compact screen, a drying warning is shortened to fit beside its line's text, as far as "Drying elsewhere." or "Drying." If even that doesn't fit, the text is cut and not the warning, for rule 14. The question about a new layer repeats both warnings there.
+- On the compact screen, a drying warning is shortened to fit beside its line's text, as far as "Drying elsewhere." or "Drying." If even that doesn't fit, the text is cut and not the warning, for rule 14. A warning about logs is shortened before one about drying. The question about a new layer repeats both warnings there.
 - A notice covers as many of the compact screen's last lines as it needs, and the map doesn't move. A failure does the same on a full screen that's too short for all of its text. A notice is cut short rather than cover the lines that say what's drying.
 - Switching screens doesn't restart a notice's 5 s.
 - A report that is still waiting for its time when a layer begins goes to the new layer.

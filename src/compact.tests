@@ -32,6 +32,10 @@ fn wait(edit screen: Screen, period: Duration) -> List<Text> {
   lines_after(edit screen, "")
 }
 
+fn with_silent_logs(heading: Str) -> Text {
+  heading + "Check both logs.".pad_start(80 - heading.char_count())
+}
+
 test "m gives the map all but two lines, and then goes back" {
   save_job()
   tall = lines_on_opening(20)
@@ -40,7 +44,7 @@ test "m gives the map all but two lines, and then goes back" {
   expect full[12].starts_with("q quit") and full[12].ends_with("m map")
 
   compact = lines_after(edit screen, "m")
-  expect compact[0] == "Section 2 (20-40 m) · Layer 1 · 25% has 1 pass"
+  expect compact[0] == with_silent_logs("Section 2 (20-40 m) · Layer 1 · 25% has 1 pass")
   expect compact[1] == "Roll next: 20-40 m, 1.0 m left. It starts to dry out in 20 min."
   expect compact[2..] == tall[3..14]
   expect compact[4].starts_with(" 1.8L") and compact[11].starts_with(" 1.8R")
@@ -52,7 +56,7 @@ fn switch_resize_and_quit() {
   tall = lines_on_opening(18)
   var screen = small_screen(12)
   compact = lines_after(edit screen, "m")
-  expect compact[0] == "Layer 1 · 25% has 1 pass"
+  expect compact[0] == with_silent_logs("Layer 1 · 25% has 1 pass")
   expect compact[1].starts_with("Roll next: 0-43 m, 1.0 m left.")
   expect compact[2..] == tall[3..13]
 
@@ -78,7 +82,7 @@ test "a section that's selected on the compact screen stays selected" {
   save_settings("[20, 40]", drum_width: 4)
   var screen = small_screen()
   heading = "Section 1 (0-20 m) · Layer 1 · 100% has 1 pass"
-  expect screen.press("m[").starts_with("{heading}\nThis layer is done.\n")
+  expect screen.press("m[").starts_with("{with_silent_logs(heading)}\nThis layer is done.\n")
   screen.expect_after("m", [heading, "q quit"])
 }
 
@@ -105,7 +109,7 @@ test "m does nothing while the question about a new layer is open" {
   screen.expect_after("nmn", ["q quit"])
   before = lines_after(edit screen, "m")
   after = lines_after(edit screen, "nmy")
-  expect after[0] == "Section 2 (20-40 m) · Layer 2 · 0% has 1 pass"
+  expect after[0] == with_silent_logs("Section 2 (20-40 m) · Layer 2 · 0% has 1 pass")
   expect after[1] == "Nothing to roll until the truck has watered."
   for y in 4..12 {
     (cells, old_cells) = (after[y][6..].char_list(), before[y][6..].char_list())
@@ -141,6 +145,7 @@ fn top_lines(keys: Str, columns: Int) -> List<Text> {
 
 test "the two lines say what's drying, in as many words as fit" {
   save_job(watered_ago: 27m)
+  report_from_both(1h)
   expect top_lines("m", 81) == [
     "Section 2 (20-40 m) · Layer 1 · 25% has 1 pass               Section 1 is drying.",
     "Roll next: 20-40 m, 1.0 m left. It starts to dry out in 3 min.            Drying.",
@@ -248,8 +253,7 @@ test "a job goes the same way whether or not the screen is switched" (
   expect outcomes(steps, columns, lines) == outcomes(unswitched, columns, lines)
 }
 
-fn report_from_both(now: Moment) {
-  elapsed = now - Moment.epoch()
+fn report_from_both(elapsed: Duration) {
   io.append_lines("truck", truck_text([fix_at(elapsed, 43_500)]))
   io.append_lines("roller", roller_text([fix_at(elapsed, 30_500)]))
 }
@@ -262,7 +266,7 @@ test "the first line says which log to check, and the map doesn't move" {
   silent = lines_after(edit screen, "m")
   expect silent[0].starts_with(heading) and silent[0].ends_with(" Check both logs.")
 
-  report_from_both(screen.now)
+  report_from_both(1h)
   live = wait(edit screen, 1s)
   expect live[0] == heading
 

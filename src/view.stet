@@ -87,9 +87,11 @@ fn full_screen(edit app: App, lines: Size) {
 }
 
 fn compact_screen(edit app: App, lines: Size) {
-  elsewhere = other_section_warning(app)
-  label_with_warning(heading(app), heading_style, elsewhere, "Drying elsewhere.")
-  label_with_warning(suggestion(app), strip_map.suggestion_style, drying_warning(app), "Drying.")
+  elsewhere = other_section_warning(app).map(full => Warning { full, brief: "Drying elsewhere." })
+  here = drying_warning(app).map(full => Warning { full, brief: "Drying." })
+  logs = log_warning(app).map(full => Warning { full, brief: "Check logs." })
+  label_with_warnings(heading(app), heading_style, [logs, elsewhere])
+  label_with_warnings(suggestion(app), strip_map.suggestion_style, [here])
   map(edit app)
 
   // If a notice took a line from the map, its lanes would be regrouped for as long as that showed.
@@ -102,16 +104,29 @@ fn cover_bottom(notice: Notice, room: Int) {
   ui.overlay(:bottom_left, width: :fill, height: :at_most(room), () => show_notice(notice))
 }
 
-// The compact screen has no line for warnings, but still has to say what's drying (rule 14 in
-// NOTES.md). If there's no room even for the brief warning, it's the text that's cut.
-fn label_with_warning(text: Str, style: Style, full: Text?, brief: Str) {
-  ui.with_size(height: :fixed(1), (columns, _) => ui.row(gap: 1, () => {
-    ui.label(text, style: style, width: :fill)
-    if full is some(words) {
-      fits = text.char_count() + 1 + words.char_count() <= columns
-      ui.label(if fits { words } else { brief }, style: warning)
+data Warning { full: Text, brief: Text }
+
+// The compact screen has no line for warnings, so they follow a line's text, with the one that
+// matters most last. To make room, each in turn is made brief, then the text is cut, and then all
+// but the last are left out.
+fn label_with_warnings(text: Str, style: Style, candidates: [Warning?]) {
+  warnings = candidates.filter_map(candidate => candidate)
+  if warnings.is_empty() { return ui.label(text, style: style) }
+
+  ui.with_size(height: :fixed(1), (columns, _) => {
+    var parts = warnings.map(found => copy found.full)
+    for index, found in warnings {
+      if "{text} {parts.join(" ")}".char_count() > columns { parts[index] = found.brief }
     }
-  }))
+
+    if parts.join(" ").char_count() > columns { parts = copy parts.last_items(1) }
+    words = parts.join(" ")
+    if "… {words}".char_count() > columns { return ui.label(words, style: warning) }
+    ui.row(gap: 1, () => {
+      ui.label(text, style: style, width: :fill)
+      ui.label(words, style: warning)
+    })
+  })
 }
 
 fn confirm_layer(edit app: App, now: Moment) {
@@ -276,29 +291,52 @@ fn key_help(listed: [(Str, Str)]) {
   ui.styled_text(runs[1..], wraps: false)
 }
 
+// These return how long a log has been silent, or how far it's ahead of the clock, if that's enough
+// to warn of.
+fn silence(track: Track, app: App) -> Duration? {
+  period = app.layer.now - (try track.latest()).time
+  if period > app.layer.job.max_gap_time() { period } else { none }
+}
+
+fn lead(track: Track, app: App) -> Duration? {
+  period = (try track.waiting().last()).time - app.layer.now
+  if period > clock_tolerance { period } else { none }
+}
+
+fn is_broken(log: PositionLog, track: Track, app: App) -> Bool {
+  log.problem is not none or silence(track, app) is not none or lead(track, app) is not none
+}
+
+fn log_warning(app: App) -> Text? {
+  roller = is_broken(app.roller_log, app.layer.roller, app)
+  truck = is_broken(app.truck_log, app.layer.truck, app)
+  match (roller, truck) {
+    (true, true) => "Check both logs."
+    (true, false) => "Check roller log."
+    (false, true) => "Check truck log."
+    (false, false) => none
+  }
+}
+
 // Says where a machine is, and whatever is wrong with its log.
 fn machine_status(name: Str, log: PositionLog, track: Track, app: App) {
   if log.problem is some(problem) {
     return ui.label("{name}  can't read {problem}", style: warning)
   }
 
-  layer = app.layer
-  var parts = List<Text>(), is_live = false
+  var parts = List<Text>()
+  if lead(track, app) is some(period) {
+    parts.push("log is {wording.period(period)} ahead of this clock")
+  }
+
+  if silence(track, app) is some(period) { parts.push("silent for {wording.period(period)}") }
   if track.latest() is some(fix) {
-    silence = layer.now - fix.time
-    is_live = silence <= layer.job.max_gap_time()
-    if not is_live { parts.push("silent for {wording.period(silence)}") }
     parts.push("at {wording.meters(fix.place.station)} m, {wording.side(fix.place.offset)}")
-    if is_live and log.machine is :truck {
+    if silence(track, app) is none and log.machine is :truck {
       parts.push(if fix.is_working { "spraying" } else { "spray off" })
     }
   } else {
     parts.push("no reports yet")
-  }
-
-  if track.waiting().last() is some(fix) and fix.time - layer.now > clock_tolerance {
-    parts.insert(0, "log is {wording.period(fix.time - layer.now)} ahead of this clock")
-    is_live = false
   }
 
   gaps = track.gaps(since: app.layer_id().start)
@@ -307,5 +345,6 @@ fn machine_status(name: Str, log: PositionLog, track: Track, app: App) {
     parts.push(log.unreadable_lines.with_noun("bad line", "bad lines"))
   }
 
+  is_live = track.latest() is not none and not is_broken(log, track, app)
   ui.label("{name}  {parts.join(" · ")}", style: if is_live { Style {} } else { warning })
 }
