@@ -2,7 +2,7 @@
 import io
 import system { FakeDisk }
 import ./helpers { fix_at, roller_text, truck_text }
-import ./sample_job { Screen, save_job, save_settings }
+import ./sample_job { Screen, roller_run, save_job, save_settings }
 import ./sweep { Machine }
 
 with Fs, Disk, FileInfo, FileControl = FakeDisk.new()
@@ -70,4 +70,30 @@ test "the compact screen warns of just the logs that the full one does" (
   }
 
   expect first.contains("rying") == full.contains("is drying.")
+}
+
+const escape = "\x1b"
+
+// The legend's "! drying" doesn't count.
+fn says_drying(screen: Str) -> Bool {
+  ["Drying soon", "Drying.", "Drying elsewhere.", "is drying."].any(words => screen.contains(words))
+}
+
+test "the question about a new layer says that ground is drying, and its keys still work" {
+  save_job(watered_ago: 26m)
+  io.save("roller", roller_run(35m))
+  save_settings(each(Breaks.all).json)
+  var screen = Screen.new()
+  _ = screen.press(each("", "m"))
+  for columns in [80, 60, 50, 40, 30] {
+    for lines in [13, 10, 8, 6] {
+      screen.session.resize((columns, lines))
+      expect says_drying(screen.press("n")) and screen.app.is_confirming_layer
+      expect says_drying(screen.press(escape)) and not screen.app.is_confirming_layer
+    }
+  }
+
+  expect screen.app.layer_id().number == 1
+  _ = screen.press("ny")
+  expect screen.app.layer_id().number == 2
 }
