@@ -97,3 +97,36 @@ test "the question about a new layer says that ground is drying, and its keys st
   _ = screen.press("ny")
   expect screen.app.layer_id().number == 2
 }
+
+table Keystroke | text: Str {
+  switch        | "m"
+  previous      | "["
+  next          | "]"
+  save          | "s"
+  ask           | "n"
+  begin         | "y"
+  dismiss       | escape
+  down          | "\x1b[B"
+  page_down     | "\x1b[6~"
+}
+
+test "from 30 columns by 6 lines up, nothing hides that ground is drying" (
+  strokes: [Keystroke; 8],
+  breaks: Breaks,
+  roller: Log,
+  is_disk_full: Bool,
+  columns: Columns,
+  lines: Lines,
+) {
+  run_as_written()
+  save_job(watered_ago: 26m)
+  save_settings(breaks.json)
+  change_log(:roller, roller)
+  var screen = Screen.new()
+  screen.session.resize((columns, lines))
+  if is_disk_full { Fs.free_bytes = 0 }
+  for stroke in strokes {
+    text = screen.press(stroke.text)
+    expect says_drying(text) == screen.app.sections.any(section => section.dries_at() is not none)
+  }
+}
