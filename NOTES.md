@@ -17,7 +17,7 @@
 11. A truck that keeps to `max_spray_kmh`, with positions good to 10 cm, loses no watering to that limit, however often it reports.
 12. Beginning a layer in one section changes no patch in any other, then or after a restart, even with a machine partway across one.
 13. Adding, moving or removing a break never changes a patch's layer, water or passes.
-14. While a patch is drying anywhere on the road, the screen says so in words, whether it's full or compact.
+14. While a patch is drying anywhere on the road, the screen says so in words, whether it's full or compact. From 30 columns by 6 lines up, no question or other warning hides that.
 15. Switching screens changes only the layout: no patch, selection, scroll, zoom, report or record.
 16. A failure shows on either screen, and switching doesn't dismiss it.
 17. When the screen says that a layer began, it's recorded in the job that was opened, and no other recorded layer, in any job, is lost.
@@ -51,8 +51,9 @@
 - To reopen a layer, quit and remove the start of the one that followed it from JOB/records/layers.json. For a layer that was begun in a section, that's the last entry in `section_starts` with those meters, and all of its meters reopen, whatever the breaks are now. For one that was begun without breaks, it's the last time in `starts`, once any later entries in `section_starts` are gone.
 - A section's layers stay with their meters if road.csv changes. Meters that are added have only the layers that were begun without breaks.
 - With breaks, the map and the overview each have a line of marks, so the map needs a screen that's two lines taller. A break is marked over the cell that has the meter after it.
-- If all three warnings don't fit on their line, "Water again" goes on a second one. The question about a new layer repeats that another section is drying.
-- On the compact screen, a drying warning is shortened to fit beside its line's text, as far as "Drying elsewhere." or "Drying." If even that doesn't fit, the text is cut and not the warning, for rule 14. A warning about logs is shortened before one about drying. The question about a new layer repeats both warnings there.
+- If all three warnings don't fit on their line, "Water again" goes on a second one.
+- The question about a new layer repeats both drying warnings, on either screen. To fit them and its keys, it drops its blank lines, and then cuts its explanation short.
+- On the compact screen, a drying warning is shortened to fit beside its line's text, as far as "Drying elsewhere." or "Drying." If even that doesn't fit, the text is cut and not the warning, for rule 14. A warning about logs is shortened before one about drying.
 - A notice covers as many of the compact screen's last lines as it needs, and the map doesn't move. A failure does the same on a full screen that's too short for all of its text. A notice is cut short rather than cover the lines that say what's drying.
 - Switching screens doesn't restart a notice's 5 s.
 - A report that is still waiting for its time when a layer begins goes to the new layer.

@@ -51,6 +51,7 @@ pub fn show(edit app: App, now: Moment) {
 
   ui.with_size((_, lines) => {
     if app.is_compact { compact_screen(edit app, lines) } else { full_screen(edit app, lines) }
+    if app.is_confirming_layer { confirm_layer(edit app, lines, now) }
   })
 
   if ui.is_pressed(:char('q')) { ui.quit() }
@@ -60,7 +61,6 @@ pub fn show(edit app: App, now: Moment) {
   if app.has_breaks() and ui.is_pressed(:char(']')) { app.step_selection(1) }
   if ui.is_pressed(:char('m')) { app.switch_screen() }
   expire_notice(edit app)
-  if app.is_confirming_layer { confirm_layer(edit app, now) }
 }
 
 fn full_screen(edit app: App, lines: Size) {
@@ -129,17 +129,29 @@ fn label_with_warnings(text: Str, style: Style, candidates: [Warning?]) {
   })
 }
 
-fn confirm_layer(edit app: App, now: Moment) {
+// The dialog's borders and its line of keys.
+const dialog_frame_lines = 3
+
+// The most that its explanation takes, in 30 columns.
+const explanation_lines = 3
+
+fn confirm_layer(edit app: App, lines: Size, now: Moment) {
   number = app.layer_id().number
   cleared = if app.has_breaks() { "this section" } else { "the map" }
-  ui.dialog("layer", "{section_prefix(app)}Begin layer {number + 1}?", gap: 1, () => {
-    ui.text(
-      "Layer {number} is {app.section().totals.percent_done()}% done. This saves its report and clears {cleared}."
-    )
 
-    // On a short screen, the dialog covers the lines that say these.
-    if other_section_warning(app) is some(text) { ui.label(text, style: warning) }
-    if app.is_compact and drying_warning(app) is some(text) { ui.label(text, style: warning) }
+  // The dialog can cover the lines that say what's drying, so it repeats them. On a short screen it
+  // gives up its blank lines, and then the end of its explanation, to keep them in view.
+  warnings = [other_section_warning(app), drying_warning(app)].filter_map(text => text)
+  room = lines - dialog_frame_lines - warnings.size
+  gap = if room >= explanation_lines + warnings.size + 1 { 1 } else { 0 }
+  ui.dialog("layer", "{section_prefix(app)}Begin layer {number + 1}?", gap: gap, () => {
+    ui.column(
+      height: :at_most(max(room, 1)),
+      () => ui.text(
+        "Layer {number} is {app.section().totals.percent_done()}% done. This saves its report and clears {cleared}."
+      ),
+    )
+    for text in warnings { ui.label(text, style: warning) }
 
     if ui.is_pressed(:char('y'), help: "begin") {
       app.is_confirming_layer = false
