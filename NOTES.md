@@ -1,13 +1,14 @@
 # Notes
 
 ## Open questions
+- **Does rule 18 have to hold on the very tightest roads?** It can still fail, rarely, on the shapes that README.md gives under "Bends". There a row can be thinner on the ground than a parked roller's scatter, and rule 1 is kept.
 - **Should the compact screen warn of a log that has no reports yet?** The full screen doesn't call that silent, so the compact one says nothing. That's so of an empty log, and of one that's been silent since before a layer was begun without breaks.
 
 ## Rules that must always hold
 1. A patch gains one pass each time the drum crosses it, however many reports fall on it. A parked roller gains nothing.
 2. A pass doesn't count if it was too fast, or if the gravel wasn't damp: not yet watered, or past the drying limit.
 3. A gap in a log is never painted, as rolled or as watered.
-4. The map depends on what the logs say, and not on when or in what order their lines arrive.
+4. The map depends on what the logs say, and not on when or in what order their lines arrive. But an edit to a log's earlier lines may go unnoticed, so after one, restart before `s` or `n`.
 5. Ground that's short of passes is never shown as done, however far the map is zoomed out.
 6. While any damp patch in the selected section is short of passes, a strip is suggested. It stays inside that section, and takes in the patch there that dries first.
 7. A new layer starts bare, and only once the old layer's report is saved. No report is ever overwritten.
@@ -41,7 +42,7 @@
 - The truck waters between two reports only if the spray is on in both. Watering again restarts the drying time, and keeps the passes that have counted.
 - A cell that stands for several patches shows their fewest passes, and their most urgent state: drying, dried out, damp, not watered, and then done.
 - A log's line is read once it ends in a newline. One that can't be read is skipped and counted, and the reports on either side are joined unless they make a gap.
-- Of two reports from one machine with the same time, the first to be read is kept. That's the one exception to rule 4.
+- Of two reports from one machine with the same time, the first to be read is kept. That's an exception to rule 4.
 - Drying and new layers go by the computer's clock. A report that's dated ahead of it waits for its time, with a warning if that's over 10 s away.
 - A machine whose log has gone silent isn't drawn on the map.
 - A log that's replaced or cut short loses nothing from the screen, but a restart has only what the file holds.
