@@ -268,7 +268,11 @@ test "whichever section is selected, the screen says what's drying" (seed: u32) 
     .render((edit provider) => with ui.View = edit provider { view.show(edit app, work.now) })
     .text()
   (first, second) = (compact.lines()[0], compact.lines()[1])
-  elsewhere = expected.cut_text("Drying soon").0.trim()
+  heading = frame.text().lines()[0].cut_text("  ").0
+  named = expected.cut_text("Drying soon").0.trim()
+  is_crowded = first.contains("Check") and "{heading} Check logs. {named}".char_count() > 80
+  elsewhere = if is_crowded { "Drying elsewhere." } else { named }
+  expect first.starts_with(heading)
   expect first.ends_with(elsewhere) and first.contains("rying") == not elsewhere.is_empty()
   expect second.starts_with(frame.text().lines()[1])
   words = second[frame.text().lines()[1].size..].trim()
