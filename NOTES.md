@@ -1,28 +1,19 @@
 # Notes
 
-## Open questions
-- **Does rule 18 have to hold on the very tightest roads?** It can still fail, rarely, on the shapes that README.md gives under "Bends". There a row can be thinner on the ground than a parked roller's scatter, and rule 1 is kept.
-- **Should the compact screen warn of a log that has no reports yet?** The full screen doesn't call that silent, so the compact one says nothing. That's so of an empty log, and of one that's been silent since before a layer was begun without breaks.
-
 ## Rules that must always hold
-1. A patch gains one pass each time the drum crosses it, however many reports fall on it. A parked roller gains nothing.
+1. A patch gains one pass each time the drum crosses it, however many reports fall on it. So a slow, unbroken run along damp gravel gives each meter just one pass, on any road that doesn't meet or overlap itself, but for the three very tight shapes that README.md names. A parked roller gains nothing, even there.
 2. A pass doesn't count if it was too fast, or if the gravel wasn't damp: not yet watered, or past the drying limit.
 3. A gap in a log is never painted, as rolled or as watered.
-4. The map depends on what the logs say, and not on when or in what order their lines arrive. But an edit to a log's earlier lines may go unnoticed, so after one, restart before `s` or `n`.
+4. The map depends on what the logs say, and not on when or in what order their lines arrive. But an edit to a log's earlier lines may go unnoticed until a restart.
 5. Ground that's short of passes is never shown as done, however far the map is zoomed out.
 6. While any damp patch in the selected section is short of passes, a strip is suggested. It stays inside that section, and takes in the patch there that dries first.
 7. A new layer starts bare, and only once the old layer's report is saved. No report is ever overwritten.
-8. A roller that keeps well under the speed limit gets its passes, however often its logger reports, and one that's well over it gets none. README.md gives the margin.
-9. A stray position earns no pass, and neither a wait nor turning back excuses a dash, as far as the reports can show them (README.md, "The roller's speed").
-10. Ground that the truck could only have crossed at over `max_spray_kmh`, going by each step with 20 cm to spare, isn't watered by that crossing.
-11. A truck that keeps to `max_spray_kmh`, with positions good to 10 cm, loses no watering to that limit, however often it reports.
-12. Beginning a layer in one section changes no patch in any other, then or after a restart, even with a machine partway across one.
-13. Adding, moving or removing a break never changes a patch's layer, water or passes.
-14. While a patch is drying anywhere on the road, the screen says so in words, whether it's full or compact. From 30 columns by 6 lines up, no question or other warning hides that.
-15. Switching screens changes only the layout: no patch, selection, scroll, zoom, report or record.
-16. A failure shows on either screen, and switching doesn't dismiss it.
-17. When the screen says that a layer began, it's recorded in the job that was opened, and no other recorded layer, in any job, is lost.
-18. A slow, unbroken run along damp gravel gives each meter just one pass, on any road that doesn't meet or overlap itself.
+8. A roller that keeps well under the speed limit gets its passes, however often its logger reports, and one that's well over it gets none. As far as the reports can show them, a stray position earns no pass, and neither a wait nor turning back excuses a dash. README.md gives the margins.
+9. A crossing that the truck could only have made at over `max_spray_kmh`, going by each step with 20 cm to spare, waters nothing. A truck that keeps to that speed, with positions good to 10 cm, loses no watering to it, however often it reports.
+10. Sections don't affect each other. Beginning a layer in one changes no patch in any other, then or after a restart, even with a machine partway across one. Adding, moving or removing a break never changes a patch's layer, water or passes.
+11. While a patch is drying anywhere on the road, the screen says so in words, whether it's full or compact. From 30 columns by 6 lines up, no question or other warning hides that.
+12. Switching screens changes only the layout: no patch, selection, scroll, zoom, report or record. A failure shows on either screen, and switching doesn't dismiss it.
+13. When the screen says that a layer began, it's recorded in the job that was opened, and no other recorded layer, in any job, is lost.
 
 ## Other rules
 - A patch is 1 m long and 0.25 m wide. A last piece of road that's under 1 m isn't mapped.
@@ -54,7 +45,7 @@
 - With breaks, the map and the overview each have a line of marks, so the map needs a screen that's two lines taller. A break is marked over the cell that has the meter after it.
 - If all three warnings don't fit on their line, "Water again" goes on a second one.
 - The question about a new layer repeats both drying warnings, on either screen. To fit them and its keys, it drops its blank lines, and then cuts its explanation short.
-- On the compact screen, a drying warning is shortened to fit beside its line's text, as far as "Drying elsewhere." or "Drying." If even that doesn't fit, the text is cut and not the warning, for rule 14. A warning about logs is shortened before one about drying.
+- On the compact screen, a drying warning is shortened to fit beside its line's text, as far as "Drying elsewhere." or "Drying." If even that doesn't fit, the text is cut and not the warning, for rule 11. A warning about logs is shortened before one about drying.
 - A notice covers as many of the compact screen's last lines as it needs, and the map doesn't move. A failure does the same on a full screen that's too short for all of its text. A notice is cut short rather than cover the lines that say what's drying.
 - Switching screens doesn't restart a notice's 5 s.
 - A report that is still waiting for its time when a layer begins goes to the new layer.
