@@ -1,9 +1,9 @@
 import random
-import ./helpers { at, drive, small_job }
 import ./job { Job, Measure }
-import ./plain_survey
-import ./random_jobs { random_stretch, random_work }
 import ./survey { Totals, middle_offset, whole_road }
+import ./testing/fixes { at, drive, small_job }
+import ./testing/plain_survey
+import ./testing/random_jobs { random_stretch, random_work }
 
 fn area(rows: (Size, Size), lanes: (Size, Size)) -> Area {
   Area { rows: Span { from: rows.0, to: rows.1 }, lanes: Span { from: lanes.0, to: lanes.1 } }

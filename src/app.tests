@@ -1,6 +1,7 @@
 import system { FakeDisk }
-import ./helpers { at, drive, job_json, roller_text, truck_text }
 import ./sweep { Machine }
+import ./testing/fixes as helpers { at, drive }
+import ./testing/job_files { job_json, roller_text, truck_text }
 
 with Fs, Disk, FileInfo, FileControl = FakeDisk.new()
 

@@ -3,9 +3,10 @@ import io
 import system { FakeDisk }
 import ./app { Notice }
 import ./camera { Camera }
-import ./helpers { fix_at, roller_text, truck_text }
 import ./layer { Layer }
-import ./sample_job { Screen, expect_report, save_job, save_settings }
+import ./testing/fixes { fix_at }
+import ./testing/job_files { roller_text, truck_text }
+import ./testing/sample_job { Screen, expect_report, save_job, save_settings }
 
 with Fs, Disk, FileInfo, FileControl = FakeDisk.new()
 

@@ -3,13 +3,14 @@
 import math { tau }
 import random { Rng }
 import vectors { vec2 }
-import ./ground { alongside, passes_by_row, position_of, rolled, route, scattered, toward }
-import ./helpers { at }
+import ./ground { alongside, passes_by_row, rolled, route, scattered, toward }
 import ./job { Job, Measure, Width }
 import ./layer { Layer }
-import ./random_jobs { one_of }
 import ./road { Point, Road }
 import ./sweep { Fix }
+import ./testing/equator { position_of }
+import ./testing/fixes { at }
+import ./testing/random_jobs { one_of }
 
 const wide_job = Job { road_width_m: 8, drum_width_m: 2, spray_width_m: 10, target_passes: 1 }
 

@@ -3,16 +3,13 @@
 import math { tau }
 import random { Rng }
 import vectors { vec2 }
-import ./helpers { at, small_job }
 import ./job { Job, Width }
 import ./layer { Layer }
-import ./random_jobs { one_of }
-import ./road { Point, Position, Road }
+import ./road { Point, Road }
 import ./sweep { Fix }
-
-pub fn position_of(point: Point) -> Position {
-  Position { latitude: point.y / 110_574.28, longitude: point.x / 111_319.49 }
-}
+import ./testing/equator { position_of }
+import ./testing/fixes as helpers { at, small_job }
+import ./testing/random_jobs { one_of }
 
 // Returns a road after a roller has logged these points, ten to a second.
 pub fn rolled(center_line: [Point], log: [Point], width: Width = 8) -> Layer {

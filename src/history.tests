@@ -1,4 +1,4 @@
-import ./helpers { at }
+import ./testing/fixes { at }
 
 test "a meter counts each layer that was begun on it, and starts with the latest" {
   history = History {

@@ -1,7 +1,7 @@
 import random { Rng }
-import ./helpers { at, drive, fix_at, small_job }
-import ./plain_speed { is_break, is_truck_break, speeding }
-import ./random_jobs { one_of, random_job, random_log }
+import ./testing/fixes { at, drive, fix_at, small_job }
+import ./testing/plain_speed { is_break, is_truck_break, speeding }
+import ./testing/random_jobs { one_of, random_job, random_log }
 
 // Returns a line for each row, with a digit for each patch.
 fn counts(layer: Layer) -> List<Text> {

@@ -2,7 +2,7 @@
 import sockets { FakeSignals }
 import system { FakeDisk, FakeEnv, FakeLog, FakeStdin, FakeStdout }
 import unix { FakeTerminal }
-import ./helpers { job_json, road_csv }
+import ./testing/job_files { job_json, road_csv }
 
 fn disk_with_job() -> FakeDisk {
   var disk = FakeDisk.new()

@@ -4,9 +4,9 @@ import system { FakeDisk }
 import tasks
 import extra/term_ui as ui
 import ./app { App, Paths }
-import ./helpers { at }
 import ./records
-import ./sample_job { Screen, roller_run, save_job }
+import ./testing/fixes { at }
+import ./testing/sample_job { Screen, roller_run, save_job }
 
 with Fs, Disk, FileInfo, FileControl = FakeDisk.new()
 

@@ -3,8 +3,9 @@ import extra/tui
 import server/scenarios {
   HostProcess, becomes_true, power_loss, read_file, run_command, start_command,
 }
-import ./helpers { at, job_json, road_csv }
 import ./main
+import ./testing/fixes { at }
+import ./testing/job_files { job_json, road_csv }
 
 fn shows(process: HostProcess, text: Str) -> Bool {
   becomes_true(2s, () => {

@@ -1,7 +1,7 @@
 import random
-import ./helpers { at, drive, fix_at, small_job }
-import ./plain_survey
-import ./random_jobs { random_stretch, random_work }
+import ./testing/fixes { at, drive, fix_at, small_job }
+import ./testing/plain_survey
+import ./testing/random_jobs { random_stretch, random_work }
 
 test "a report gives the settings, the totals and every patch" {
   done = [-1000, -1000, 1000, 1000]

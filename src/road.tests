@@ -1,9 +1,7 @@
 import random
+import ./testing/equator { position_of }
 
-// On the equator, a degree is 111,319.49 m of longitude or 110,574.28 m of latitude.
-fn at(east: F64, north: F64) -> Position {
-  Position { latitude: north / 110_574.28, longitude: east / 111_319.49 }
-}
+fn at(east: F64, north: F64) -> Position { position_of(vec2(east, north)) }
 
 fn place_on(road: Road, position: Position) -> (Int, Int) {
   place = road.place(road.point(position))

@@ -1,8 +1,9 @@
 // A crew works the road a section at a time, from the job's files to the screen and the reports.
 import io
 import system { FakeDisk }
-import ./helpers { at, drive, fix_at, roller_text, truck_text }
-import ./sample_job { Screen, expect_report, open_job, roller_run, save_job, save_settings }
+import ./testing/fixes { at, drive, fix_at }
+import ./testing/job_files { roller_text, truck_text }
+import ./testing/sample_job { Screen, expect_report, open_job, roller_run, save_job, save_settings }
 
 with Fs, Disk, FileInfo, FileControl = FakeDisk.new()
 

@@ -2,15 +2,15 @@
 import math { tau }
 import random
 import vectors { vec2 }
-import ./helpers { at, drive, small_job }
 import ./layer { Layer }
-import ./plain_speed
 import ./position_log { PositionLog }
-import ./random_jobs { random_job, random_log }
 import ./report
 import ./road { Place, Point }
 import ./survey { whole_road }
 import ./track { Track }
+import ./testing/fixes as helpers { at, drive, small_job }
+import ./testing/plain_speed
+import ./testing/random_jobs { random_job, random_log }
 
 // A negative speed is backward, and 0 is a wait.
 data Leg { speed: Int, time: Duration }

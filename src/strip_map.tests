@@ -6,12 +6,13 @@ import random
 import system { FakeDisk }
 import extra/term_ui as ui
 import ./app { App, Paths }
-import ./helpers { at, fix_at, small_job, roller_text, truck_text }
 import ./job { Job, Settings }
 import ./patch { Patch }
-import ./plain_survey { most_urgent }
-import ./random_jobs { Work, one_of, random_work }
 import ./view
+import ./testing/fixes { at, fix_at, small_job }
+import ./testing/job_files { road_text, roller_text, straight_road, truck_text }
+import ./testing/plain_survey { most_urgent }
+import ./testing/random_jobs { Work, one_of, random_work }
 
 with Fs, Disk, FileInfo, FileControl = FakeDisk.new()
 
@@ -22,7 +23,7 @@ fn open_job(work: Work, breaks: [Int] = []) -> App {
     section_breaks_m: breaks,
   }))
 
-  io.save("job/road.csv", "latitude,longitude\n0,0\n{(F64(work.meters) + 0.5) / 110_574.28},0\n")
+  io.save("job/road.csv", road_text(straight_road(F64(work.meters) + 0.5)))
   io.save("truck", truck_text(work.truck))
   io.save("roller", roller_text(work.roller))
   App.open(Paths { job: "job", truck_log: "truck", roller_log: "roller" }, work.now)

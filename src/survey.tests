@@ -1,4 +1,4 @@
-import ./helpers { at, drive, small_job }
+import ./testing/fixes { at, drive, small_job }
 
 // A 4 m road. The first 3 m are watered, and their left half has had 2, 2 and 1 passes.
 fn layer_at(elapsed: Duration) -> Layer {

@@ -1,9 +1,11 @@
 // A Session runs the view with no terminal.
 import io
 import system { FakeDisk }
+import vectors { vec2 }
 import extra/tui { Frame }
 import ./app { Paths }
-import ./helpers { at, drive, fix_at, job_json, road_csv, roller_text, truck_text }
+import ./testing/fixes { at, drive, fix_at }
+import ./testing/job_files { job_json, road_csv, road_text, roller_text, truck_text }
 
 with Fs, Disk, FileInfo, FileControl = FakeDisk.new()
 
@@ -50,8 +52,8 @@ test "the screen says where each machine is, and follows its log" {
 }
 
 test "the screen gives the eased station of a roller inside a corner" {
-  (north, east) = (20.0 / 110_574.28, 20.2 / 111_319.49)
-  var screen = Screen.new(center_line: "latitude,longitude\n0,0\n{north},0\n{north},{east}\n")
+  corner = [vec2(0.0, 0.0), vec2(0.0, 20.0), vec2(20.2, 20.0)]
+  var screen = Screen.new(center_line: road_text(corner))
   io.append_lines("roller", roller_text([fix_at(241s, 17_500, 2000)]))
   expect screen.wait(1s).contains("R Roller  at 18.7 m, 2.0 m right")
 }

@@ -1,9 +1,10 @@
 // Whatever else is on a screen, and however small it is, the crew sees its warnings.
 import io
 import system { FakeDisk }
-import ./helpers { fix_at, roller_text, truck_text }
-import ./sample_job { Screen, roller_run, save_job, save_settings }
 import ./sweep { Machine }
+import ./testing/fixes as helpers { fix_at }
+import ./testing/job_files { roller_text, truck_text }
+import ./testing/sample_job { Screen, roller_run, save_job, save_settings }
 
 with Fs, Disk, FileInfo, FileControl = FakeDisk.new()
 

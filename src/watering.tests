@@ -5,8 +5,9 @@ import random { Rng }
 import system { FakeDisk }
 import vectors { vec2 }
 import ./app { App, Paths }
-import ./helpers { at, fix_at, roller_text, truck_text }
 import ./sweep { Fix }
+import ./testing/fixes { at, fix_at }
+import ./testing/job_files { road_text, roller_text, straight_road, truck_text }
 
 with Fs, Disk, FileInfo, FileControl = FakeDisk.new()
 
@@ -16,7 +17,7 @@ fn report_after(truck_log: Str, more_settings: Str = "") -> Text {
   settings = `"road_width_m": 4, "drum_width_m": 2, "spray_width_m": 4, "target_passes": 1`
   io.make_folders("job")
   io.save("job/job.json", "\{{settings}{more_settings}}")
-  io.save("job/road.csv", "latitude,longitude\n0,0\n{20.2 / 110_574.28},0\n")
+  io.save("job/road.csv", road_text(straight_road(20.2)))
   io.save("truck", truck_log)
   io.save("roller", roller_text(List.filled_by(27, i => fix_at(70s + 900ms * i, 1000 * (i - 3)))))
   var live = App.open(Paths { job: "job", truck_log: "truck", roller_log: "roller" }, at(2m))

@@ -1,7 +1,7 @@
 // A slow model of the speed rules in NOTES.md, for logs on a straight road. It shares no code with
 // the program.
-import ./job { Job }
-import ./sweep { Fix }
+import ../job { Job }
+import ../sweep { Fix }
 
 pub fn is_break(from: Fix, to: Fix, job: Job) -> Bool {
   ms(from, to) > job.max_gap_seconds.units or apart(from, to) > job.max_gap_m.units

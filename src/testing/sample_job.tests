@@ -1,10 +1,11 @@
 // A job in three sections, and a screen to work it on, for tests.
 import io
 import extra/term_ui as ui
-import ./app { App, Paths }
-import ./helpers { at, fix_at, roller_text, truck_text }
-import ./sweep { Fix }
-import ./view
+import ../app { App, Paths }
+import ../sweep { Fix }
+import ../view
+import ./fixes { at, fix_at }
+import ./job_files { road_text, roller_text, straight_road, truck_text }
 
 pub fn save_settings(breaks: Str?, drum_width: Int = 2) {
   var settings = "\"road_width_m\": 4, \"drum_width_m\": {drum_width}, \"spray_width_m\": 4"
@@ -23,7 +24,7 @@ pub fn roller_run(start: Duration) -> Text { roller_text(run_to(30_500, start, k
 pub fn save_job(watered_ago: Duration = 10m) {
   io.make_folders("job/records")
   save_settings("[20, 40]")
-  io.save("job/road.csv", "latitude,longitude\n0,0\n{60.2 / 110_574.28},0\n")
+  io.save("job/road.csv", road_text(straight_road(60.2)))
   io.save("truck", truck_text(run_to(43_500, 1h - watered_ago, kmh: 8)))
   io.save("roller", roller_run(51m))
 }

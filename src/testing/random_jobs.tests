@@ -1,10 +1,10 @@
 // Makes up small jobs and their logs, for tests. Values come from coarse grids, so that reports
 // often fall right on an edge or a limit.
 import random { Rng }
-import ./helpers { at, drive, fix_at }
-import ./job { Job, Measure }
-import ./survey { Span }
-import ./sweep { Fix }
+import ../job { Job, Measure }
+import ../survey { Span }
+import ../sweep { Fix }
+import ./fixes { at, drive, fix_at }
 
 pub fn one_of<T: Copy>(edit rng: Rng, choices: [T]) -> T { choices[rng.below(choices.size)] }
 

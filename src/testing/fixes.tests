@@ -1,9 +1,8 @@
 // Machines on a straight road, for tests. Distances are in millimeters.
-import time
 import vectors { vec2 }
-import ./job { Job }
-import ./road { Place }
-import ./sweep { Fix }
+import ../job { Job }
+import ../road { Place }
+import ../sweep { Fix }
 
 // The drum covers half of the road's 16 lanes, and the spray covers them all.
 pub const small_job = Job { road_width_m: 4, drum_width_m: 2, spray_width_m: 4, target_passes: 2 }
@@ -26,20 +25,3 @@ pub fn drive(start: Duration, from_meter: Int, to_meter: Int, offset: Int = 0) -
     fix_at(start + 1s * second, (from_meter + direction * second) * 1000, offset)
   })
 }
-
-fn log_text(fixes: [Fix], ending: Str) -> Text {
-  lines = fixes.map(fix => {
-    "{time.format_ms(fix.time)},{fix.point.y / 110_574.28},{fix.point.x / 111_319.49}{ending}"
-  })
-
-  lines.join("")
-}
-
-pub fn roller_text(fixes: [Fix]) -> Text { log_text(fixes, "\n") }
-pub fn truck_text(fixes: [Fix]) -> Text { log_text(fixes, ",1\n") }
-
-// The files of `small_job`, on a road that runs 110 m north from the equator.
-pub const job_json =
-  `{"road_width_m": 4, "drum_width_m": 2, "spray_width_m": 4, "target_passes": 2}`
-
-pub const road_csv = "latitude,longitude\n0,0\n0.001,0\n"
