@@ -1,16 +1,17 @@
 import system { FakeDisk }
 import ./sweep { Machine }
+import ./testing/fixes { small_job }
 import ./testing/fixes as helpers { at, drive }
-import ./testing/job_files { job_json, roller_text, truck_text }
+import ./testing/job_files {
+  job_paths, open_job, roller_text, save_job, save_logs, straight_road, truck_text,
+}
 
 with Fs, Disk, FileInfo, FileControl = FakeDisk.new()
 
-// Opens a job on a road of 5 m. Every folder's job reads the same two logs.
-fn open_job(folder: Path, now: Moment, breaks: [Int] = []) -> App {
-  io.make_folders(folder)
-  io.save("{folder}/job.json", job_json.replace("}", ", \"section_breaks_m\": {breaks}}"))
-  io.save("{folder}/road.csv", "latitude,longitude\n0,0\n0.00005,0\n")
-  App.open(Paths { job: folder, truck_log: "truck", roller_log: "roller" }, now)
+// Saves a job on a road of 5 m, and opens it. Every folder's job reads the same two logs.
+fn short_job(now: Moment, breaks: [Int] = [], folder: Path = "job") -> App {
+  save_job(straight_road(5.5), "{breaks}", small_job, folder)
+  open_job(now, job_paths(folder))
 }
 
 // Returns what a restart would find. It opens a copy, since the live job holds the lock.
@@ -20,7 +21,7 @@ fn restarted(now: Moment, breaks: [Int] = []) -> App {
     io.copy_file("job/records/layers.json", "copy/records/layers.json")
   }
 
-  open_job("copy", now, breaks)
+  short_job(now, breaks, folder: "copy")
 }
 
 fn App.report_text(self, index: Size = 0) -> Text {
@@ -28,9 +29,8 @@ fn App.report_text(self, index: Size = 0) -> Text {
 }
 
 test "reports that are ahead of the clock when a layer begins go to the new layer" {
-  io.save("truck", truck_text(drive(61s, 0, 5)))
-  io.save("roller", roller_text(drive(63s, 0, 5)))
-  var live = open_job("job", at(1m))
+  save_logs(drive(61s, 0, 5), drive(63s, 0, 5))
+  var live = short_job(at(1m))
   _ = live.begin_layer(at(1m))
   live.refresh(at(2m))
   expect live.report_text().contains("40 counted, 0 too fast, 0 on dry gravel")
@@ -38,7 +38,7 @@ test "reports that are ahead of the clock when a layer begins go to the new laye
 
 test "a report says when its layer began, and what's wrong with its logs" {
   io.save("truck", "static\n")
-  var live = open_job("job", at(1m))
+  var live = short_job(at(1m))
   _ = live.begin_layer(at(1m))
   text = io.read_text("job/records/{live.save_report(at(2m))}")
   expect text.contains("From 1970-01-01T00:01:00Z to 1970-01-01T00:02:00Z")
@@ -70,7 +70,7 @@ fn Logger.write(edit self, lines: Str, held: Size) {
 fn expect_same_after_restart(day: Day, breaks: [Int]) {
   run_as_written()  // A log that can't be read would rightly differ between the two.
   var loggers = [Logger { path: "truck" }, Logger { path: "roller" }]
-  var elapsed = 1h, live = open_job("job", at(elapsed), breaks)
+  var elapsed = 1h, live = short_job(at(elapsed), breaks)
   var starts = List.filled(breaks.size + 1, List<Moment>()), selected = 0
   var reports = List<(Text, Text)>()
   for (seconds, event) in day + [(12, :idle), (12, :idle)] {
@@ -130,10 +130,9 @@ fn with_and_without_breaks() -> List<Int> {
 }
 
 test "whatever the disk does, a layer is left only once its report is saved" {
-  io.save("truck", truck_text(drive(0s, 0, 5)))
-  io.save("roller", roller_text(drive(10s, 0, 5)))
+  save_logs(drive(0s, 0, 5), drive(10s, 0, 5))
   breaks = with_and_without_breaks()
-  var live = open_job("job", at(1m), breaks)
+  var live = short_job(at(1m), breaks)
   (old_layer, old_report) = (copy live.layer, live.report_text(live.selected))
   has_begun = simulate(() => {
     _ = live.begin_layer(at(1m)) catch _ { return false }
@@ -158,7 +157,7 @@ test "whatever the disk does, a layer is left only once its report is saved" {
 
 test "if the last sync fails as a layer begins, the screen and a restart agree" {
   breaks = with_and_without_breaks()
-  var live = open_job("job", at(1m), breaks)
+  var live = short_job(at(1m), breaks)
   Fs.syncs_before_failure = 3
   _ = live.begin_layer(at(1m)) catch _ {}
   Fs.syncs_before_failure = none
@@ -168,7 +167,7 @@ test "if the last sync fails as a layer begins, the screen and a restart agree" 
 
 test "wherever the disk fails, the screen has the layer that a restart finds" {
   breaks = with_and_without_breaks()
-  var live = open_job("job", at(1m), breaks)
+  var live = short_job(at(1m), breaks)
   if each(false, true) { _ = live.begin_layer(at(1m)) }
   if each(false, true) {
     Fs.failing_calls = [each(0..60)]

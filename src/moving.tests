@@ -2,18 +2,19 @@
 import io
 import system { FakeDisk }
 import tasks
-import extra/term_ui as ui
-import ./app { App, Paths }
+import ./app { Paths }
 import ./records
 import ./testing/fixes { at }
-import ./testing/sample_job { Screen, roller_run, save_job }
+import ./testing/job_files { roller_run, roller_text, save_usual_job }
+import ./testing/screen { Screen }
 
 with Fs, Disk, FileInfo, FileControl = FakeDisk.new()
 
-// Saves the sample job twice, as `job` and `next`, each with its logs inside it.
+// Saves the usual job twice, as `job` and `next`, each with its logs inside it.
 fn save_jobs() {
   for is_next in [true, false] {
-    save_job()
+    save_usual_job()
+    io.make_folders("job/records")
     io.rename("truck", "job/truck.csv")
     io.rename("roller", "job/roller.csv")
     if is_next { io.rename("job", "next") }
@@ -27,7 +28,7 @@ fn open(folder: Path, truck_log: Path? = none) -> Screen {
     roller_log: "{folder}/roller.csv",
   }
 
-  Screen { app: App.open(paths, at(1h)), session: ui.Session.new((100, 24)), now: at(1h) }
+  Screen.new(columns: 100, paths: paths)
 }
 
 fn begin_layer_in(folder: Path) {
@@ -111,7 +112,7 @@ test "a log that's replaced inside the job's folder is read" {
   save_jobs()
   io.save("job/roller.csv", "")
   var screen = open("job")
-  io.save("job/roller.csv", roller_run(51m))
+  io.save("job/roller.csv", roller_text(roller_run(51m)))
   screen.expect_after("s", ["50% has 1 pass", "Saved"])
 }
 

@@ -1,9 +1,13 @@
 // A crew works the road a section at a time, from the job's files to the screen and the reports.
 import io
 import system { FakeDisk }
+import ./job { Job }
 import ./testing/fixes { at, drive, fix_at }
-import ./testing/job_files { roller_text, truck_text }
-import ./testing/sample_job { Screen, expect_report, open_job, roller_run, save_job, save_settings }
+import ./testing/job_files {
+  expect_report, open_job, roller_run, roller_text, save_job, save_settings, save_usual_job,
+  straight_road, truck_text, usual_settings,
+}
+import ./testing/screen { Screen, expect_on_opening }
 
 with Fs, Disk, FileInfo, FileControl = FakeDisk.new()
 
@@ -12,20 +16,15 @@ fn refusal() -> Text {
   "it opened"
 }
 
-fn expect_on_opening(keys: Str, phrases: [Str], elapsed: Duration = 1h) {
-  var screen = Screen.new(elapsed)
-  screen.expect_after(keys, phrases)
-}
-
 test "it opens on the section that's nearest to the roller" {
-  save_job()
+  save_usual_job()
   (station, number) = each((-3000, 1), (19_999, 1), (20_000, 2), (40_000, 3), (70_000, 3))
   io.append_lines("roller", roller_text([fix_at(59m, station), fix_at(1m, 0), fix_at(2h, 30_000)]))
   expect_on_opening("", ["Section {number} ("])
 }
 
 test "s saves the selected section's report" {
-  save_job()
+  save_usual_job()
   expect_on_opening("s", ["Saved records/20-40m-layer-1-report-1.txt"])
   expect_report("20-40m-layer-1-report-1.txt", [
     "Coverage report for layer 1, 20-40 m\n",
@@ -39,7 +38,8 @@ test "s saves the selected section's report" {
 }
 
 test "a layer that was begun without breaks belongs to the whole road" {
-  save_job()
+  save_usual_job()
+  io.make_folders("job/records")
   io.save("job/records/layers.json", `{"starts":["1970-01-01T00:20:00Z","1970-01-01T00:55:00Z"]}`)
   expect open_job(at(1h)).layer.ids == List.filled(60, LayerId { number: 3, start: at(55m) })
   expect_on_opening("", ["Section 2 (20-40 m) · Layer 3 · 0%"])
@@ -51,7 +51,7 @@ test "a layer that was begun without breaks belongs to the whole road" {
 }
 
 test "breaks are whole meters that rise along the road" {
-  save_job()
+  save_usual_job()
   for breaks in ["[0]", "[60]", "[40, 20]", "[20, 20]", "[20.5]", "[-1]", "20", "null", `["20"]`] {
     save_settings(breaks)
     expect refusal().starts_with(`can't use job.json: "section_breaks_m`)
@@ -62,7 +62,7 @@ test "breaks are whole meters that rise along the road" {
 }
 
 test "a layer that's begun in a section needs a break at each end" {
-  save_job()
+  save_usual_job()
   expect_on_opening("ny", ["Section 2 (20-40 m) · Layer 2 · 0%"])
   (breaks, needed) = each(("[]", 20), ("[20]", 40), ("[19, 21, 40]", 20))
   save_settings(breaks)
@@ -70,7 +70,7 @@ test "a layer that's begun in a section needs a break at each end" {
 }
 
 test "[ and ] select a section, and stop at the ends" {
-  save_job()
+  save_usual_job()
   var screen = Screen.new()
   screen.expect_after("", [
     "Section 2 (20-40 m) · Layer 1 · 25% has 1 pass",
@@ -89,7 +89,7 @@ test "[ and ] select a section, and stop at the ends" {
 }
 
 test "selecting a section shows its start, and a job with no breaks ignores the keys" {
-  save_job()
+  save_usual_job()
   has_breaks = each(true, false)
   if not has_breaks { save_settings(none) }
   var screen = Screen.new()
@@ -101,8 +101,7 @@ test "selecting a section shows its start, and a job with no breaks ignores the 
 }
 
 test "a section can be done while the next is being rolled" {
-  save_job()
-  save_settings("[20, 40]", drum_width: 4)
+  save_usual_job(settings: Job { ..usual_settings, drum_width_m: 4 })
   expect_on_opening("", ["Layer 1 · 50%", "Roll next: 30-40 m, on center"])
   expect_on_opening("[", ["Layer 1 · 100%", "This layer is done."])
 }
@@ -132,13 +131,13 @@ fn begin_first_section_and_roll_again() {
   expect screen.app.section().totals.square_meters(:unwatered) == 80.0
   expect screen.app.layer.rows[20..] == untouched
 
-  io.append_lines("roller", roller_run(61m))
+  io.append_lines("roller", roller_text(roller_run(61m)))
   screen.now = at(62m)
   screen.expect_second_run(report: 1)
 }
 
 test "a layer begins in the selected section alone, and a restart gives the same" {
-  save_job()
+  save_usual_job()
   begin_first_section_and_roll_again()
   var restarted = Screen.new(62m)
   _ = restarted.press("[")
@@ -146,7 +145,7 @@ test "a layer begins in the selected section alone, and a restart gives the same
 }
 
 test "the breaks can change, and each meter keeps its layer and its patches" {
-  save_job()
+  save_usual_job()
   begin_first_section_and_roll_again()
   before = copy open_job(at(62m)).layer
   (breaks, numbers) = each(("[10, 20, 40]", "[2, 2, 1, 1]"), ("[20]", "[2, 1]"))
@@ -158,7 +157,7 @@ test "the breaks can change, and each meter keeps its layer and its patches" {
 }
 
 test "a break can't be taken from between two layers" {
-  save_job()
+  save_usual_job()
   expect_on_opening("[n]y", ["Section 1 (0-20 m) · Layer 2"])
   save_settings(each(some("[40]"), some("[]"), none))
   before = copy Fs.files
@@ -166,7 +165,7 @@ test "a break can't be taken from between two layers" {
 }
 
 test "layers with the same number can only be joined if they have the same start" {
-  save_job()
+  save_usual_job()
   delay = each(0s, 1ms)
   expect_on_opening("[ny", ["Layer 2"])
   expect_on_opening("ny", ["Layer 2"], elapsed: 1h + delay)
@@ -175,7 +174,7 @@ test "layers with the same number can only be joined if they have the same start
 }
 
 test "a clock that's behind a section's layer holds up that section alone" {
-  save_job()
+  save_usual_job()
   expect_on_opening("ny", ["Layer 2"], elapsed: 65m)
   var screen = Screen.new()
   screen.expect_after("ny", ["doesn't begin for 5 min", "clock is behind", "Layer 2"])
@@ -184,7 +183,7 @@ test "a clock that's behind a section's layer holds up that section alone" {
 }
 
 test "the warnings are the selected section's, and name another that's drying" {
-  save_job(watered_ago: 27m)
+  save_usual_job(watered_ago: 27m)
   io.save("roller", "")
   expect_on_opening("", ["Section 1 (0-20 m)", "\nSection 2 is drying. Drying soon: 80 m²."])
   expect_on_opening("]]", ["\nSection 1 is drying. Drying soon: 12 m²."])
@@ -193,7 +192,7 @@ test "the warnings are the selected section's, and name another that's drying" {
 }
 
 test "of several sections that are drying, the first to dry is named, and on a tie the lowest" {
-  save_job()
+  save_usual_job()
   io.save("truck", truck_text(drive(33m, 61, -1)))
   var sections = copy open_job(at(1h)).sections
   expect [0, 1, 2].filter_map(selected => drying_elsewhere(sections, selected)) == [2, 2, 1]
@@ -202,9 +201,8 @@ test "of several sections that are drying, the first to dry is named, and on a t
 }
 
 test "warnings that are too long for a line aren't cut off" {
-  save_job()
-  io.save("job/road.csv", "latitude,longitude\n0,0\n0.002,0\n")
-  save_settings("[100]")
+  save_usual_job()
+  save_job(straight_road(221.1), breaks: "[100]")
   io.save("truck", truck_text(drive(10m, 120, 141, 250) + drive(33m, 90, 119, 250)))
   var screen = Screen.new()
   lines = screen.press("]").lines().map(line => "{line.trim()}")
@@ -215,8 +213,7 @@ test "warnings that are too long for a line aren't cut off" {
 }
 
 test "the question about a new layer doesn't hide that a section is drying" {
-  save_job(watered_ago: 27m)
-  save_settings("[20, 50]")
+  save_usual_job(breaks: "[20, 50]", watered_ago: 27m)
   var screen = Screen.new()
   screen.session.resize((80, each(8..25)))
   screen.expect_after("]", ["Section 1 is drying."])

@@ -1,32 +1,21 @@
 // Reads the whole screen back, cell by cell, and compares it with the patches.
-import format
-import io
-import json
 import random
 import system { FakeDisk }
-import extra/term_ui as ui
-import ./app { App, Paths }
-import ./job { Job, Settings }
+import ./app { App }
+import ./job { Job }
 import ./patch { Patch }
-import ./view
 import ./testing/fixes { at, fix_at, small_job }
-import ./testing/job_files { road_text, roller_text, straight_road, truck_text }
+import ./testing/job_files { save_job, save_logs, straight_road }
 import ./testing/plain_survey { most_urgent }
 import ./testing/random_jobs { Work, one_of, random_work }
+import ./testing/screen { Keystroke, Screen }
 
 with Fs, Disk, FileInfo, FileControl = FakeDisk.new()
 
-fn open_job(work: Work, breaks: [Int] = []) -> App {
-  io.make_folders("job")
-  io.save("job/job.json", json.encode(Settings {
-    job: format.Flat(work.job),
-    section_breaks_m: breaks,
-  }))
-
-  io.save("job/road.csv", road_text(straight_road(F64(work.meters) + 0.5)))
-  io.save("truck", truck_text(work.truck))
-  io.save("roller", roller_text(work.roller))
-  App.open(Paths { job: "job", truck_log: "truck", roller_log: "roller" }, work.now)
+fn screen_of(work: Work, breaks: [Int] = [], columns: Int = 80, lines: Int = 24) -> Screen {
+  save_job(straight_road(F64(work.meters) + 0.5), "{breaks}", work.job)
+  save_logs(work.truck, work.roller)
+  Screen.new(work.now - at(0s), columns, lines)
 }
 
 // Returns a run for each cell of each line.
@@ -123,7 +112,12 @@ fn expect_overview(line: [Run], layer: Layer) {
   }
 }
 
-const keys = ["-", "-", "+", "f", "g", "\x1b[C", "\x1b[D"]
+fn window_of(app: App, work: Work, columns: Size) -> Window {
+  roller_row = (app.layer.roller.latest()?.place.station else 0) / 1000
+  app.camera.window(work.meters, columns - 6, roller_row)
+}
+
+const keys = ["-", "-", "+", "f", "g", Keystroke.right.text, Keystroke.left.text]
 
 test "each cell of the map and the overview shows its worst patch, at any size and zoom" (
   seed: u32,
@@ -132,17 +126,13 @@ test "each cell of the map and the overview shows its worst patch, at any size a
   var rng = random.new(seed)
   work = random_work(edit rng)
   (columns, lines) = (12 + rng.below(40), 11 + rng.below(12))
-  var app = open_job(work), session = ui.Session.new((columns, lines))
+  var screen = screen_of(work, [], columns, lines)
   for _ in 0..5 {
-    session.send_keys(one_of(edit rng, keys))
-    screen = cells_of(session.render((edit provider) => with ui.View = edit provider {
-      view.show(edit app, work.now)
-    }))
-
-    roller_row = (app.layer.roller.latest()?.place.station else 0) / 1000
-    window = app.camera.window(work.meters, columns - 6, roller_row)
-    expect_map(screen[3..lines - 5], window, app.layer, app.section().next_strip?.area)
-    expect_overview(screen[lines - 4], app.layer)
+    cells = cells_of(screen.frame_after(one_of(edit rng, keys)))
+    app = screen.app
+    window = window_of(app, work, columns)
+    expect_map(cells[3..lines - 5], window, app.layer, app.section().next_strip?.area)
+    expect_overview(cells[lines - 4], app.layer)
   }
 }
 
@@ -181,29 +171,25 @@ test "sections are marked without hiding a cell, at any size and zoom" (seed: u3
   if breaks.is_empty() { return }
 
   (columns, lines) = (12 + rng.below(40), 14 + rng.below(12))
-  var app = open_job(work, breaks), session = ui.Session.new((columns, lines))
+  var screen = screen_of(work, breaks, columns, lines)
   for _ in 0..6 {
-    key = one_of(edit rng, ["[", "]", "]", "-", "+", "f", "\x1b[C"])
-    session.send_keys(key)
-    screen = cells_of(session.render((edit provider) => with ui.View = edit provider {
-      view.show(edit app, work.now)
-    }))
-
-    roller_row = (app.layer.roller.latest()?.place.station else 0) / 1000
-    window = app.camera.window(work.meters, columns - 6, roller_row)
+    key = one_of(edit rng, ["[", "]", "]", "-", "+", "f", Keystroke.right.text])
+    cells = cells_of(screen.frame_after(key))
+    app = screen.app
+    window = window_of(app, work, columns)
     selected = Span { from: ends[app.selected], to: ends[app.selected + 1] }
     if key is "[" | "]" { expect window.rows.has(selected.from) }
 
-    ruler = if text_of(screen[3]).starts_with("Water") { 4 } else { 3 }
-    expect_section_line(screen[ruler + 1], window, breaks, selected)
+    ruler = if text_of(cells[3]).starts_with("Water") { 4 } else { 3 }
+    expect_section_line(cells[ruler + 1], window, breaks, selected)
     expect_map(
-      screen[ruler..=ruler] + screen[ruler + 2..lines - 6],
+      cells[ruler..=ruler] + cells[ruler + 2..lines - 6],
       window,
       app.layer,
       app.section().next_strip?.area,
     )
-    expect_overview(screen[lines - 5], app.layer)
-    expect_overview_mark(screen[lines - 4], work.meters, selected)
+    expect_overview(cells[lines - 5], app.layer)
+    expect_overview_mark(cells[lines - 4], work.meters, selected)
   }
 }
 
@@ -214,22 +200,18 @@ test "the compact screen's map has every line but the first two, at any size and
   ends = random_ends(edit rng, work.meters)
   breaks = ends[1..ends.size - 1]
   (columns, lines) = (12 + rng.below(40), 6 + rng.below(12))
-  var app = open_job(work, breaks), session = ui.Session.new((columns, lines))
-  session.send_keys("m")
+  var screen = screen_of(work, breaks, columns, lines)
+  _ = screen.press("m")
   for _ in 0..5 {
-    session.send_keys(one_of(edit rng, ["", "[", "]"]) + one_of(edit rng, keys))
-    screen = cells_of(session.render((edit provider) => with ui.View = edit provider {
-      view.show(edit app, work.now)
-    }))
-
-    roller_row = (app.layer.roller.latest()?.place.station else 0) / 1000
-    window = app.camera.window(work.meters, columns - 6, roller_row)
+    cells = cells_of(screen.frame_after(one_of(edit rng, ["", "[", "]"]) + one_of(edit rng, keys)))
+    app = screen.app
+    window = window_of(app, work, columns)
     if app.has_breaks() {
-      expect_section_line(screen[3], window, breaks, app.section().rows)
+      expect_section_line(cells[3], window, breaks, app.section().rows)
     }
 
     top = if app.has_breaks() { 4 } else { 3 }
-    expect_map(screen[2..3] + screen[top..], window, app.layer, app.section().next_strip?.area)
+    expect_map(cells[2..3] + cells[top..], window, app.layer, app.section().next_strip?.area)
   }
 }
 
@@ -238,11 +220,9 @@ test "whichever section is selected, the screen says what's drying" (seed: u32) 
   var rng = random.new(seed)
   work = random_work(edit rng)
   ends = random_ends(edit rng, work.meters)
-  var app = open_job(work, ends[1..ends.size - 1]), session = ui.Session.new((80, 24))
-  session.send_keys(one_of(edit rng, ["", "[", "]", "[[", "]]"]))
-  frame = session.render((edit provider) => with ui.View = edit provider {
-    view.show(edit app, work.now)
-  })
+  var screen = screen_of(work, ends[1..ends.size - 1])
+  full = screen.lines_after(one_of(edit rng, ["", "[", "]", "[[", "]]"]))
+  app = screen.app
 
   // When each drying patch dries out, and its section's number.
   var drying = List<(Moment, Int)>()
@@ -261,22 +241,19 @@ test "whichever section is selected, the screen says what's drying" (seed: u32) 
 
   own = drying.count(patch => patch.1 == app.selected + 1)
   if own > 0 { expected.add("Drying soon: {F64(own) / 4.0} m².") }
-  expect frame.text().lines()[2].cut_text("Water again").0.trim() == expected.trim()
+  expect full[2].cut_text("Water again").0.trim() == expected.trim()
 
   // The compact screen has a warning at the end of each of its two lines.
-  session.send_keys("m")
-  compact = session
-    .render((edit provider) => with ui.View = edit provider { view.show(edit app, work.now) })
-    .text()
+  compact = screen.press("m")
   (first, second) = (compact.lines()[0], compact.lines()[1])
-  heading = frame.text().lines()[0].cut_text("  ").0
+  heading = full[0].cut_text("  ").0
   named = expected.cut_text("Drying soon").0.trim()
   is_crowded = first.contains("Check") and "{heading} Check logs. {named}".char_count() > 80
   elsewhere = if is_crowded { "Drying elsewhere." } else { named }
   expect first.starts_with(heading)
   expect first.ends_with(elsewhere) and first.contains("rying") == not elsewhere.is_empty()
-  expect second.starts_with(frame.text().lines()[1])
-  words = second[frame.text().lines()[1].size..].trim()
+  expect second.starts_with(full[1])
+  words = second[full[1].size..].trim()
   expect if own > 0 {
     words == "Drying." or words == "Drying soon: {F64(own) / 4.0} m²."
   } else {
@@ -288,21 +265,18 @@ test "the lines above the map add up any layer's patches" (seed: u32) {
   run_as_written()
   var rng = random.new(seed)
   work = random_work(edit rng)
-  var app = open_job(work), session = ui.Session.new((80, 24))
-  frame = session.render((edit provider) => with ui.View = edit provider {
-    view.show(edit app, work.now)
-  })
-
-  screen = cells_of(frame).map(line => text_of(line))
+  var screen = screen_of(work)
+  lines = screen.lines_after("")
+  app = screen.app
 
   rows = app.layer.rows.map(row => row.map(patch => plain_survey.condition(patch, app.layer)))
   all = rows.flatten()
   done = all.count(condition => condition is :done)
   drying = all.count(condition => condition is :drying)
   dried = all.count(condition => condition is :dried)
-  expect screen[0].starts_with("Layer 1 · {done * 100 / all.size}% has")
-  expect screen[1].starts_with("Roll next") == (all.has(:damp) or drying > 0)
-  expect screen[1].starts_with("This layer is done") == (done == all.size)
+  expect lines[0].starts_with("Layer 1 · {done * 100 / all.size}% has")
+  expect lines[1].starts_with("Roll next") == (all.has(:damp) or drying > 0)
+  expect lines[1].starts_with("This layer is done") == (done == all.size)
 
   var warnings = ""
   if drying > 0 { warnings.add("Drying soon: {F64(drying) / 4.0} m². ") }
@@ -311,7 +285,7 @@ test "the lines above the map add up any layer's patches" (seed: u32) {
     warnings.add("Water again: {F64(dried) / 4.0} m² within {first}-{last + 1} m.")
   }
 
-  expect screen[2].trim() == warnings.trim()
+  expect lines[2].trim() == warnings.trim()
 }
 
 type Lines = Int where 11 <= it <= 40
@@ -327,11 +301,8 @@ test "a machine that's on the map is drawn, on any road and screen" (
   half_width = settings.lane_count() * 125
   offset = Int(across) % (2 * half_width) - half_width
   (truck, roller) = ([fix_at(0s, 500, offset)], [fix_at(0s, 1500, offset)])
-  var app = open_job(Work { job: settings, meters: 2, truck, roller, now: at(0s) })
-  var session = ui.Session.new((20, lines))
-  screen = cells_of(session.render((edit provider) => with ui.View = edit provider {
-    view.show(edit app, at(0s))
-  }))
-
-  expect screen[4..lines - 5].any(line => text_of(line[6..8]) == "WR")
+  work = Work { job: settings, meters: 2, truck, roller, now: at(0s) }
+  var screen = screen_of(work, columns: 20, lines: lines)
+  cells = cells_of(screen.frame_after(""))
+  expect cells[4..lines - 5].any(line => text_of(line[6..8]) == "WR")
 }

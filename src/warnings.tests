@@ -3,8 +3,8 @@ import io
 import system { FakeDisk }
 import ./sweep { Machine }
 import ./testing/fixes as helpers { fix_at }
-import ./testing/job_files { roller_text, truck_text }
-import ./testing/sample_job { Screen, roller_run, save_job, save_settings }
+import ./testing/job_files { roller_run, roller_text, save_settings, save_usual_job, truck_text }
+import ./testing/screen { Keystroke, Screen, escape }
 
 with Fs, Disk, FileInfo, FileControl = FakeDisk.new()
 
@@ -48,8 +48,7 @@ test "the compact screen warns of just the logs that the full one does" (
   lines: Lines,
 ) {
   run_as_written()
-  save_job(watered_ago: if is_drying { 26m } else { 10m })
-  save_settings(breaks.json)
+  save_usual_job(breaks: breaks.json, watered_ago: if is_drying { 26m } else { 10m })
   change_log(:roller, roller)
   change_log(:truck, truck)
   var screen = Screen.new()
@@ -73,16 +72,14 @@ test "the compact screen warns of just the logs that the full one does" (
   expect first.contains("rying") == full.contains("is drying.")
 }
 
-const escape = "\x1b"
-
 // The legend's "! drying" doesn't count.
 fn says_drying(screen: Str) -> Bool {
   ["Drying soon", "Drying.", "Drying elsewhere.", "is drying."].any(words => screen.contains(words))
 }
 
 test "the question about a new layer says that ground is drying, and its keys still work" {
-  save_job(watered_ago: 26m)
-  io.save("roller", roller_run(35m))
+  save_usual_job(watered_ago: 26m)
+  io.save("roller", roller_text(roller_run(35m)))
   save_settings(each(Breaks.all).json)
   var screen = Screen.new()
   _ = screen.press(each("", "m"))
@@ -99,20 +96,11 @@ test "the question about a new layer says that ground is drying, and its keys st
   expect screen.app.layer_id().number == 2
 }
 
-table Keystroke | text: Str {
-  switch        | "m"
-  previous      | "["
-  next          | "]"
-  save          | "s"
-  ask           | "n"
-  begin         | "y"
-  dismiss       | escape
-  down          | "\x1b[B"
-  page_down     | "\x1b[6~"
-}
+type CoveringKey = Keystroke
+  where it is :switch | :previous | :next | :save | :ask | :confirm | :dismiss | :down | :page_down
 
 test "from 30 columns by 6 lines up, nothing hides that ground is drying" (
-  strokes: [Keystroke; 8],
+  strokes: [CoveringKey; 8],
   breaks: Breaks,
   roller: Log,
   is_disk_full: Bool,
@@ -120,8 +108,7 @@ test "from 30 columns by 6 lines up, nothing hides that ground is drying" (
   lines: Lines,
 ) {
   run_as_written()
-  save_job(watered_ago: 26m)
-  save_settings(breaks.json)
+  save_usual_job(breaks: breaks.json, watered_ago: 26m)
   change_log(:roller, roller)
   var screen = Screen.new()
   screen.session.resize((columns, lines))

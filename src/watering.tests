@@ -4,23 +4,19 @@ import math { tau }
 import random { Rng }
 import system { FakeDisk }
 import vectors { vec2 }
-import ./app { App, Paths }
+import ./job { Job }
 import ./sweep { Fix }
 import ./testing/fixes { at, fix_at }
-import ./testing/job_files { road_text, roller_text, straight_road, truck_text }
+import ./testing/job_files { open_job, save_job, save_logs, straight_road, usual_settings }
 
 with Fs, Disk, FileInfo, FileControl = FakeDisk.new()
 
 // The road is straight and 20.2 m long. After the truck, a roller drives along all of it at 4 km/h,
 // and crosses 8 patches in each meter.
-fn report_after(truck_log: Str, more_settings: Str = "") -> Text {
-  settings = `"road_width_m": 4, "drum_width_m": 2, "spray_width_m": 4, "target_passes": 1`
-  io.make_folders("job")
-  io.save("job/job.json", "\{{settings}{more_settings}}")
-  io.save("job/road.csv", road_text(straight_road(20.2)))
-  io.save("truck", truck_log)
-  io.save("roller", roller_text(List.filled_by(27, i => fix_at(70s + 900ms * i, 1000 * (i - 3)))))
-  var live = App.open(Paths { job: "job", truck_log: "truck", roller_log: "roller" }, at(2m))
+fn report_after(truck: [Fix], settings: Job = usual_settings) -> Text {
+  save_job(straight_road(20.2), settings: settings)
+  save_logs(truck, List.filled_by(27, i => fix_at(70s + 900ms * i, 1000 * (i - 3))))
+  var live = open_job(at(2m))
   io.read_text("job/records/{live.save_report(at(2m))}")
 }
 
@@ -34,10 +30,10 @@ fn each_second(stations: [Int]) -> List<Fix> {
 }
 
 // The truck stands at 0.5 m for ten seconds, and the report halfway through is a stray.
-fn standing(stray: Int, reports_a_second: Int) -> Text {
-  truck_text(List.filled_by(10 * reports_a_second + 1, index => {
+fn standing(stray: Int, reports_a_second: Int) -> List<Fix> {
+  List.filled_by(10 * reports_a_second + 1, index => {
     fix_at(1s * index / reports_a_second, if index == 5 * reports_a_second { stray } else { 500 })
-  }))
+  })
 }
 
 test "a stray position of a standing truck waters nothing" {
@@ -46,7 +42,7 @@ test "a stray position of a standing truck waters nothing" {
 }
 
 test "a stray position during a run leaves the ground around it dry" {
-  report = report_after(truck_text(each_second([-1500, 500, 2500, 4500, 18_500, 8500, 10_500])))
+  report = report_after(each_second([-1500, 500, 2500, 4500, 18_500, 8500, 10_500]))
   expect_totals(report, counted: 40, truck_gaps: 2)
   expect report.contains("....11111111....  0-4 m") and report.contains("....11111111....  9-10 m")
 }
@@ -55,20 +51,25 @@ test "a nearer stray is seen only if the truck couldn't have driven there" {
   (sparse, dense) = (standing(5500, reports_a_second: 1), standing(5500, reports_a_second: 10))
   expect_totals(report_after(dense), counted: 0, truck_gaps: 2)
   expect_totals(report_after(sparse), counted: 32, truck_gaps: 0)
-  expect_totals(report_after(sparse, `, "max_spray_kmh": 15`), counted: 0, truck_gaps: 2)
+  expect_totals(
+    report_after(sparse, Job { ..usual_settings, max_spray_kmh: 15 }),
+    counted: 0,
+    truck_gaps: 2,
+  )
 }
 
-fn run_at_36_kmh() -> Text { truck_text(each_second([-4500, 5500, 15_500, 25_500])) }
+fn run_at_36_kmh() -> List<Fix> { each_second([-4500, 5500, 15_500, 25_500]) }
 
 test "a fast run waters only if the job allows its speed" {
   expect_totals(report_after(run_at_36_kmh()), counted: 0, truck_gaps: 3)
-  report = report_after(run_at_36_kmh(), `, "max_spray_kmh": 36`)
+  report = report_after(run_at_36_kmh(), Job { ..usual_settings, max_spray_kmh: 36 })
   expect_totals(report, counted: 160, truck_gaps: 0)
   expect report.contains("Spray speed limit: 36 km/h")
 }
 
 test "a fast run with the spray off adds no gaps" {
-  expect_totals(report_after(run_at_36_kmh().replace(",1\n", ",0\n")), counted: 0, truck_gaps: 0)
+  dry_run = run_at_36_kmh().map(fix => Fix { ..fix, is_working: false })
+  expect_totals(report_after(dry_run), counted: 0, truck_gaps: 0)
 }
 
 // Moves a report in any direction, and as often as not by the whole 10 cm.
@@ -86,6 +87,6 @@ test "a scattered run at just 30 km/h waters the whole road, at any rate" (seed:
       scattered(edit rng, Fix { ..fix_at(1s * index / rate, 0), point })
     })
 
-    expect_totals(report_after(truck_text(log)), counted: 160, truck_gaps: 0)
+    expect_totals(report_after(log), counted: 160, truck_gaps: 0)
   }
 }
