@@ -1,7 +1,6 @@
 import system { FakeDisk }
 import ./sweep { Machine }
-import ./testing/fixes { small_job }
-import ./testing/fixes as helpers { at, drive }
+import ./testing/fixes { at, drive, small_job }
 import ./testing/job_files {
   job_paths, open_job, roller_text, save_job, save_logs, straight_road, truck_text,
 }

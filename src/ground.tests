@@ -6,7 +6,7 @@ import vectors { vec2 }
 import ./job { Job, Measure, Width }
 import ./layer { Layer }
 import ./road { Point }
-import ./testing/fixes as helpers { at }
+import ./testing/fixes { at }
 import ./testing/random_jobs { one_of }
 import ./testing/routes {
   alongside, driven, logged, passes_by_row, points, road_along, rolled, route, scattered, toward,

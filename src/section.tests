@@ -4,8 +4,8 @@ import system { FakeDisk }
 import ./job { Job }
 import ./testing/fixes { at, drive, fix_at }
 import ./testing/job_files {
-  expect_report, open_job, roller_run, roller_text, save_job, save_settings, save_usual_job,
-  straight_road, truck_text, usual_settings,
+  expect_report, open_job, roller_run, roller_text, save_settings, save_usual_job, truck_text,
+  usual_settings,
 }
 import ./testing/screen { Screen, expect_on_opening }
 
@@ -182,15 +182,6 @@ test "a clock that's behind a section's layer holds up that section alone" {
   screen.expect_after("ny", ["Section 1 (0-20 m) · Layer 2"])
 }
 
-test "the warnings are the selected section's, and name another that's drying" {
-  save_usual_job(watered_ago: 27m)
-  io.save("roller", "")
-  expect_on_opening("", ["Section 1 (0-20 m)", "\nSection 2 is drying. Drying soon: 80 m²."])
-  expect_on_opening("]]", ["\nSection 1 is drying. Drying soon: 12 m²."])
-  var later = Screen.new(73m)
-  expect later.press("]]").lines()[2].trim() == "Water again: 12 m² within 40-43 m."
-}
-
 test "of several sections that are drying, the first to dry is named, and on a tie the lowest" {
   save_usual_job()
   io.save("truck", truck_text(drive(33m, 61, -1)))
@@ -198,24 +189,4 @@ test "of several sections that are drying, the first to dry is named, and on a t
   expect [0, 1, 2].filter_map(selected => drying_elsewhere(sections, selected)) == [2, 2, 1]
   sections[1].next_strip = sections[2].next_strip
   expect drying_elsewhere(sections, 0) == 1
-}
-
-test "warnings that are too long for a line aren't cut off" {
-  save_usual_job()
-  save_job(straight_road(221.1), breaks: "[100]")
-  io.save("truck", truck_text(drive(10m, 120, 141, 250) + drive(33m, 90, 119, 250)))
-  var screen = Screen.new()
-  lines = screen.press("]").lines().map(line => "{line.trim()}")
-  expect lines[2] == "Section 1 is drying. Drying soon: 71.25 m²."
-  expect lines[3] == "Water again: 78.75 m² within 120-141 m."
-  screen.session.resize((83, 24))
-  expect screen.press("").lines()[2] == "{lines[2]} {lines[3]}"
-}
-
-test "the question about a new layer doesn't hide that a section is drying" {
-  save_usual_job(breaks: "[20, 50]", watered_ago: 27m)
-  var screen = Screen.new()
-  screen.session.resize((80, each(8..25)))
-  screen.expect_after("]", ["Section 1 is drying."])
-  screen.expect_after("n", ["Section 3 (50-60 m) · Begin layer 2?", "Section 1 is drying."])
 }

@@ -8,7 +8,7 @@ import ./report
 import ./road { Place, Point }
 import ./survey { whole_road }
 import ./track { Track }
-import ./testing/fixes as helpers { at, drive, small_job }
+import ./testing/fixes { at, drive, small_job }
 import ./testing/plain_speed
 import ./testing/random_jobs { random_job, random_log }
 

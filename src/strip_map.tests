@@ -1,21 +1,44 @@
-// Reads the whole screen back, cell by cell, and compares it with the patches.
+// Reads the map and the overview back, cell by cell, and compares them with the patches.
+import io
 import random
 import system { FakeDisk }
 import ./app { App }
 import ./job { Job }
 import ./patch { Patch }
 import ./testing/fixes { at, fix_at, small_job }
-import ./testing/job_files { save_job, save_logs, straight_road }
+import ./testing/job_files { roller_text }
 import ./testing/plain_survey { most_urgent }
-import ./testing/random_jobs { Work, one_of, random_work }
-import ./testing/screen { Keystroke, Screen }
+import ./testing/random_jobs { Work, one_of, random_ends, random_work }
+import ./testing/screen { Keystroke, patchy_screen, screen_of }
 
 with Fs, Disk, FileInfo, FileControl = FakeDisk.new()
 
-fn screen_of(work: Work, breaks: [Int] = [], columns: Int = 80, lines: Int = 24) -> Screen {
-  save_job(straight_road(F64(work.meters) + 0.5), "{breaks}", work.job)
-  save_logs(work.truck, work.roller)
-  Screen.new(work.now - at(0s), columns, lines)
+test "the map shows passes, the gap, the fast run and the roller" {
+  var screen = patchy_screen()
+  expect screen.press("").contains("      ╷0 m      ╷10 m     ╷20 m     ╷30 m")
+  expect screen.press("").contains(" 0.1L ##########11~~~~~111~~~~~~~~~~·····")
+  expect screen.press("").contains(" 0.1R>xxxxxxxxR~~~~~~~~~~~~~~~~~~~~~·····")
+  expect screen.press("").contains(" Road ~~~~~~~~~~~~~~~~~~~·····")
+}
+
+test "on a shorter screen, lanes share a line" {
+  var screen = patchy_screen()
+  screen.session.resize((80, 11))
+  expect screen.press("").contains(" 0.0 >xxxxxxxxR~~~~~~~~~~~~~~~~~~~~~·····")
+}
+
+test "on a short screen, a roller near the edge is still drawn" {
+  var screen = patchy_screen()
+  screen.session.resize((80, 11))
+  io.append_lines("roller", roller_text([fix_at(241s, 8500, 1200)]))
+  expect screen.wait(1s).contains(" 0.0 >xxxxxxxxR~")
+}
+
+test "the gravel dries on the screen while the logs are silent" {
+  var screen = patchy_screen()
+  expect screen.wait(21m + 25500ms).contains(" 0.1L ##########11!!!!!111!!!!!~~~~~·····")
+  expect screen.wait(5m).contains(" 0.1L>##########11-----111-----!!!!!·····")
+  expect screen.press("").contains(" 0.1R xxxxxxxx-----------------!!!!!·····")
 }
 
 // Returns a run for each cell of each line.
@@ -136,13 +159,6 @@ test "each cell of the map and the overview shows its worst patch, at any size a
   }
 }
 
-// Returns the meters at which sections meet or the road ends.
-fn random_ends(edit rng: random.Rng, meters: Size) -> List<Int> {
-  List
-    .filled_by(meters + 1, meter => meter)
-    .filter(meter => meter % meters == 0 or rng.below(6) == 0)
-}
-
 fn expect_section_line(line: [Run], window: Window, breaks: [Int], selected: Span) {
   for x, shown in line[6..] {
     from = window.rows.from + x * window.scale
@@ -213,79 +229,6 @@ test "the compact screen's map has every line but the first two, at any size and
     top = if app.has_breaks() { 4 } else { 3 }
     expect_map(cells[2..3] + cells[top..], window, app.layer, app.section().next_strip?.area)
   }
-}
-
-test "whichever section is selected, the screen says what's drying" (seed: u32) {
-  run_as_written()
-  var rng = random.new(seed)
-  work = random_work(edit rng)
-  ends = random_ends(edit rng, work.meters)
-  var screen = screen_of(work, ends[1..ends.size - 1])
-  full = screen.lines_after(one_of(edit rng, ["", "[", "]", "[[", "]]"]))
-  app = screen.app
-
-  // When each drying patch dries out, and its section's number.
-  var drying = List<(Moment, Int)>()
-  for row, patches in app.layer.rows {
-    for patch in patches {
-      if plain_survey.condition(patch, app.layer) is not :drying { continue }
-      until = patch.spells.map(spell => spell.until).max() else panic("it was watered")
-      drying.push((until, ends.count(end => end <= row)))
-    }
-  }
-
-  var expected = ""
-  if drying.filter(patch => patch.1 != app.selected + 1).min() is some((_, number)) {
-    expected.add("Section {number} is drying. ")
-  }
-
-  own = drying.count(patch => patch.1 == app.selected + 1)
-  if own > 0 { expected.add("Drying soon: {F64(own) / 4.0} m².") }
-  expect full[2].cut_text("Water again").0.trim() == expected.trim()
-
-  // The compact screen has a warning at the end of each of its two lines.
-  compact = screen.press("m")
-  (first, second) = (compact.lines()[0], compact.lines()[1])
-  heading = full[0].cut_text("  ").0
-  named = expected.cut_text("Drying soon").0.trim()
-  is_crowded = first.contains("Check") and "{heading} Check logs. {named}".char_count() > 80
-  elsewhere = if is_crowded { "Drying elsewhere." } else { named }
-  expect first.starts_with(heading)
-  expect first.ends_with(elsewhere) and first.contains("rying") == not elsewhere.is_empty()
-  expect second.starts_with(full[1])
-  words = second[full[1].size..].trim()
-  expect if own > 0 {
-    words == "Drying." or words == "Drying soon: {F64(own) / 4.0} m²."
-  } else {
-    words.is_empty()
-  }
-}
-
-test "the lines above the map add up any layer's patches" (seed: u32) {
-  run_as_written()
-  var rng = random.new(seed)
-  work = random_work(edit rng)
-  var screen = screen_of(work)
-  lines = screen.lines_after("")
-  app = screen.app
-
-  rows = app.layer.rows.map(row => row.map(patch => plain_survey.condition(patch, app.layer)))
-  all = rows.flatten()
-  done = all.count(condition => condition is :done)
-  drying = all.count(condition => condition is :drying)
-  dried = all.count(condition => condition is :dried)
-  expect lines[0].starts_with("Layer 1 · {done * 100 / all.size}% has")
-  expect lines[1].starts_with("Roll next") == (all.has(:damp) or drying > 0)
-  expect lines[1].starts_with("This layer is done") == (done == all.size)
-
-  var warnings = ""
-  if drying > 0 { warnings.add("Drying soon: {F64(drying) / 4.0} m². ") }
-  if rows.find_where(row => row.has(:dried)) is some(first)
-      and rows.find_last_where(row => row.has(:dried)) is some(last) {
-    warnings.add("Water again: {F64(dried) / 4.0} m² within {first}-{last + 1} m.")
-  }
-
-  expect lines[2].trim() == warnings.trim()
 }
 
 type Lines = Int where 11 <= it <= 40

@@ -1,5 +1,5 @@
 import vectors { vec2 }
-import ./testing/fixes as helpers { at, fix_at, small_job }
+import ./testing/fixes { at, fix_at, small_job }
 
 fn rows_crossed(fixes: [Fix]) -> List<Int> {
   var sweep = Sweep.new()

@@ -1,4 +1,4 @@
-import ./testing/fixes as helpers { at, fix_at, small_job }
+import ./testing/fixes { at, fix_at, small_job }
 
 fn speeding(fixes: [Fix], settings: Job = small_job) -> List<Bool> {
   var track = Track.new(:roller, settings)

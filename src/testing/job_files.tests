@@ -48,6 +48,13 @@ pub fn save_usual_job(
   save_logs(run_to(43_500, 1h - watered_ago, kmh: 8), roller_run(51m))
 }
 
+// Some ways to divide the usual job.
+pub table Breaks | json: Str {
+  unbroken       | "[]"
+  one            | "[50]"
+  two            | "[20, 40]"
+}
+
 pub fn roller_run(start: Duration) -> List<Fix> { run_to(30_500, start, kmh: 4) }
 
 // Runs along the center from -3 m to a station, with a report every half meter.

@@ -57,6 +57,13 @@ pub fn random_stretch(edit rng: Rng, meters: Size) -> Span {
   Span { from, to: from + 1 + rng.below(meters - from) }
 }
 
+// Returns the meters at which sections meet or the road ends.
+pub fn random_ends(edit rng: Rng, meters: Size) -> List<Int> {
+  List
+    .filled_by(meters + 1, meter => meter)
+    .filter(meter => meter % meters == 0 or rng.below(6) == 0)
+}
+
 pub data Work { job: Job, meters: Size, truck: List<Fix>, roller: List<Fix>, now: Moment }
 
 // Straight runs over parts of a road, which tend to leave patches in every condition.
