@@ -2,8 +2,8 @@
 import io
 import system { FakeDisk }
 import ./testing/fixes { at, fix_at }
-import ./testing/job_files { roller_text }
-import ./testing/screen { Keystroke, patchy_screen }
+import ./testing/job_files { roller_text, save_usual_job }
+import ./testing/screen { Keystroke, Screen, patchy_screen }
 
 with Fs, Disk, FileInfo, FileControl = FakeDisk.new()
 
@@ -26,4 +26,16 @@ test "zooming out stops at the whole road, and doesn't paint over the gap" {
   var screen = patchy_screen()
   expect screen.press("-----").contains(" 0.1L #####1~~~1~~~~~·····")
   expect screen.press("+").contains(" 0.1L ##########11~")
+}
+
+test "= zooms in as + does, and stops at a meter to a column" {
+  save_usual_job(breaks: none)
+  var screen = Screen.new(columns: 36)
+  closest = screen.lines_after("")
+  expect closest[3].words().list() == ["╷20", "m", "╷30", "m", "╷40", "m"]
+
+  whole = screen.lines_after("-")
+  expect whole[3] == "      ╷0 m      ╷20 m     ╷40 m" and whole[4].char_count() == 36
+  expect screen.lines_after(each("=", "+")) == closest
+  expect screen.lines_after("=") == closest
 }

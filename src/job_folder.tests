@@ -5,7 +5,7 @@ import tasks
 import ./app { Paths }
 import ./records
 import ./testing/fixes { at }
-import ./testing/job_files { roller_run, roller_text, save_usual_job }
+import ./testing/job_files { layer_numbers, roller_run, roller_text, save_usual_job }
 import ./testing/screen { Screen }
 
 with Fs, Disk, FileInfo, FileControl = FakeDisk.new()
@@ -37,10 +37,7 @@ fn begin_layer_in(folder: Path) {
 }
 
 // Returns each section's layer, as a restart finds it.
-fn layers_in(folder: Path) -> List<Int> {
-  ids = copy open(folder).app.layer.ids
-  [0, 20, 40].map(row => ids[row].number)
-}
+fn layers_in(folder: Path) -> List<Int> { layer_numbers(open(folder).app) }
 
 fn expect_no_writes(edit screen: Screen) {
   (files, folders) = (copy Fs.files, copy Fs.folders)

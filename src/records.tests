@@ -5,7 +5,8 @@ import server/scenarios {
 }
 import ./main
 import ./testing/fixes { at }
-import ./testing/job_files { job_json, road_csv }
+import ./testing/job_files { job_json, layer_numbers, open_job, road_csv, save_usual_job }
+import ./testing/screen { Screen, expect_on_opening }
 
 fn shows(process: HostProcess, text: Str) -> Bool {
   becomes_true(2s, () => {
@@ -47,4 +48,24 @@ test "the layers read back, and are saved as before unless a section has one"
   history.section_starts.push(SectionStart { from_m: 20, to_m: 40, time: at(2m + 1us) })
   _ = kept.save_layer_starts(history)
   expect load_layer_starts("job") == history
+}
+
+test "removing a layer's start reopens the layer under it"
+    with Fs, Disk, FileInfo, FileControl = FakeDisk.new() {
+  save_usual_job()
+  expect_on_opening("ny", ["Section 2 (20-40 m) · Layer 2"])
+  io.save("job/records/layers.json", `{"starts":[],"section_starts":[]}`)
+  expect_on_opening("", ["Section 2 (20-40 m) · Layer 1 · 25% has 1 pass"])
+  expect_on_opening("s", ["Saved records/20-40m-layer-1-report-2.txt"])
+}
+
+test "a new layer puts back the starts that layers.json has lost"
+    with Fs, Disk, FileInfo, FileControl = FakeDisk.new() {
+  save_usual_job()
+  var screen = Screen.new()
+  screen.expect_after("ny", ["Section 2 (20-40 m) · Layer 2"])
+  io.remove("job/records/layers.json")
+  screen.expect_after("[ny", ["Began layer 2, and saved records/0-20m"])
+  _ = take screen
+  expect layer_numbers(open_job(at(1h))) == [2, 2, 1]
 }

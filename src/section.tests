@@ -4,8 +4,8 @@ import system { FakeDisk }
 import ./job { Job }
 import ./testing/fixes { at, drive, fix_at }
 import ./testing/job_files {
-  expect_report, open_job, roller_run, roller_text, save_settings, save_usual_job, truck_text,
-  usual_settings,
+  expect_report, layer_numbers, open_job, roller_run, roller_text, save_job, save_settings,
+  save_usual_job, straight_road, truck_text, usual_settings,
 }
 import ./testing/screen { Screen, expect_on_opening }
 
@@ -151,8 +151,7 @@ test "the breaks can change, and each meter keeps its layer and its patches" {
   (breaks, numbers) = each(("[10, 20, 40]", "[2, 2, 1, 1]"), ("[20]", "[2, 1]"))
   save_settings(breaks)
   reopened = open_job(at(62m))
-  expect "{reopened.sections.map(section => reopened.layer.ids[section.rows.from].number)}"
-    == numbers
+  expect "{layer_numbers(reopened)}" == numbers
   expect reopened.layer == before
 }
 
@@ -162,6 +161,18 @@ test "a break can't be taken from between two layers" {
   save_settings(each(some("[40]"), some("[]"), none))
   before = copy Fs.files
   expect refusal().contains(`"section_breaks_m": needs a break at 20 m`) and Fs.files == before
+}
+
+test "meters that are added at the far end don't join the last section's layer" {
+  save_usual_job()
+  expect_on_opening("]ny", ["Section 3 (40-60 m) · Layer 2"])
+  save_job(straight_road(80.2), breaks: "[20, 40]")
+  expect refusal().contains("needs a break at 60 m")
+
+  save_settings("[20, 40, 60]")
+  extended = open_job(at(1h))
+  expect layer_numbers(extended) == [1, 1, 2, 1]
+  expect extended.sections.map(section => section.totals.percent_done()) == [50, 25, 0, 0]
 }
 
 test "layers with the same number can only be joined if they have the same start" {

@@ -6,10 +6,12 @@ import ./app { App }
 import ./job { Job }
 import ./patch { Patch }
 import ./testing/fixes { at, fix_at, small_job }
-import ./testing/job_files { roller_text }
+import ./testing/job_files {
+  expect_report, roller_run, roller_text, save_usual_job, usual_settings,
+}
 import ./testing/plain_survey { most_urgent }
 import ./testing/random_jobs { Work, one_of, random_ends, random_work }
-import ./testing/screen { Keystroke, patchy_screen, screen_of }
+import ./testing/screen { Keystroke, expect_on_opening, patchy_screen, screen_of }
 
 with Fs, Disk, FileInfo, FileControl = FakeDisk.new()
 
@@ -19,6 +21,18 @@ test "the map shows passes, the gap, the fast run and the roller" {
   expect screen.press("").contains(" 0.1L ##########11~~~~~111~~~~~~~~~~·····")
   expect screen.press("").contains(" 0.1R>xxxxxxxxR~~~~~~~~~~~~~~~~~~~~~·····")
   expect screen.press("").contains(" Road ~~~~~~~~~~~~~~~~~~~·····")
+}
+
+test "ten passes show as + until they reach the target" {
+  (target, percent, symbol) = each((12, 0, "+"), (10, 25, "#"))
+  save_usual_job(breaks: none, settings: Job { ..usual_settings, target_passes: target })
+  io.save("roller", roller_text(List.filled_by(10, run => roller_run(51m + 45s * run)).flatten()))
+  expect_on_opening("s", ["Layer 1 · {percent}% has {target} passes", " 0.3R {symbol.repeat(30)}~"])
+  expect_report("layer-1-report-1.txt", [
+    ": 2400 counted",
+    "roller: read up to 1970-01-01T00:58:15Z, 9 gaps",
+    "....++++++++....  0-30 m",
+  ])
 }
 
 test "on a shorter screen, lanes share a line" {

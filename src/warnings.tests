@@ -186,6 +186,22 @@ test "the warning about logs is shortened before the heading is cut, and gives w
   expect top_lines("m", 28)[0] == "Section 2… Drying elsewhere."
 }
 
+test "an emptied log loses its passes at a restart, and only the full screen says that it's empty" {
+  save_usual_job(breaks: none)
+  var screen = Screen.new()
+  io.open_to_write("roller").resize(0)
+  expect screen.wait(1s).starts_with("Layer 1 · 25% has 1 pass")
+  _ = take screen
+
+  var restarted = Screen.new(61m)
+  restarted.expect_after("", ["Layer 1 · 0% has 1 pass", "R Roller  no reports yet"])
+  restarted.expect_after("m", ["Check truck log."])
+  for second in 1..=5 {
+    io.append_lines("truck", truck_text([fix_at(61m + 1s * second, 43_500)]))
+    expect restarted.wait(1s).lines()[0] == "Layer 1 · 0% has 1 pass"
+  }
+}
+
 fn is_called_broken(full_screen: Str, machine: Str) -> Bool {
   full_screen.lines().any(line => {
     line.starts_with(machine) and ["can't read", "silent", "ahead"].any(word => line.contains(word))

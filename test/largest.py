@@ -2,14 +2,10 @@
 # Opens the longest and widest road, with a point every 10 m and ten hours of ten reports a second
 # from each machine, and checks the report that the built program saves. Then it does the same with
 # a break every 100 m, and a layer begun at a different time in each section, on both screens.
-import datetime, fcntl, json, os, pty, select, struct, subprocess, termios, time
+import datetime, os
+from helpers import position, run, save_json
 
-METERS_PER_DEGREE = 111_319.4908
 START = datetime.datetime(2020, 6, 1, 6)
-
-
-def position(station):
-    return f"0,{station / METERS_PER_DEGREE:.9f}"
 
 
 # Each machine drives 36 km along the center at a meter a second.
@@ -20,40 +16,10 @@ def write_log(path, delay, ending):
             log.write(f"{moment.isoformat()}Z,{position(tick / 10 - 0.5)}{ending}\n")
 
 
-def wait_for(terminal, text):
-    began, output = time.monotonic(), b""
-    while text not in output:
-        assert time.monotonic() - began < 120, f"it didn't show {text}"
-        if select.select([terminal], [], [], 1)[0]:
-            output += os.read(terminal, 65536)
-    print(f"{text.decode()} after {time.monotonic() - began:.2f} s")
-
-
-# Each step is some keys to type, and the text that they should bring up.
-def run(steps):
-    terminal, child_end = pty.openpty()
-    fcntl.ioctl(terminal, termios.TIOCSWINSZ, struct.pack("HHHH", 24, 80, 0, 0))
-    child = subprocess.Popen([os.environ["PROGRAM"], "job"], stdin=child_end, stdout=child_end)
-    try:
-        wait_for(terminal, b"quit")
-        for keys, text in steps:
-            os.write(terminal, keys + b"\x0c")  # Ctrl-L draws the cells that haven't changed too.
-            wait_for(terminal, text)
-        os.write(terminal, b"q")
-        assert child.wait(60) == 0
-    finally:
-        child.kill()
-
-
 def check_report(name, *phrases):
     with open(f"job/records/{name}", encoding="utf-8") as saved:
         report = saved.read()
     assert all(phrase in report for phrase in phrases), report
-
-
-def save_json(path, value):
-    with open(path, "w") as file:
-        json.dump(value, file)
 
 
 os.mkdir("job")

@@ -57,9 +57,14 @@ pub table Breaks | json: Str {
 
 pub fn roller_run(start: Duration) -> List<Fix> { run_to(30_500, start, kmh: 4) }
 
-// Runs along the center from -3 m to a station, with a report every half meter.
+// Runs along the center from -3 m to a station, with a report each second and one on arriving.
 fn run_to(station: Int, start: Duration, kmh: Int) -> List<Fix> {
-  List.filled_by(station / 500 + 7, step => fix_at(start + 1800ms * step / kmh, 500 * step - 3000))
+  ms = (station + 3000) * 3600 / (kmh * 1000)
+  on_the_way = List.filled_by(ms.ceil_div(1000), second => {
+    fix_at(start + 1s * second, second * kmh * 1_000_000 / 3600 - 3000)
+  })
+
+  on_the_way + [fix_at(start + 1ms * ms, station)]
 }
 
 pub fn job_paths(folder: Path = "job") -> Paths {
@@ -67,6 +72,11 @@ pub fn job_paths(folder: Path = "job") -> Paths {
 }
 
 pub fn open_job(now: Moment, paths: Paths = job_paths()) -> App { App.open(paths, now) }
+
+// Returns the number of each section's layer.
+pub fn layer_numbers(app: App) -> List<Int> {
+  app.sections.map(section => app.layer.ids[section.rows.from].number)
+}
 
 pub fn expect_report(name: Str, phrases: [Str]) {
   text = io.read_text("job/records/{name}")
