@@ -3,6 +3,7 @@ import extra/tui { Frame, Run, Style }
 import ./camera { Window }
 import ./job { Width, patch_length, patch_width }
 import ./layer { Layer }
+import ./log_health { silence }
 import ./survey { Area, Condition, Reading, Span, middle_offset, worst_in }
 import ./track { Track }
 import ./wording
@@ -134,7 +135,7 @@ fn is_over(track: Track, bar_width: Width, layer: Layer, area: Area) -> Bool {
   // A cell can be wider than the bar, and then it shows a machine that's anywhere in it.
   reach = max(bar_width.units, area.lanes.size() * patch_width) / 2
   track.latest() is some(fix)
-    and layer.now - fix.time <= layer.job.max_gap_time()
+    and silence(track, layer.now) is none
     and area.rows.has(fix.place.station.floor_div(patch_length))
     and (middle_offset(layer.job, area.lanes) - fix.place.offset).abs() <= reach
 }

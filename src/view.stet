@@ -4,18 +4,17 @@ import extra/term_ui as ui
 import extra/tui { Run, Style }
 import ./app { App, Notice }
 import ./job { patch_length }
+import ./log_health { is_broken, lead, silence }
 import ./position_log { PositionLog }
-import ./section { drying_elsewhere }
+import ./section
 import ./strip_map { SectionMarks }
 import ./survey
 import ./track { Track }
+import ./warnings { Drying, Warning, logs_to_check, water_again }
 import ./wording
 
 const refresh_interval = 500ms
 const notice_time = 5s
-
-// A logger's clock may be this far ahead of the computer's without a warning.
-const clock_tolerance = 10s
 
 const keys: [(Str, Str)] = [
   ("q", "quit"),
@@ -87,11 +86,9 @@ fn full_screen(edit app: App, lines: Size) {
 }
 
 fn compact_screen(edit app: App, lines: Size) {
-  elsewhere = other_section_warning(app).map(full => Warning { full, brief: "Drying elsewhere." })
-  here = drying_warning(app).map(full => Warning { full, brief: "Drying." })
-  logs = log_warning(app).map(full => Warning { full, brief: "Check logs." })
-  label_with_warnings(heading(app), heading_style, [logs, elsewhere])
-  label_with_warnings(suggestion(app), strip_map.suggestion_style, [here])
+  drying = Drying(app)
+  label_with_warnings(heading(app), heading_style, [logs_to_check(app), drying.elsewhere])
+  label_with_warnings(suggestion(app), strip_map.suggestion_style, [drying.here])
   map(edit app)
 
   // If a notice took a line from the map, its lanes would be regrouped for as long as that showed.
@@ -103,8 +100,6 @@ fn cover_bottom(notice: Notice, room: Int) {
   if room <= 0 { return }
   ui.overlay(:bottom_left, width: :fill, height: :at_most(room), () => show_notice(notice))
 }
-
-data Warning { full: Text, brief: Text }
 
 // The compact screen has no line for warnings, so they follow a line's text, with the one that
 // matters most last. To make room, each in turn is made brief, then the text is cut, and then all
@@ -141,7 +136,7 @@ fn confirm_layer(edit app: App, lines: Size, now: Moment) {
 
   // The dialog can cover the lines that say what's drying, so it repeats them. On a short screen it
   // gives up its blank lines, and then the end of its explanation, to keep them in view.
-  warnings = [other_section_warning(app), drying_warning(app)].filter_map(text => text)
+  warnings = Drying(app).in_full()
   room = lines - dialog_frame_lines - warnings.size
   gap = if room >= explanation_lines + warnings.size + 1 { 1 } else { 0 }
   ui.dialog("layer", "{section_prefix(app)}Begin layer {number + 1}?", gap: gap, () => {
@@ -220,24 +215,9 @@ fn suggestion(app: App) -> Text {
   }
 }
 
-fn other_section_warning(app: App) -> Text? {
-  index = try drying_elsewhere(app.sections, app.selected)
-  "Section {index + 1} is drying."
-}
-
-fn drying_warning(app: App) -> Text? {
-  drying = app.section().totals.square_meters(:drying)
-  if drying > 0.0 { "Drying soon: {drying} m²." } else { none }
-}
-
 fn attention(app: App) {
-  var parts = List<Text>()
-  if other_section_warning(app) is some(text) { parts.push(text) }
-  if drying_warning(app) is some(text) { parts.push(text) }
-  totals = app.section().totals
-  if totals.dried_rows is some(rows) {
-    parts.push("Water again: {totals.square_meters(:dried)} m² within {wording.stretch(rows)}.")
-  }
+  var parts = Drying(app).in_full()
+  if water_again(app) is some(text) { parts.push(text) }
 
   // Any two of these fit in 80 columns, but a third may need a line of its own.
   ui.with_size(height: :fit, (columns, _) => {
@@ -303,33 +283,6 @@ fn key_help(listed: [(Str, Str)]) {
   ui.styled_text(runs[1..], wraps: false)
 }
 
-// These return how long a log has been silent, or how far it's ahead of the clock, if that's enough
-// to warn of.
-fn silence(track: Track, app: App) -> Duration? {
-  period = app.layer.now - (try track.latest()).time
-  if period > app.layer.job.max_gap_time() { period } else { none }
-}
-
-fn lead(track: Track, app: App) -> Duration? {
-  period = (try track.waiting().last()).time - app.layer.now
-  if period > clock_tolerance { period } else { none }
-}
-
-fn is_broken(log: PositionLog, track: Track, app: App) -> Bool {
-  log.problem is not none or silence(track, app) is not none or lead(track, app) is not none
-}
-
-fn log_warning(app: App) -> Text? {
-  roller = is_broken(app.roller_log, app.layer.roller, app)
-  truck = is_broken(app.truck_log, app.layer.truck, app)
-  match (roller, truck) {
-    (true, true) => "Check both logs."
-    (true, false) => "Check roller log."
-    (false, true) => "Check truck log."
-    (false, false) => none
-  }
-}
-
 // Says where a machine is, and whatever is wrong with its log.
 fn machine_status(name: Str, log: PositionLog, track: Track, app: App) {
   if log.problem is some(problem) {
@@ -337,14 +290,17 @@ fn machine_status(name: Str, log: PositionLog, track: Track, app: App) {
   }
 
   var parts = List<Text>()
-  if lead(track, app) is some(period) {
+  if lead(track, app.layer.now) is some(period) {
     parts.push("log is {wording.period(period)} ahead of this clock")
   }
 
-  if silence(track, app) is some(period) { parts.push("silent for {wording.period(period)}") }
+  if silence(track, app.layer.now) is some(period) {
+    parts.push("silent for {wording.period(period)}")
+  }
+
   if track.latest() is some(fix) {
     parts.push("at {wording.meters(fix.place.station)} m, {wording.side(fix.place.offset)}")
-    if silence(track, app) is none and log.machine is :truck {
+    if silence(track, app.layer.now) is none and log.machine is :truck {
       parts.push(if fix.is_working { "spraying" } else { "spray off" })
     }
   } else {
@@ -357,6 +313,6 @@ fn machine_status(name: Str, log: PositionLog, track: Track, app: App) {
     parts.push(log.unreadable_lines.with_noun("bad line", "bad lines"))
   }
 
-  is_live = track.latest() is not none and not is_broken(log, track, app)
+  is_live = track.latest() is not none and not is_broken(log, track, app.layer.now)
   ui.label("{name}  {parts.join(" · ")}", style: if is_live { Style {} } else { warning })
 }
