@@ -4,6 +4,7 @@ import ./camera { Window }
 import ./job { Width, patch_length, patch_width }
 import ./layer { Layer }
 import ./log_health { silence }
+import ./styles
 import ./survey { Area, Condition, Reading, Span, middle_offset, worst_in }
 import ./track { Track }
 import ./wording
@@ -12,8 +13,6 @@ import ./wording
 pub const gutter = 6
 
 const columns_per_tick = 10
-
-pub const suggestion_style = Style { color: :magenta, bold: true }
 
 // What needs attention is also reversed or underlined, for a screen with no color.
 table style_of(condition: Condition) -> Style {
@@ -101,12 +100,12 @@ pub fn draw(
 
   strip = suggested else return
   for y, lanes in lines {
-    if lanes.overlaps(strip.lanes) { frame.put(gutter - 1, top + y, ">", suggestion_style) }
+    if lanes.overlaps(strip.lanes) { frame.put(gutter - 1, top + y, ">", styles.suggestion) }
   }
 
   for x, rows in columns {
     if rows.overlaps(strip.rows) {
-      frame.put(gutter + x, top + lines.size, "^", suggestion_style)
+      frame.put(gutter + x, top + lines.size, "^", styles.suggestion)
     }
   }
 }

@@ -20,7 +20,7 @@ test "s saves a report of the latest logs, and keeps the earlier ones" {
   expect screen.press("s").contains("Saved records/layer-1-report-2.txt")
   expect io.read_text("job/records/layer-1-report-1.txt").contains("done: 20 m²")
   expect io.read_text("job/records/layer-1-report-2.txt").contains("done: 30 m²")
-  expect screen.wait(notice_time).contains("q quit")
+  expect screen.wait(5s).contains("q quit")
 }
 
 type MapKey = Keystroke where it is :left | :right | :zoom_in | :zoom_out | :follow | :strip
