@@ -13,11 +13,11 @@ const refresh_interval = 500ms
 pub fn show(edit app: App, now: Moment) {
   if ui.every("refresh", refresh_interval) { app.refresh(now) }
 
-  ui.with_size((_, lines) => {
+  ui.with_size((columns, lines) => {
     if app.is_compact {
       compact_screen.show(edit app, lines)
     } else {
-      full_screen.show(edit app, lines)
+      full_screen.show(edit app, columns, lines)
     }
 
     if app.is_confirming_layer { question.show(edit app, lines, now) }
