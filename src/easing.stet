@@ -6,15 +6,12 @@
 // maximum. So the result moves no faster than one pair's does, however many corners are near, and
 // nothing happens to it when another leg becomes the nearest.
 import math { pi }
-import vectors { Vec2 }
-import ./road { Foot, Point, Segment }
+import ./leg { Leg, doubled_back, widest_turn }
+import ./segment { Foot, Point, Segment }
 
 // How many meters of a leap in the station are made up over each meter of ground. With any more,
 // a parked machine's scatter could span a patch.
 const rate = 3.0
-
-// A road that has turned by over 135 degrees runs back beside itself, and no easing can join it up.
-const doubled_back = 135.0.to_radians()
 
 // How many times a point's offset the search for another leg has to reach. At this rate, a corner
 // that all but doubles back pulls from 19 offsets away, and stopping short would be a leap.
@@ -25,115 +22,11 @@ const furthest_pull = 20.0
 const longest_leap = rate * (1.0 - 2.0 / furthest_pull)
 
 // In meters. From further off than this, no bar reaches the road.
-const widest_reach = 50.0
+pub const widest_reach = 50.0
 
 // How many meters a station may be pulled past the middle of a leap. It slips back by twice that,
 // which has to be well under a row.
 const most_overshoot = 0.4
-
-// In meters. A point that's out of line by no more than this is no corner.
-const rounding = 0.002
-
-// The segments from one corner to the next.
-pub data Leg {
-  first: Size,
-  last: Size,
-  // The sum of the road's turns so far, in radians.
-  heading: F64,
-  // The furthest legs, each way, that can be reached from this one without doubling back.
-  first_onward: Size = 0,
-  last_onward: Size = 0,
-}
-
-pub fn legs_of(segments: [Segment]) -> List<Leg> {
-  var legs: List<Leg> = [Leg { first: 0, last: 0, heading: 0.0 }], heading = 0.0
-  for index in 1..segments.size {
-    (before, segment) = (segments[index - 1].direction, segments[index])
-    turn = before.cross(segment.direction).atan2(before.dot(segment.direction))
-    heading += turn
-
-    start = segments[legs[legs.size - 1].first].start
-    chord = (segment.end() - start).normalize_or_zero()
-    if turn.abs() < pi / 2.0 and (segment.start - start).cross(chord).abs() <= rounding {
-      legs[legs.size - 1].last = index
-    } else {
-      legs.push(Leg { first: index, last: index, heading })
-    }
-  }
-
-  find_onward_legs(edit legs)
-  legs
-}
-
-fn find_onward_legs(edit legs: [Leg]) {
-  var first: Size = 0, low = 0.0, high = 0.0
-  for index in 0..legs.size {
-    heading = legs[index].heading
-    (low, high) = (min(low, heading), max(high, heading))
-    if high - low >= doubled_back {
-      var kept = index
-      (low, high) = (heading, heading)
-      while (legs[kept - 1].heading - heading).abs() < doubled_back {
-        kept -= 1
-        (low, high) = (min(low, legs[kept].heading), max(high, legs[kept].heading))
-      }
-
-      for edit leg in legs[first..kept] { leg.last_onward = index - 1 }
-      first = kept
-    }
-
-    (legs[index].first_onward, legs[index].last_onward) = (first, legs.size - 1)
-  }
-}
-
-// Goes from one leg toward another, and returns the last before the road has doubled back.
-fn last_onward(legs: [Leg], from: Size, to: Size) -> Size {
-  to.clamp(legs[from].first_onward, legs[from].last_onward)
-}
-
-// In meters. Inside a corner that all but doubles back, a point at the widest reach is measured
-// from less than this far along a leg.
-const longest_run_off = 3.0 * widest_reach
-
-// Carries the first and last legs straight on past the road's ends, so that a corner that's close
-// to an end is eased like any other.
-pub fn add_run_offs(edit segments: [Segment], legs: [Leg]) {
-  last = segments.size - 1
-  after_turn = legs[legs[0].last_onward].last + 1
-  before_turn = legs[legs[legs.size - 1].first_onward].first
-  at_start = run_off(segments[0].start, segments[0].direction * -1.0, segments[after_turn..])
-  at_end = run_off(segments[last].end(), segments[last].direction, segments[..before_turn])
-
-  segments[0].start -= segments[0].direction * at_start
-  segments[0].station -= at_start
-  segments[0].length += at_start
-  segments[last].length += at_end
-}
-
-// Returns how far the line can carry on from an end, and not take the ground of the segments that
-// have doubled back from it. It gets at most a tenth nearer to them, and goes at most twice as far
-// as they are.
-fn run_off(end: Point, direction: Vec2<F64>, others: [Segment]) -> F64 {
-  var room = F64.infinity()
-  for other in others { room = min(room, other.foot(end).distance()) }
-  step = min(2.0 * room, longest_run_off) / 40.0
-  for steps in 0..40 {
-    ahead = end + direction * (step * F64(steps + 1))
-    if others.any(other => other.foot(ahead).distance() < 0.9 * room) { return step * F64(steps) }
-  }
-
-  step * 40.0
-}
-
-fn widest_turn(legs: [Leg]) -> F64 {
-  var low = legs[0].heading, high = low
-  for leg in legs {
-    if leg.heading < low { low = leg.heading }
-    if leg.heading > high { high = leg.heading }
-  }
-
-  high - low
-}
 
 // The spot on a leg that's nearest to the point, and the segment that it's on.
 data Spot { leg: Size, segment: Size, foot: Foot }
@@ -280,11 +173,11 @@ fn Scene.detour(self, near: Spot, far: Spot, to_tip: F64) -> F64 {
 // from one leg to another, or 0 if none does. The tip is the legs that lead into the one that
 // doubles back, so a single corner that's as sharp has none.
 fn Scene.distance_to_tip(self, from: Size, to: Size) -> F64 {
-  onward = last_onward(@legs, from, to)
+  onward = @legs[from].furthest_toward(to)
   if onward == to { return 0.0 }
 
   step = (to - from).sign()
-  first = last_onward(@legs, onward + step, from)
+  first = @legs[onward + step].furthest_toward(from)
   var nearest = F64.infinity(), leg = onward + step
   while leg != first {
     leg -= step

@@ -5,7 +5,7 @@ import random { Rng }
 import vectors { vec2 }
 import ./job { Job, Measure, Width }
 import ./layer { Layer }
-import ./road { Point }
+import ./segment { Point }
 import ./testing/fixes { at }
 import ./testing/random_jobs { one_of }
 import ./testing/routes {

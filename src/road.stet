@@ -1,7 +1,10 @@
 // The road's center line, and how a latitude and longitude become a place on the road.
 import csv
 import vectors { Vec2, vec2 }
-import ./easing { Leg }
+import ./easing
+import ./leg { Leg, legs_of }
+import ./run_off
+import ./segment { Point, Segment }
 
 pub type Latitude = F64 where -90.0 <= it <= 90.0, "must be -90 to 90"
 pub type Longitude = F64 where -180.0 <= it <= 180.0, "must be -180 to 180"
@@ -14,9 +17,6 @@ pub type Millimeters = Int where -100_000_000_000 <= it <= 100_000_000_000
 // `station` is the distance along the road. `offset` is the distance to the right of its center,
 // facing away from the start, and is negative on the left.
 pub data Place { station: Millimeters, offset: Millimeters }
-
-// Meters east and north of the start of the road.
-pub type Point = Vec2<F64>
 
 // The ground is treated as flat, which at this distance is out by about 1% in middle latitudes.
 // The limit also catches a mistyped point.
@@ -42,25 +42,9 @@ fn Projection.point(self, position: Position) -> Point {
   vec2(degrees_east, position.latitude - @origin.latitude).times(@meters_per_degree)
 }
 
-// A straight piece of the center line, in meters. `direction` has a length of 1. The first and the
-// last run on past the road's ends.
-pub data Segment { start: Point, direction: Vec2<F64>, station: F64, length: F64 }
-
-pub fn Segment.end(self) -> Point { @start + @direction * @length }
-
-// The spot on a segment that's nearest to a point.
-pub data Foot { point: Point, station: F64, distance_squared: F64 }
-
-pub fn Foot.distance(self) -> F64 { @distance_squared.sqrt() }
-
-pub fn Segment.foot(self, point: Point) -> Foot {
-  along = (point - @start).dot(@direction).clamp(0.0, @length)
-  spot = @start + @direction * along
-  Foot { point: spot, station: @station + along, distance_squared: (point - spot).length_squared() }
-}
-
 pub type Road {
   projection: Projection,
+  // The first and the last run on past the road's ends.
   segments: List<Segment>,
   legs: List<Leg>,
   pub readonly length: Millimeters,
@@ -113,8 +97,10 @@ pub fn Road.new(center_line: [Position]) -> Road {
   length = to_millimeters(station)
   if length < 1000 { fail BadRoad.too_short }
 
-  legs = easing.legs_of(segments)
-  easing.add_run_offs(edit segments, legs)
+  legs = legs_of(segments)
+  (before_start, after_end) = run_off.lengths(segments, legs)
+  segments[0].extend_back(before_start)
+  segments[segments.size - 1].extend_forward(after_end)
   Road { projection, segments, legs, length }
 }
 

@@ -5,7 +5,8 @@ import vectors { vec2 }
 import ./layer { Layer }
 import ./position_log { PositionLog }
 import ./report
-import ./road { Place, Point }
+import ./road { Place }
+import ./segment { Point }
 import ./survey { whole_road }
 import ./track { Track }
 import ./testing/fixes { at, drive, small_job }

@@ -4,7 +4,8 @@
 // has gone in at one edge and come out at the other. So the reports in between don't matter, and
 // nor does the wander of a parked machine's position. Row n lies between the edges n and n + 1.
 import ./job { Job, patch_length }
-import ./road { Millimeters, Place, Point }
+import ./road { Millimeters, Place }
+import ./segment { Point }
 
 pub type Machine = truck | roller
 

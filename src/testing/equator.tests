@@ -1,5 +1,6 @@
 // Turns points on the ground into positions. A point is meters east and north of 0°, 0°.
-import ../road { Point, Position }
+import ../road { Position }
+import ../segment { Point }
 
 const meters_per_degree_east = 111_319.49
 const meters_per_degree_north = 110_574.28

@@ -6,7 +6,7 @@ import time
 import vectors { vec2 }
 import ../app { App, Paths }
 import ../job { Job }
-import ../road { Point }
+import ../segment { Point }
 import ../sweep { Fix }
 import ./equator { coordinates }
 import ./fixes { fix_at, small_job }

@@ -5,7 +5,8 @@ import random { Rng }
 import vectors { vec2 }
 import ../job { Job, Width }
 import ../layer { Layer }
-import ../road { Point, Road }
+import ../road { Road }
+import ../segment { Point }
 import ../sweep { Fix }
 import ./equator { position_of }
 import ./fixes { at, small_job }

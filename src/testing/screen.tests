@@ -2,7 +2,7 @@
 import extra/term_ui as ui
 import extra/tui { Frame }
 import ../app { App, Paths }
-import ../road { Point }
+import ../segment { Point }
 import ../view
 import ./fixes { at, drive, fix_at, small_job }
 import ./job_files { job_paths, open_job, save_job, save_logs, straight_road }
