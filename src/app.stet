@@ -2,7 +2,7 @@
 import io
 import ./advice
 import ./camera { Camera }
-import ./history { LayerId, SectionStart, has_begun }
+import ./history { LayerId, LayerStart, SectionStart, has_begun }
 import ./job { Settings }
 import ./job_folder { JobFolder }
 import ./layer { Layer, is_bare, starts_bare }
@@ -150,6 +150,12 @@ pub ClockIsBehind is Shown {
   fn text(self) -> LogLine { "this computer's clock is behind the start of the layer" }
 }
 
+fn App.next_start(self, now: Moment) -> LayerStart {
+  if not @has_breaks() { return :whole_road(now) }
+  rows = @section().rows
+  :section(SectionStart { from_m: rows.from, to_m: rows.to, time: now })
+}
+
 pub data NewLayer { report_name: Text, start: Saved }
 
 // Saves the selected section's report, and begins its next layer.
@@ -157,7 +163,7 @@ pub fn App.begin_layer(edit self, now: Moment) -> NewLayer {
   // A layer is never left behind, on the disk or on the screen, until its report is saved.
   claim before Records.save_layer_starts(_, _) { io.Folder.save_new returned _ }
   claim before Layer.new(_, _, _) { Records.save_layer_starts returned _ }
-  claim before Layer.begin_section(_, _) { Records.save_layer_starts returned _ }
+  claim before Layer.begin(_, _) { Records.save_layer_starts returned _ }
 
   // The new layer has no water and no passes, whatever the logs hold.
   spec section = old @section().rows
@@ -177,19 +183,11 @@ pub fn App.begin_layer(edit self, now: Moment) -> NewLayer {
   if not has_begun(@layer_id().start, now) { fail ClockIsBehind {} }
 
   report_name = @save_report(now)
-  start = SectionStart { from_m: @section().rows.from, to_m: @section().rows.to, time: now }
+  start = @next_start(now)
   var history = copy @layer.history
-  if @has_breaks() { history.section_starts.push(start) } else { history.starts.push(now) }
+  history.add(start)
   saved = @records.save_layer_starts(history)
-
-  if @has_breaks() {
-    @layer.begin_section(start)
-  } else {
-    finished = replace(edit @layer, Layer.new(@layer.job, @road.length, history))
-
-    // Reports that are dated ahead of the clock belong to the new layer, and won't be read again.
-    @layer.update(finished.truck.waiting(), finished.roller.waiting(), now)
-  }
+  @layer.begin(start)
 
   prove @layer.ids[section.from].start == now
   prove every row in section.from..section.to { not has_begun(@layer.ids[row].start, now) }

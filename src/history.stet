@@ -12,18 +12,39 @@ pub data SectionStart { from_m: Size, to_m: Size, time: Moment } where from_m < 
 
 pub fn SectionStart.has(self, row: Int) -> Bool { @from_m <= row < @to_m }
 
-// When each layer after the first began. `starts` has those of the whole road, however long it is.
+// A job with no breaks begins a layer on the whole road, and one with breaks begins it in a
+// section. Either way, the ground starts bare. They differ in these ways:
+pub type LayerStart =
+  // It covers every meter, even those that road.csv gains later. All of the reports up to then are
+  // set aside, so each machine's position and speed start afresh.
+  | whole_road(Moment)
+  // It covers just these meters. The earlier reports are kept, since without them the other
+  // sections would lose their passes, and a crossing's speed would be judged differently.
+  | section(SectionStart)
+
+// When each layer after the first began. As in layers.json, `starts` has those of the whole road.
 pub data History { starts: List<Moment> = [], section_starts: List<SectionStart> = [] }
 
-pub fn History.has_all(self, other: History) -> Bool {
-  other.starts.all(start => @starts.has(start))
-    and other.section_starts.all(start => @section_starts.has(start))
+pub fn History.add(edit self, start: LayerStart) {
+  claim match start {
+    :whole_road(time) => @starts == old @starts + [time] and @section_starts == old @section_starts
+    :section(section) =>
+      @starts == old @starts and @section_starts == old @section_starts + [section]
+  }
+
+  match start {
+    :whole_road(time) => @starts.push(time)
+    :section(section) => @section_starts.push(section)
+  }
 }
 
-pub fn History.add_all(edit self, other: History) {
-  for start in other.starts { @starts.push_unique(start) }
-  for start in other.section_starts { @section_starts.push_unique(start) }
+pub fn History.all_starts(self) -> List<LayerStart> {
+  @starts.map(time => LayerStart.whole_road(time))
+    + @section_starts.map(section => LayerStart.section(section))
 }
+
+// Whether a report with this time is still in use, and hasn't been set aside.
+pub fn History.keeps_report(self, time: Moment) -> Bool { has_begun(@starts.last(), time) }
 
 // Whether a layer's number counts all that were begun on a row, and its start is the latest of
 // them.

@@ -1,7 +1,7 @@
 // The top layer of gravel: every patch of the road, painted from the two machines' reports. Its
 // number and its start can differ from one stretch to the next.
 import ./crossing_rules { crossings_began_by }
-import ./history { History, LayerId, SectionStart, add_layer, has_begun }
+import ./history { History, LayerId, LayerStart, SectionStart, add_layer, has_begun }
 import ./job { Job, Width, patch_length }
 import ./patch { Pass, Patch, Spell }
 import ./sweep { Crossing, Fix, in_row, scatter }
@@ -101,8 +101,43 @@ pub proof fn starts_bare(layer: Layer) {
   }
 }
 
-// Begins a new layer in one section, at the time that the map has reached.
-pub fn Layer.begin_section(edit self, start: SectionStart) {
+// Begins a new layer, at the time that the map has reached.
+pub fn Layer.begin(edit self, start: LayerStart) {
+  claim @rows.size == old @rows.size and @now == old @now
+
+  // Just the rows that it covers change layer. They start now, unless the clock is behind them.
+  claim every row, id in @ids {
+    before = (old @ids)[row]
+    if start is :section(section) and not section.has(row) {
+      id == before
+    } else {
+      not has_begun(id.start, @now) and if has_begun(before.start, @now) { id.start == @now }
+    }
+  }
+
+  match start {
+    :whole_road(time) => @begin_whole_road(time)
+    :section(section) => @begin_section(section)
+  }
+}
+
+fn Layer.begin_whole_road(edit self, time: Moment) {
+  require time == @now
+
+  claim @rows.size == old @rows.size and @now == old @now
+  claim every row, id in @ids {
+    not has_begun(id.start, time) and if has_begun((old @ids)[row].start, time) { id.start == time }
+  }
+
+  var history = copy @history
+  history.add(:whole_road(time))
+  finished = replace(edit self, Layer.new(@job, @rows.size * patch_length, history))
+
+  // Reports that are dated ahead of the clock belong to the new layer, and won't be read again.
+  @update(finished.truck.waiting(), finished.roller.waiting(), time)
+}
+
+fn Layer.begin_section(edit self, start: SectionStart) {
   require start.time == @now and start.to_m <= @rows.size
 
   claim is_bare(@rows[start.from_m..start.to_m])
@@ -134,7 +169,7 @@ pub fn Layer.begin_section(edit self, start: SectionStart) {
     crossings_began_by(@roller.swept_fixes(), @now, row, :roller, @job)
   }
 
-  @history.section_starts.push(start)
+  @history.add(:section(start))
   add_layer(edit @ids, start)
   wipe(edit @rows[start.from_m..start.to_m])
 }
@@ -156,10 +191,8 @@ pub fn Layer.update(edit self, truck_fixes: [Fix], roller_fixes: [Fix], now: Mom
   claim @now == now and @rows.size == old @rows.size
   claim @job == old @job and @history == old @history and @ids == old @ids
 
-  // A section's start mustn't drop reports, or it would change the speeds in other sections.
-  road_start = @history.starts.last()
-  new_truck_fixes = truck_fixes.filter(fix => has_begun(road_start, fix.time))
-  new_roller_fixes = roller_fixes.filter(fix => has_begun(road_start, fix.time))
+  new_truck_fixes = truck_fixes.filter(fix => @history.keeps_report(fix.time))
+  new_roller_fixes = roller_fixes.filter(fix => @history.keeps_report(fix.time))
   is_truck_late = @truck.add(new_truck_fixes)
   is_roller_late = @roller.add(new_roller_fixes)
 

@@ -1,7 +1,7 @@
 // What the program saves, in the folder JOB/records.
 import io
 import json { Json }
-import ./history { History, SectionStart }
+import ./history { History, LayerStart, SectionStart }
 import ./job_folder { JobFolder, check_in_place }
 
 // Everything is written through the open folder, so no move can send it to another job.
@@ -11,7 +11,7 @@ pub type Records {
   // Keeps a second screen off the job, since it wouldn't know when this one began a layer.
   lock: io.Lock,
   // Every start that this screen has tried to save, since a save that failed may have landed.
-  known: History = History {},
+  known: Set<LayerStart> = Set(),
 }
 
 pub fn Records.open(take job: JobFolder) -> Records {
@@ -36,13 +36,22 @@ data Layers {
 
 Layers is Json { is_saved = true }
 
+fn Layers.new(history: History) -> Layers {
+  var layers = Layers { starts: history.starts }
+  if not history.section_starts.is_empty() { layers.section_starts = history.section_starts }
+  layers
+}
+
+fn Layers.history(self) -> History {
+  History { starts: @starts, section_starts: @section_starts else [] }
+}
+
 pub fn load_layer_starts(job_folder: Path) -> History {
   saved = io.read("{job_folder}/records/layers.json") catch io.Error { reason: :missing, .. } {
     return History {}
   }
 
-  layers = json.decode_saved<Layers>(saved)
-  History { starts: layers.starts, section_starts: layers.section_starts else [] }
+  json.decode_saved<Layers>(saved).history()
 }
 
 // What's `unsynced` would be found by a restart, but may not outlast a power cut.
@@ -62,22 +71,33 @@ pub fn Records.save_layer_starts(edit self, history: History) -> Saved {
   claim never uses files except [files.read, io.Folder.save]
 
   @check()
-  @known.add_all(history)
-  if not @known.has_all(load_layer_starts(@job.path)) { fail LayersChanged {} }
-
-  var layers = Layers { starts: history.starts }, saved = Saved.synced
-  if not history.section_starts.is_empty() { layers.section_starts = history.section_starts }
-  @folder.save("layers.json", json.encode(layers)) catch e {
-    // A save that fails at its last sync has still replaced the file.
-    found = load_layer_starts(@job.path) catch _ { fail e }
-    if found != history { fail e }
-    saved = :unsynced
-  }
+  @known.extend(history.all_starts())
+  @refuse_unknown_starts()
+  saved = @write_layers(history)
 
   // A copy that took the folder's place during the save may not have the layer. A disk that merely
   // can't say so hasn't undone the save.
   @check() catch io.Error(_) {}
   saved
+}
+
+// Fails if layers.json has a start that this screen doesn't know of, since saving would lose it.
+fn Records.refuse_unknown_starts(self) {
+  found = load_layer_starts(@job.path).all_starts()
+  if not found.all(start => @known.has(start)) { fail LayersChanged {} }
+}
+
+fn Records.write_layers(self, history: History) -> Saved {
+  claim if succeeds and result is :synced { io.Folder.save returned _ }
+
+  @folder.save("layers.json", json.encode(Layers(history))) catch e {
+    // A save that fails at its last sync has still replaced the file.
+    found = load_layer_starts(@job.path) catch _ { fail e }
+    if found != history { fail e }
+    return :unsynced
+  }
+
+  :synced
 }
 
 // Saves a report under the first name that's free, and returns that name.

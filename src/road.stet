@@ -1,7 +1,7 @@
 // The road's center line, and how a latitude and longitude become a place on the road.
 import csv
 import vectors { Vec2, vec2 }
-import ./easing
+import ./easing_search
 import ./leg { Leg, legs_of }
 import ./run_off
 import ./segment { Point, Segment }
@@ -116,7 +116,7 @@ pub fn Road.point(self, position: Position) -> Point { @projection.point(positio
 pub fn Road.place(self, point: Point) -> Place {
   index = find_nearest(@segments, point)
   place = place_beside(@segments, index, point)
-  shift = easing.shift(@segments, @legs, index, point)
+  shift = easing_search.shift(@segments, @legs, index, point)
   Place { ..place, station: place.station + to_millimeters(shift) }
 }
 
