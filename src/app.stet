@@ -13,12 +13,13 @@ import ./road { Road }
 import ./section { Section, divide, nearest }
 import ./survey { Totals }
 
-pub data Paths { job: Path, truck_log: Path, roller_log: Path }
+pub data Paths { folder: Path, truck_log: Path, roller_log: Path }
 
 pub type Notice = success(Text) | failure(Text)
 
 pub type App {
   paths: Paths,
+  folder: JobFolder,
   records: Records,
   road: Road,
   pub readonly truck_log: PositionLog,
@@ -47,15 +48,15 @@ pub data CannotStart { message: LogLine }
 
 pub fn App.open(take paths: Paths, now: Moment) -> App {
   // This comes first, so that a folder that's swapped while the rest is read counts as moved.
-  folder = JobFolder.open(paths.job) catch e {
+  folder = JobFolder.open(paths.folder) catch e {
     fail CannotStart { message: "can't use job.json: {e}" }
   }
 
-  settings = Settings.parse(io.read("{paths.job}/job.json")) catch e {
+  settings = Settings.parse(io.read("{paths.folder}/job.json")) catch e {
     fail CannotStart { message: "can't use job.json: {e}" }
   }
 
-  center_line = Road.parse(io.read_text("{paths.job}/road.csv")) catch e {
+  center_line = Road.parse(io.read_text("{paths.folder}/road.csv")) catch e {
     fail CannotStart { message: "can't use road.csv: {e}" }
   }
 
@@ -67,7 +68,7 @@ pub fn App.open(take paths: Paths, now: Moment) -> App {
     fail CannotStart { message: "can't keep records: {e}" }
   }
 
-  history = load_layer_starts(paths.job) catch e {
+  history = load_layer_starts(paths.folder) catch e {
     fail CannotStart { message: "can't use records/layers.json: {e}" }
   }
 
@@ -77,8 +78,8 @@ pub fn App.open(take paths: Paths, now: Moment) -> App {
   }
 
   var truck_log = PositionLog.new(:truck), roller_log = PositionLog.new(:roller)
-  truck_fixes = truck_log.poll(paths.truck_log, records.job, center_line)
-  roller_fixes = roller_log.poll(paths.roller_log, records.job, center_line)
+  truck_fixes = truck_log.poll(paths.truck_log, folder, center_line)
+  roller_fixes = roller_log.poll(paths.roller_log, folder, center_line)
   layer.update(truck_fixes, roller_fixes, now)
 
   // The map doesn't keep this report if the whole road has begun a layer since.
@@ -86,6 +87,7 @@ pub fn App.open(take paths: Paths, now: Moment) -> App {
   station = if latest is some(fix) and fix.time <= now { fix.place.station } else { 0 }
   App {
     paths,
+    folder,
     records,
     road: center_line,
     truck_log,
@@ -129,8 +131,8 @@ pub fn App.refresh(edit self, now: Moment) {
   claim have_same_rows(@sections, old @sections) and @selected == old @selected
   claim @layer.ids == old @layer.ids
 
-  truck_fixes = @truck_log.poll(@paths.truck_log, @records.job, @road)
-  roller_fixes = @roller_log.poll(@paths.roller_log, @records.job, @road)
+  truck_fixes = @truck_log.poll(@paths.truck_log, @folder, @road)
+  roller_fixes = @roller_log.poll(@paths.roller_log, @folder, @road)
   @layer.update(truck_fixes, roller_fixes, now)
   @sections = @sections.map(section => Section.new(@layer, section.rows))
 }
@@ -141,7 +143,7 @@ pub fn App.save_report(edit self, now: Moment) -> Text {
   rows = @section().rows
   prefix: Text = if @has_breaks() { "{rows.from}-{rows.to}m-" } else { "" }
   text = report.compose(@layer, rows, @truck_log, @roller_log)
-  @records.save_report("{prefix}layer-{@layer_id().number}", text)
+  @records.save_report(@folder, "{prefix}layer-{@layer_id().number}", text)
 }
 
 pub data ClockIsBehind {}
@@ -161,7 +163,7 @@ pub data NewLayer { report_name: Text, start: Saved }
 // Saves the selected section's report, and begins its next layer.
 pub fn App.begin_layer(edit self, now: Moment) -> NewLayer {
   // A layer is never left behind, on the disk or on the screen, until its report is saved.
-  claim before Records.save_layer_starts(_, _) { io.Folder.save_new returned _ }
+  claim before Records.save_layer_starts(_, _, _) { io.Folder.save_new returned _ }
   claim before Layer.new(_, _, _) { Records.save_layer_starts returned _ }
   claim before Layer.begin(_, _) { Records.save_layer_starts returned _ }
 
@@ -186,7 +188,7 @@ pub fn App.begin_layer(edit self, now: Moment) -> NewLayer {
   start = @next_start(now)
   var history = copy @layer.history
   history.add(start)
-  saved = @records.save_layer_starts(history)
+  saved = @records.save_layer_starts(@folder, history)
   @layer.begin(start)
 
   prove @layer.ids[section.from].start == now

@@ -23,7 +23,7 @@ fn save_jobs() {
 
 fn open(folder: Path, truck_log: Path? = none) -> Screen {
   paths = Paths {
-    job: folder,
+    folder,
     truck_log: truck_log else "{folder}/truck.csv",
     roller_log: "{folder}/roller.csv",
   }

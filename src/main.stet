@@ -20,12 +20,12 @@ claim never uses files except [
 
 // Maps a roller's passes over damp gravel. JOB is a folder with job.json and road.csv.
 data Options {
-  job: cli.File,
+  folder: cli.File,
   truck: cli.File?,   // the water truck's log, in place of JOB/truck.csv
   roller: cli.File?,  // the roller's log, in place of JOB/roller.csv
 }
 
-Options is cli.Cli { job as "JOB" }
+Options is cli.Cli { folder as "JOB" }
 
 // How long the program has to finish after a signal such as SIGTERM.
 const time_to_stop = 5s
@@ -47,9 +47,9 @@ fn run_on_screen(edit app: App) -> ui.Ending {
 
 pub fn main() -> u8 {
   options = cli.read<Options>("passmap") catch e { return cli.report(e) }
-  folder = options.job.path()
+  folder = options.folder.path()
   paths = Paths {
-    job: folder,
+    folder,
     truck_log: options.truck?.path() else "{folder}/truck.csv",
     roller_log: options.roller?.path() else "{folder}/roller.csv",
   }

@@ -57,8 +57,8 @@ pub fn PositionLog.new(machine: Machine) -> PositionLog { PositionLog { machine 
 
 // Returns the reports that were added since the last call. A file that was replaced or rewritten is
 // read again from its start, so reports may repeat. One that can't be read sets `problem`.
-pub fn PositionLog.poll(edit self, path: Path, job: JobFolder, center_line: Road) -> List<Fix> {
-  lines = @read_new_lines(path, job) catch e {
+pub fn PositionLog.poll(edit self, path: Path, folder: JobFolder, center_line: Road) -> List<Fix> {
+  lines = @read_new_lines(path, folder) catch e {
     @problem = match e {
       io.Error(error) => "{error.unquoted()}"
       Moved(moved) => "{path.display()}: {moved}"
@@ -81,9 +81,9 @@ pub fn PositionLog.poll(edit self, path: Path, job: JobFolder, center_line: Road
 }
 
 // An unfinished line is left for later, since half of a longitude is still a number.
-fn PositionLog.read_new_lines(edit self, path: Path, job: JobFolder) -> List<u8> {
+fn PositionLog.read_new_lines(edit self, path: Path, folder: JobFolder) -> List<u8> {
   file = io.open(path)
-  job.check_log(path)  // If this came first, the folder could move before the file was opened.
+  folder.check_log(path)  // If this came first, the folder could move before the file was opened.
   stat = file.stat()
   if stat.kind is not :file { fail file.error(:not_file) }
 

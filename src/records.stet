@@ -6,7 +6,6 @@ import ./job_folder { JobFolder, check_in_place }
 
 // Everything is written through the open folder, so no move can send it to another job.
 pub type Records {
-  pub readonly job: JobFolder,
   folder: io.Folder,
   // Keeps a second screen off the job, since it wouldn't know when this one began a layer.
   lock: io.Lock,
@@ -14,16 +13,16 @@ pub type Records {
   known: Set<LayerStart> = Set(),
 }
 
-pub fn Records.open(take job: JobFolder) -> Records {
+pub fn Records.open(job_folder: JobFolder) -> Records {
   claim never uses files except [io.Folder.open_or_create, io.Folder.lock]
 
-  folder = io.Folder.open_or_create("{job.path}/records")
-  Records { job, lock: folder.lock(0s), folder }
+  folder = io.Folder.open_or_create("{job_folder.path}/records")
+  Records { lock: folder.lock(0s), folder }
 }
 
-fn Records.check(self) {
-  @job.check()
-  check_in_place(@folder, "{@job.path}/records")
+fn Records.check(self, job_folder: JobFolder) {
+  job_folder.check()
+  check_in_place(@folder, "{job_folder.path}/records")
 }
 
 // When each layer after the first began. All else about a layer is worked out from the logs.
@@ -65,34 +64,34 @@ pub LayersChanged is Shown {
   }
 }
 
-pub fn Records.save_layer_starts(edit self, history: History) -> Saved {
+pub fn Records.save_layer_starts(edit self, job_folder: JobFolder, history: History) -> Saved {
   claim if succeeds and result is :synced { io.Folder.save returned _ }
   claim before io.Folder.save(_, _, _) { Records.check returned _ }
   claim never uses files except [files.read, io.Folder.save]
 
-  @check()
+  @check(job_folder)
   @known.extend(history.all_starts())
-  @refuse_unknown_starts()
-  saved = @write_layers(history)
+  @refuse_unknown_starts(job_folder)
+  saved = @write_layers(job_folder, history)
 
   // A copy that took the folder's place during the save may not have the layer. A disk that merely
   // can't say so hasn't undone the save.
-  @check() catch io.Error(_) {}
+  @check(job_folder) catch io.Error(_) {}
   saved
 }
 
 // Fails if layers.json has a start that this screen doesn't know of, since saving would lose it.
-fn Records.refuse_unknown_starts(self) {
-  found = load_layer_starts(@job.path).all_starts()
+fn Records.refuse_unknown_starts(self, job_folder: JobFolder) {
+  found = load_layer_starts(job_folder.path).all_starts()
   if not found.all(start => @known.has(start)) { fail LayersChanged {} }
 }
 
-fn Records.write_layers(self, history: History) -> Saved {
+fn Records.write_layers(self, job_folder: JobFolder, history: History) -> Saved {
   claim if succeeds and result is :synced { io.Folder.save returned _ }
 
   @folder.save("layers.json", json.encode(Layers(history))) catch e {
     // A save that fails at its last sync has still replaced the file.
-    found = load_layer_starts(@job.path) catch _ { fail e }
+    found = load_layer_starts(job_folder.path) catch _ { fail e }
     if found != history { fail e }
     return :unsynced
   }
@@ -101,12 +100,12 @@ fn Records.write_layers(self, history: History) -> Saved {
 }
 
 // Saves a report under the first name that's free, and returns that name.
-pub fn Records.save_report(self, layer_name: Str, text: Str) -> Text {
+pub fn Records.save_report(self, job_folder: JobFolder, layer_name: Str, text: Str) -> Text {
   claim if succeeds { io.Folder.save_new(_, _, text.bytes) returned _ }
   claim before io.Folder.save_new(_, _, _) { Records.check returned _ }
   claim never uses files except [files.read, io.Folder.save_new]
 
-  @check()
+  @check(job_folder)
   var number = 0
   loop {
     number += 1

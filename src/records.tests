@@ -39,14 +39,15 @@ test "one screen has the job at a time, and its layer survives a power loss" wit
 test "the layers read back, and are saved as before unless a section has one"
     with Fs, Disk, FileInfo, FileControl = FakeDisk.new() {
   io.make_folders("job")
-  var kept = Records.open(JobFolder.open("job"))
+  folder = JobFolder.open("job")
+  var kept = Records.open(folder)
   var history = History { starts: [at(1m)] }
-  _ = kept.save_layer_starts(history)
+  _ = kept.save_layer_starts(folder, history)
   expect io.read_text("job/records/layers.json") == `{"starts":["1970-01-01T00:01:00.000Z"]}`
   expect load_layer_starts("job") == history
 
   history.section_starts.push(SectionStart { from_m: 20, to_m: 40, time: at(2m + 1us) })
-  _ = kept.save_layer_starts(history)
+  _ = kept.save_layer_starts(folder, history)
   expect load_layer_starts("job") == history
 }
 

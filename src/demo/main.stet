@@ -8,8 +8,8 @@ import tasks
 import time
 
 // Makes up a job in the new folder JOB, and adds to its logs for about 12 minutes.
-data Options { job: cli.File }
-Options is cli.Cli { job as "JOB" }
+data Options { folder: cli.File }
+Options is cli.Cli { folder as "JOB" }
 
 const job_json: [u8] = embed "job.json"
 
@@ -114,6 +114,6 @@ fn play(folder: Path) {
 
 fn main() -> u8 {
   options = cli.read<Options>("demo") catch e { return cli.report(e) }
-  play(options.job.path()) catch e { return io.report(1, "demo: {e}") }
+  play(options.folder.path()) catch e { return io.report(1, "demo: {e}") }
   0
 }

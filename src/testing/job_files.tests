@@ -68,7 +68,7 @@ fn run_to(station: Int, start: Duration, kmh: Int) -> List<Fix> {
 }
 
 pub fn job_paths(folder: Path = "job") -> Paths {
-  Paths { job: folder, truck_log: "truck", roller_log: "roller" }
+  Paths { folder, truck_log: "truck", roller_log: "roller" }
 }
 
 pub fn open_job(now: Moment, paths: Paths = job_paths()) -> App { App.open(paths, now) }
