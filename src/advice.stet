@@ -2,7 +2,8 @@
 import ./job { patch_width }
 import ./layer { Layer }
 import ./patch { Patch }
-import ./survey { Area, Span, condition_of }
+import ./rating { condition_of }
+import ./span { Area, Span }
 
 // `dries_at` is the drying limit of its most urgent patch.
 pub data Strip { area: Area, dries_at: Moment }

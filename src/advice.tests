@@ -1,8 +1,9 @@
 import random
 import ./job { Job, Measure }
-import ./survey { Totals, middle_offset, whole_road }
-import ./testing/fixes { at, drive, small_job }
-import ./testing/plain_survey
+import ./rating { Totals }
+import ./span { middle_offset }
+import ./testing/fixes { at, drive, small_job, whole_road }
+import ./testing/plain_rating
 import ./testing/random_jobs { random_stretch, random_work }
 
 fn area(rows: (Size, Size), lanes: (Size, Size)) -> Area {
@@ -63,7 +64,7 @@ test "the strip fits under the drum, and runs for just as long as it has somethi
     patches = layer.rows[row][strip.lanes.from..strip.lanes.to]
     expect strip.rows.has(row)
       == (section.has(row)
-        and patches.any(patch => plain_survey.condition(patch, layer) is :damp | :drying))
+        and patches.any(patch => plain_rating.condition(patch, layer) is :damp | :drying))
   }
 }
 

@@ -7,11 +7,11 @@ import ./job { Settings }
 import ./job_folder { JobFolder }
 import ./layer { Layer, is_bare, starts_bare }
 import ./position_log { PositionLog }
+import ./rating { Totals }
 import ./records { Records, Saved, load_layer_starts }
 import ./report
 import ./road { Road }
 import ./section { Section, divide, nearest }
-import ./survey { Totals }
 
 pub data Paths { folder: Path, truck_log: Path, roller_log: Path }
 

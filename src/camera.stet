@@ -1,5 +1,5 @@
 // Which stretch of the road the map shows.
-import ./survey { Span }
+import ./span { Span }
 
 pub type Scale = Size where it >= 1
 

@@ -1,8 +1,6 @@
 // What the crew relies on, proved of any layer. Layer's claims say exactly what each patch holds,
 // and these check that rule from the crew's side. Stations and offsets are in millimeters.
-import ./crossing_rules {
-  crossings_of, final_crossing, has_sped, is_unbroken, last_outside, longest_list, verdict,
-}
+import ./crossing_rules { crossings_of, final_crossing, is_unbroken, last_outside, longest_list }
 import ./history { has_begun }
 import ./job { Job }
 import ./layer { Layer, spells_of }

@@ -4,7 +4,8 @@ import ./job { Job }
 import ./layer { Layer }
 import ./patch { Patch }
 import ./position_log { PositionLog }
-import ./survey { Condition, Span, Totals }
+import ./rating { Condition, Totals }
+import ./span { Span }
 import ./track { Track }
 import ./wording
 

@@ -1,6 +1,6 @@
 import random
 import ./testing/fixes { at, drive, fix_at, small_job }
-import ./testing/plain_survey
+import ./testing/plain_rating
 import ./testing/random_jobs { random_stretch, random_work }
 
 test "a report gives the settings, the totals and every patch" {
@@ -97,7 +97,7 @@ test "any section's report reads back as its patches" (seed: u32) {
   }
 
   patches = layer.rows[reported.from..reported.to].flatten()
-  conditions = patches.map(patch => plain_survey.condition(patch, layer))
+  conditions = patches.map(patch => plain_rating.condition(patch, layer))
   percent = conditions.count(condition => condition is :done) * 100 / patches.size
   totals = section(text, "Coverage of {reported.size()} m: {percent}% done")
   for condition in Condition.all {

@@ -3,7 +3,8 @@ import ./advice { Strip }
 import ./history { LayerId }
 import ./job { patch_length }
 import ./layer { Layer }
-import ./survey { Span, Totals, condition_of }
+import ./rating { Totals, condition_of }
+import ./span { Span }
 
 pub data Section { rows: Span, totals: Totals, next_strip: Strip? }
 

@@ -7,9 +7,8 @@ import ./position_log { PositionLog }
 import ./report
 import ./road { Place }
 import ./segment { Point }
-import ./survey { whole_road }
 import ./track { Track }
-import ./testing/fixes { at, drive, small_job }
+import ./testing/fixes { at, drive, small_job, whole_road }
 import ./testing/plain_speed
 import ./testing/random_jobs { random_job, random_log }
 

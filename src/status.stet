@@ -2,7 +2,7 @@
 import ./app { App }
 import ./log_health { lead, silence }
 import ./position_log { PositionLog }
-import ./survey
+import ./span { middle_offset }
 import ./track { Track }
 import ./wording
 
@@ -18,7 +18,7 @@ pub fn heading(app: App) -> Text {
 
 pub fn suggestion(app: App) -> Text {
   if app.section().next_strip is some(strip) {
-    side = wording.side(survey.middle_offset(app.layer.job, strip.area.lanes))
+    side = wording.side(middle_offset(app.layer.job, strip.area.lanes))
     time_left = wording.period(strip.dries_at - app.layer.now)
     "Roll next: {wording.stretch(strip.area.rows)}, {side}. It starts to dry out in {time_left}."
   } else if app.layer_id().start is some(start) and start > app.layer.now {

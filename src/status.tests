@@ -5,7 +5,7 @@ import system { FakeDisk }
 import vectors { vec2 }
 import ./testing/fixes { at, fix_at }
 import ./testing/job_files { roller_text, truck_text }
-import ./testing/plain_survey
+import ./testing/plain_rating
 import ./testing/random_jobs { random_work }
 import ./testing/screen { patchy_screen, screen_of }
 
@@ -29,7 +29,7 @@ test "the lines above the map add up any layer's patches" (seed: u32) {
   lines = screen.lines_after("")
   app = screen.app
 
-  rows = app.layer.rows.map(row => row.map(patch => plain_survey.condition(patch, app.layer)))
+  rows = app.layer.rows.map(row => row.map(patch => plain_rating.condition(patch, app.layer)))
   all = rows.flatten()
   done = all.count(condition => condition is :done)
   drying = all.count(condition => condition is :drying)

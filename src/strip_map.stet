@@ -4,8 +4,9 @@ import ./camera { Window }
 import ./job { Width, patch_length, patch_width }
 import ./layer { Layer }
 import ./log_health { silence }
+import ./rating { Condition, Reading, worst_in }
+import ./span { Area, Span, middle_offset }
 import ./styles
-import ./survey { Area, Condition, Reading, Span, middle_offset, worst_in }
 import ./track { Track }
 import ./wording
 

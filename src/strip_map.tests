@@ -9,7 +9,7 @@ import ./testing/fixes { at, fix_at, small_job }
 import ./testing/job_files {
   expect_report, roller_run, roller_text, save_usual_job, usual_settings,
 }
-import ./testing/plain_survey { most_urgent }
+import ./testing/plain_rating { most_urgent }
 import ./testing/random_jobs { Work, one_of, random_ends, random_work }
 import ./testing/screen { Keystroke, expect_on_opening, patchy_screen, screen_of }
 

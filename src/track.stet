@@ -1,5 +1,5 @@
 // One machine's reports in order of time, and how far through them the map has got.
-import ./crossing_rules { crossings_of, entry_of, one_more_step, verdict }
+import ./crossing_rules { crossings_of, entry_of, one_more_step }
 import ./history { has_begun }
 import ./job { Job }
 import ./speed

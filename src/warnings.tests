@@ -7,7 +7,7 @@ import ./testing/fixes { drive, fix_at }
 import ./testing/job_files {
   Breaks, roller_text, save_job, save_usual_job, straight_road, truck_text,
 }
-import ./testing/plain_survey
+import ./testing/plain_rating
 import ./testing/random_jobs { one_of, random_ends, random_work }
 import ./testing/screen {
   Keystroke, Screen, expect_on_opening, lines_of, lines_on_opening, says_drying, screen_of,
@@ -94,7 +94,7 @@ test "whichever section is selected, the screen says what's drying" (seed: u32) 
   var drying = List<(Moment, Int)>()
   for row, patches in app.layer.rows {
     for patch in patches {
-      if plain_survey.condition(patch, app.layer) is not :drying { continue }
+      if plain_rating.condition(patch, app.layer) is not :drying { continue }
       until = patch.spells.map(spell => spell.until).max() else panic("it was watered")
       drying.push((until, ends.count(end => end <= row)))
     }

@@ -1,5 +1,5 @@
 // How distances, times and counts are written for the crew.
-import ./survey { Span }
+import ./span { Span }
 
 pub fn meters(millimeters: Int) -> Text { (F64(millimeters) / 1000.0).to_fixed(1) }
 

@@ -1,7 +1,9 @@
 // Machines on a straight road, for tests. Distances are in millimeters.
 import vectors { vec2 }
 import ../job { Job }
+import ../layer { Layer }
 import ../road { Place }
+import ../span { Span }
 import ../sweep { Fix }
 
 // The drum covers half of the road's 16 lanes, and the spray covers them all.
@@ -25,3 +27,5 @@ pub fn drive(start: Duration, from_meter: Int, to_meter: Int, offset: Int = 0) -
     fix_at(start + 1s * second, (from_meter + direction * second) * 1000, offset)
   })
 }
+
+pub fn whole_road(layer: Layer) -> Span { Span { from: 0, to: layer.rows.size } }

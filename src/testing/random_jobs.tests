@@ -2,7 +2,7 @@
 // often fall right on an edge or a limit.
 import random { Rng }
 import ../job { Job, Measure }
-import ../survey { Span }
+import ../span { Span }
 import ../sweep { Fix }
 import ./fixes { at, drive, fix_at }
 

@@ -1,7 +1,7 @@
 // A model of how patches are rated, which shares no code with the program.
 import ../layer { Layer }
 import ../patch { Patch }
-import ../survey { Condition }
+import ../rating { Condition }
 
 pub fn condition(patch: Patch, layer: Layer) -> Condition {
   time_left = patch.spells.map(spell => spell.until - layer.now)

@@ -2,6 +2,7 @@
 import ./job { Job, patch_length, patch_width }
 import ./layer { Layer }
 import ./patch { Patch }
+import ./span { Area, Span }
 
 // All but `done` are short of passes. A patch that's `drying` is still damp, but not for long.
 pub table Condition | urgency: Int | label: Str {
@@ -29,21 +30,6 @@ pub fn condition_of(patch: Patch, job: Job, now: Moment) -> Condition {
   until = patch.damp_until() else return :unwatered
   if now > until { :dried } else if until - now <= job.warning_time() { :drying } else { :damp }
 }
-
-// Rows or lanes, up to but not including `to`.
-pub data Span { from: Size, to: Size } where from < to
-
-pub fn Span.size(self) -> Size { @to - @from }
-pub fn Span.has(self, index: Int) -> Bool { @from <= index < @to }
-pub fn Span.overlaps(self, other: Span) -> Bool { @from < other.to and other.from < @to }
-
-pub fn middle_offset(job: Job, lanes: Span) -> Int {
-  (job.lane_offset(lanes.from) + job.lane_offset(lanes.to - 1)) / 2
-}
-
-pub fn whole_road(layer: Layer) -> Span { Span { from: 0, to: layer.rows.size } }
-
-pub data Area { rows: Span, lanes: Span }
 
 // `is_swept` says that the drum has been over it, whether or not that counted.
 pub data Reading { condition: Condition, passes: Size, is_swept: Bool }
