@@ -1,4 +1,4 @@
-// What the screen shows, and what each key does.
+// Chooses the screen, and takes the keys that belong to neither the map nor the question.
 import extra/term_ui as ui
 import ./app { App, Notice }
 import ./compact_screen
