@@ -135,9 +135,9 @@ fn is_over(track: Track, bar_width: Width, layer: Layer, area: Area) -> Bool {
   // A cell can be wider than the bar, and then it shows a machine that's anywhere in it.
   reach = max(bar_width.units, area.lanes.size() * patch_width) / 2
   track.latest() is some(fix)
-    and silence(track, layer.now) is none
     and area.rows.has(fix.place.station.floor_div(patch_length))
     and (middle_offset(layer.job, area.lanes) - fix.place.offset).abs() <= reach
+    and silence(track, layer.now) is none
 }
 
 // Draws the whole road on one line, so that trouble outside the window still shows. Any selected
